@@ -1,0 +1,61 @@
+// What one node believes. This is the only place where a fact is stored, refreshed or forgotten.
+import sorted { SortedMap }
+import ./facts { Fact, Round }
+import ./trails { Cause, Step }
+
+pub data Belief { last_refresh: Frozen<Step> }
+
+pub type Memory {
+  pub readonly round: Round = 0,
+  pub readonly beliefs: SortedMap<Fact, Belief> = SortedMap.new(),
+}
+  claim @beliefs.is_valid()
+
+  // No fact is ever held after its lifetime has ended.
+  claim every fact: Fact {
+    if @beliefs.get(fact) is some(belief) {
+      belief.last_refresh.round <= @round < belief.last_refresh.round + fact.kind.lifetime
+    }
+  }
+
+pub fn Memory.new() -> Memory { Memory {} }
+
+// Moves on to the next round, and forgets the facts whose lifetimes have ended.
+pub fn Memory.begin_round(edit self) {
+  claim @round == old @round + 1
+  claim every fact: Fact {
+    if (old @beliefs).get(fact) is some(belief)
+        and @round < belief.last_refresh.round + fact.kind.lifetime {
+      identical(@beliefs.get(fact), (old @beliefs).get(fact))
+    } else {
+      not @beliefs.has(fact)
+    }
+  }
+
+  round = @round + 1
+  @beliefs.retain((fact, belief) => round - belief.last_refresh.round < fact.kind.lifetime)
+  @round = round
+}
+
+// Says whether a fact has been learned or refreshed in this round.
+pub fn Memory.is_fresh(self, fact: Fact) -> Bool {
+  @beliefs.get(fact) is some(belief) and belief.last_refresh.round == @round
+}
+
+// Adds a fact, or starts its lifetime again. Of several causes in one round, the first is kept.
+pub fn Memory.learn(edit self, fact: Fact, take cause: Cause) {
+  claim @round == old @round
+  claim @beliefs.get(fact) is some(belief) and belief.last_refresh.round == @round
+  claim every other: Fact {
+    other == fact or identical(@beliefs.get(other), (old @beliefs).get(other))
+  }
+
+  if @is_fresh(fact) { return }
+  _ = @beliefs.put(fact, Belief { last_refresh: Frozen.of(Step { fact, round: @round, cause }) })
+}
+
+// Counts this round, so it's 1 in the last round in which the fact is held.
+pub fn Memory.rounds_left(self, fact: Fact) -> Int {
+  belief = @beliefs.get(fact) else return 0
+  fact.kind.lifetime - (@round - belief.last_refresh.round)
+}
