@@ -14,6 +14,10 @@ pub fn Value.of_name(name: Str) -> Value {
   Value { name }
 }
 
+pub fn Value.as_number(self) -> Int? {
+  if @name.is_empty() { @number } else { none }
+}
+
 pub Value is Shown {
   fn text(self) -> Text {
     if @name.is_empty() { "{@number}" } else { @name }

@@ -1,0 +1,117 @@
+// The values that a rule works out, such as `Hops + 1`.
+import scan { Scanner }
+import ./facts { Round, Value }
+import ./syntax
+
+pub type Expression =
+  | constant(Value)
+  | variable(Size)  // Its position among the rule's variables, in the order of their first use.
+  | me
+  | now
+  | arithmetic(Expression, List<Operation>)  // This is worked out from left to right.
+
+pub data Operation { operator: Operator, operand: Expression }
+
+pub table Operator | symbol: Str {
+  add              | "+"
+  subtract         | "-"
+  multiply         | "*"
+  divide           | "/"
+}
+
+// All that an expression can see.
+pub data Scope { me: Value, now: Round, variables: List<Value> = [] }
+
+// Arithmetic that has no answer. The message shows the sum and says why.
+pub data BadArithmetic { message: Text }
+
+pub fn Expression.value(self, scope: Scope) -> Value {
+  match self {
+    :constant(value) => value
+    :variable(position) => scope.variables[position]
+    :me => scope.me
+    :now => Value.of_number(scope.now)
+    :arithmetic(first, operations) => {
+      var total = first.value(scope)
+      for operation in operations {
+        total = operation.operator.apply(total, operation.operand.value(scope))
+      }
+
+      total
+    }
+  }
+}
+
+fn Operator.apply(self, left: Value, right: Value) -> Value {
+  (some(a), some(b)) = (left.as_number(), right.as_number())
+    else fail BadArithmetic { message: "{left} {@symbol} {right} does arithmetic on a name" }
+
+  answer = match self {
+    :add => a.checked_add(b)
+    :subtract => a.checked_sub(b)
+    :multiply => a.checked_mul(b)
+    :divide if b == 0 => fail BadArithmetic { message: "{a} / 0 divides by zero" }
+    :divide => a.checked_div(b)
+  }
+
+  Value.of_number(answer
+    else fail BadArithmetic { message: "{a} {@symbol} {b} doesn't fit in 64 bits" })
+}
+
+// `variables` has the names of those that have a value at this point in the rule.
+pub fn parse(edit input: Scanner, variables: [Text]) -> Expression {
+  parse_sum(edit input, variables) catch TooDeep(_) {
+    fail input.error("these parentheses are nested too deeply")
+  }
+}
+
+fn parse_sum(edit input: Scanner, variables: [Text]) -> Expression {
+  max_depth 200  // Without a limit, a file could overflow the stack.
+
+  first = parse_product(edit input, variables)
+  var operations = List<Operation>()
+  while eat_operator(edit input, [:add, :subtract]) is some(operator) {
+    operations.push(Operation { operator, operand: parse_product(edit input, variables) })
+  }
+
+  if operations.is_empty() { first } else { :arithmetic(first, operations) }
+}
+
+fn parse_product(edit input: Scanner, variables: [Text]) -> Expression {
+  first = parse_operand(edit input, variables)
+  var operations = List<Operation>()
+  while eat_operator(edit input, [:multiply, :divide]) is some(operator) {
+    operations.push(Operation { operator, operand: parse_operand(edit input, variables) })
+  }
+
+  if operations.is_empty() { first } else { :arithmetic(first, operations) }
+}
+
+fn eat_operator(edit input: Scanner, operators: [Operator]) -> Operator? {
+  for operator in operators {
+    if input.eat_token(operator.symbol) { return operator }
+  }
+
+  none
+}
+
+fn parse_operand(edit input: Scanner, variables: [Text]) -> Expression {
+  if input.eat_token("(") {
+    inner = parse_sum(edit input, variables)
+    input.expect_token(")")
+    return inner
+  }
+
+  if syntax.eat_keyword(edit input, "me") { return :me }
+  if syntax.eat_keyword(edit input, "now") { return :now }
+  if not syntax.is_at_variable(edit input) { return :constant(syntax.value(edit input)) }
+
+  start = input.offset()
+  name = syntax.word(edit input)
+  :variable(
+    variables.find(name) else fail input.error_at(
+      start,
+      "`{name}` has no value here. An earlier condition has to match it in a fact",
+    )
+  )
+}
