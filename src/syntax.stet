@@ -1,6 +1,6 @@
 // The words and numbers that rules and scripts have in common.
 import scan { Scanner }
-import ./facts { Value }
+import ./facts { Kind, Value }
 
 const word_bytes = ascii_set_where(byte => byte is 'a'..='z' | 'A'..='Z' | '0'..='9' | '_')
 
@@ -83,4 +83,35 @@ pub fn comma_list<T, E>(edit input: Scanner, item: fn(edit Scanner) -> T fails E
     items.push(item(edit input))
     if not input.eat_token(",") { return items }
   }
+}
+
+// Reads such a list in parentheses, if one comes next.
+pub fn optional_list<T, E>(edit input: Scanner, item: fn(edit Scanner) -> T fails E) -> List<T> {
+  if not input.eat_token("(") { return [] }
+  items = comma_list(edit input, item)
+  input.expect_token(")")
+  items
+}
+
+// Reads the name of a declared fact, and an item for each of its values.
+pub fn fact<T, E>(
+  edit input: Scanner,
+  kinds: Map<Text, Kind>,
+  item: fn(edit Scanner) -> T fails E,
+) -> (Kind, List<T>) {
+  start = token_start(edit input)
+  found = kind(edit input, kinds)
+  items = optional_list(edit input, item)
+  if items.size != found.value_count {
+    wanted = found.value_count.with_noun("value", "values")
+    fail input.error_at(start, "`{found.name}` has {wanted}, but here it has {items.size}")
+  }
+
+  (found, items)
+}
+
+pub fn kind(edit input: Scanner, kinds: Map<Text, Kind>) -> Kind {
+  start = token_start(edit input)
+  text = name(edit input, "a fact")
+  kinds.get(text) else fail input.error_at(start, "no fact named `{text}` has been declared")
 }

@@ -1,0 +1,53 @@
+import ./facts { Value }
+
+const declarations = "fact up lasts 1  fact route(via, hops) lasts 3\n"
+
+fn mistake(text: Str) -> Text {
+  _ = parse(declarations + text) catch e { return "{e.column}: {e.message}" }
+  "none"
+}
+
+test "a rule is read with all its parts" {
+  program = parse(declarations + "rule tell every 2: if route(Via, _), Via != mill send up to Via")
+  route = Kind { name: "route", value_count: 2, lifetime: 3 }
+  up = Kind { name: "up", value_count: 0, lifetime: 1 }
+  conditions: List<Condition> = [
+    :holds(Pattern { kind: route, slots: [:bind(0), :anything] }),
+    :compare(:variable(0), :different, :constant(Value.of_name("mill"))),
+  ]
+  conclusion = Conclusion { kind: up, values: [], destination: :neighbor(:variable(0)) }
+  expect program.rules == [Rule { name: "tell", period: 2, conditions, conclusion }]
+}
+
+test "mistakes in declarations" {
+  expect mistake("fact up lasts 2") == "6: there's already a fact named `up`"
+  expect mistake("fact neighbor(n) lasts 2") == "6: `neighbor` is built in"
+  expect mistake("fact down") == "10: expected `lasts`"
+  expect mistake("fact down lasts 0") == "17: expected 1 round or more"
+  expect mistake("fact Down lasts 1")
+    == "6: expected a fact's name, which starts with a lower-case letter"
+  expect mistake("link a b") == "1: expected `fact` or `rule`"
+}
+
+test "mistakes in rules" {
+  expect mistake("rule a: then up rule a: then up") == "22: there's already a rule named `a`"
+  expect mistake("rule a every 0: then up") == "14: expected 1 round or more"
+  expect mistake("rule a: if down then up") == "12: no fact named `down` has been declared"
+  expect mistake("rule a: if route(X) then up") == "12: `route` has 2 values, but here it has 1"
+  expect mistake("rule a: if up up") == "15: expected `then` or `send`"
+  expect mistake("rule a: if route(_, H), H then up") == "27: expected one of = != < <= > >="
+  expect mistake("rule a: send up") == "16: expected `to`"
+  expect mistake("rule a: then neighbor(me)") == "14: only a script's `link` can make a neighbor"
+  expect mistake("rule a: send neighbor(me) to b")
+    == "14: only a script's `link` can make a neighbor"
+}
+
+test "a variable gets its value from a fact before it's used" {
+  rule = each(
+    "if X < 1, route(X, _) then up",
+    "if route(X + 1, _) then up",
+    "then route(X, 1)",
+    "send up to X",
+  )
+  expect mistake("rule a: {rule}").contains("`X` has no value here")
+}
