@@ -42,6 +42,15 @@ pub fn Expression.value(self, scope: Scope) -> Value {
   }
 }
 
+pub fn Expression.uses(self, variable: Size) -> Bool {
+  match self {
+    :constant(_) | :me | :now => false
+    :variable(position) => position == variable
+    :arithmetic(first, operations) =>
+      first.uses(variable) or operations.any(each => each.operand.uses(variable))
+  }
+}
+
 fn Operator.apply(self, left: Value, right: Value) -> Value {
   (some(a), some(b)) = (left.as_number(), right.as_number())
     else fail BadArithmetic { message: "{left} {@symbol} {right} does arithmetic on a name" }

@@ -48,3 +48,11 @@ pub fn Comparison.is_true_of(self, left: Value, right: Value) -> Bool {
 
 // A rule runs in round 1, and then once in each period.
 pub fn Rule.is_due(self, round: Round) -> Bool { (round - 1) % @period == 0 }
+
+// Returns the pattern of a condition that's met by a fact being there.
+pub fn Condition.premise(self) -> Pattern? {
+  match self {
+    :holds(pattern) => pattern
+    :compare(_, _, _) => none
+  }
+}

@@ -1,0 +1,119 @@
+// Finds what one rule concludes from one node's memory.
+import ./expressions { Expression, Scope }
+import ./facts { Fact, Value }
+import ./memory { Belief, Memory }
+import ./rules { Condition, Pattern, Rule }
+import ./trails { Reason, Step }
+
+// One way in which a rule's conditions hold. It has a premise for each fact that they matched.
+type Match { scope: Scope, premises: List<Frozen<Step>> }
+
+// `to` is none unless the rule sends its conclusion.
+pub data Finding { fact: Fact, to: Value?, reason: Reason }
+
+// The same conclusion is only found once, however many matches lead to it.
+pub fn findings(rule: Rule, node: Str, memory: Memory) -> List<Finding> {
+  if not rule.is_due(memory.round) { return [] }
+
+  lead = lead_premise(rule)
+  var found = List<Finding>(), seen = Set<(Fact, Value?)>()
+  for each in matches(rule, node, memory) {
+    conclusion = rule.conclusion
+    fact = Fact {
+      kind: conclusion.kind,
+      values: conclusion.values.map(value => value.value(each.scope)),
+    }
+
+    to: Value? = if conclusion.destination is :neighbor(address) {
+      address.value(each.scope)
+    } else {
+      none
+    }
+
+    if seen.add((fact, to)) {
+      found.push(Finding { fact, to, reason: each.reason(rule.name, lead) })
+    }
+  }
+
+  found
+}
+
+fn matches(rule: Rule, node: Str, memory: Memory) -> List<Match> {
+  scope = Scope { me: Value.of_name(node), now: memory.round }
+  var so_far: List<Match> = [Match { scope, premises: [] }]
+  for condition in rule.conditions {
+    var longer = List<Match>()
+    for each in take so_far { extend(each, condition, memory, edit longer) }
+    so_far = longer
+  }
+
+  so_far
+}
+
+// Adds to `longer` each way in which a match can go on to meet one more condition.
+fn extend(take partial: Match, condition: Condition, memory: Memory, edit longer: List<Match>) {
+  match condition {
+    :holds(pattern) => each_fit(pattern, partial.scope, memory, (belief, scope) => {
+      longer.push(Match { scope, premises: partial.premises + [belief.last_refresh] })
+    })
+    :compare(left, comparison, right) => {
+      if comparison.is_true_of(left.value(partial.scope), right.value(partial.scope)) {
+        longer.push(partial)
+      }
+    }
+  }
+}
+
+// Visits each belief that fits a pattern, in order, with the scope that has its variables added.
+fn each_fit(pattern: Pattern, scope: Scope, memory: Memory, visit: fn(Belief, Scope)) {
+  // Beliefs are sorted, so those that start with the values that are known already lie together.
+  var start = Fact { kind: pattern.kind }
+  for slot in pattern.slots {
+    :equal(known) = slot else break
+    start.values.push(known.value(scope))
+  }
+
+  var inner = copy scope
+  for (fact, belief) in memory.beliefs.iter().at_least(start).pairs() {
+    if fact.kind != start.kind or fact.values[..start.values.size] != start.values { break }
+    inner.variables.truncate(scope.variables.size)
+    if fits(pattern, fact, edit inner) { visit(belief, inner) }
+  }
+}
+
+fn fits(pattern: Pattern, fact: Fact, edit scope: Scope) -> Bool {
+  for at, slot in pattern.slots {
+    match slot {
+      :anything => {}
+      :bind(_) => scope.variables.push(fact.values[at])
+      :equal(expected) => if expected.value(scope) != fact.values[at] { return false }
+    }
+  }
+
+  true
+}
+
+fn Match.reason(self, rule: Str, lead: Int?) -> Reason {
+  var reason = Reason { rule, lead: none }
+  for at, premise in @premises {
+    if at == lead { reason.lead = premise } else { reason.others.push(premise.fact) }
+  }
+
+  reason
+}
+
+// A conclusion carries on the route of the premise that gives it the most values, and of the first
+// if there's a tie. `neighbor` never travels, so it's the last choice.
+fn lead_premise(rule: Rule) -> Int? {
+  patterns = rule.conditions.filter_map(condition => condition.premise())
+  patterns.find_min_by(
+    pattern => (pattern.kind == rules.neighbor, -shared_values(pattern, rule.conclusion.values))
+  )
+}
+
+fn shared_values(pattern: Pattern, values: [Expression]) -> Int {
+  pattern.slots.count(slot => {
+    (:bind(variable) | :equal(:variable(variable))) = slot else return false
+    values.any(value => value.uses(variable))
+  })
+}

@@ -1,0 +1,66 @@
+import ./helpers { facts_of }
+import ./rule_parser
+
+const declarations =
+  "fact up lasts 1  fact one(a) lasts 1  fact two(a, b) lasts 1  fact out(a) lasts 1\n"
+
+// Returns what a rule finds at the mill, which holds these facts.
+fn run(rule: Str, held: Str, round: Int = 1) -> List<Finding> {
+  program = rule_parser.parse(declarations + rule)
+  var memory = Memory.new()
+  for _ in 0..round { memory.begin_round() }
+  for fact in facts_of(held, program) { memory.learn(fact, :script) }
+  findings(program.rules[0], "mill", memory)
+}
+
+fn found(body: Str, held: Str) -> Text {
+  run("rule r: {body}", held)
+    .map(each => if each.to is some(to) { "{each.fact} to {to}" } else { "{each.fact}" })
+    .join(" ")
+}
+
+test "patterns match constants, variables and anything" {
+  held = "two(b, 2), two(a, 1), two(a, a), two(c, 1), two(mill, 9), one(c)"
+  expect found("if two(a, X) then out(X)", held) == "out(1) out(a)"
+  expect found("if two(X, 1) then out(X)", held) == "out(a) out(c)"
+  expect found("if two(X, X) then out(X)", held) == "out(a)"
+  expect found("if two(me, X) then out(X + now)", held) == "out(10)"
+  expect found("if one(X), two(X, Y) then out(Y)", held) == "out(1)"
+  expect found("if two(c, X), two(Y, X + 1) then out(Y)", held) == "out(b)"
+  expect found("if up then out(1)", held) == ""
+  expect found("then out(me)", "") == "out(mill)"
+}
+
+test "each comparison" {
+  (symbol, expected) = each(
+    ("<", "out(1)"),
+    ("<=", "out(1) out(2)"),
+    ("=", "out(2)"),
+    ("!=", "out(1) out(10)"),
+    (">=", "out(2) out(10)"),
+    (">", "out(10)"),
+  )
+  expect found("if one(X), X {symbol} 2 then out(X)", "one(1), one(2), one(10)") == expected
+}
+
+test "a conclusion is found once for each address" {
+  held = "one(1), one(2), neighbor(a), neighbor(b)"
+  expect found("if one(_), neighbor(N) send up to N", held) == "up to a up to b"
+}
+
+test "a rule with a period runs in round 1, and then once in each period" {
+  round = each(1..9)
+  expect run("rule r every 3: then up", "", round).size == if round is 1 | 4 | 7 { 1 } else { 0 }
+}
+
+test "the trail follows the premise that gives the conclusion the most values" {
+  (body, lead, other) = each(
+    ("if one(A), two(A, B) then two(B + 1, A)", "two(a, 1)", "one(a)"),
+    ("if one(A), two(A, _) then out(A)", "one(a)", "two(a, 1)"),
+    ("if neighbor(N), up then out(N)", "up", "neighbor(a)"),
+    ("if up, one(N) send out(me) to N", "up", "one(a)"),
+  )
+  reason = run("rule r: {body}", "up, one(a), two(a, 1), neighbor(a)")[0].reason
+  expect reason.lead?.fact.text() == lead
+  expect reason.others.map(fact => fact.text()) == [other]
+}
