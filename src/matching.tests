@@ -55,7 +55,7 @@ test "a rule with a period runs in round 1, and then once in each period" {
 
 test "the trail follows the premise that gives the conclusion the most values" {
   (body, lead, other) = each(
-    ("if one(A), two(A, B) then two(B + 1, A)", "two(a, 1)", "one(a)"),
+    ("if one(A), two(A, B) send two(B + 1, A) to A", "two(a, 1)", "one(a)"),
     ("if one(A), two(A, _) then out(A)", "one(a)", "two(a, 1)"),
     ("if neighbor(N), up then out(N)", "up", "neighbor(a)"),
     ("if up, one(N) send out(me) to N", "up", "one(a)"),

@@ -3,12 +3,13 @@ import scan { Scanner }
 import ./expressions
 import ./facts { Kind }
 import ./rules { Comparison, Conclusion, Condition, Pattern, Program, Rule, Slot }
+import ./stages
 import ./syntax { comma_list, eat_keyword, expect_keyword, token_start }
 
 pub fn parse(text: Str) -> Program {
   var input = syntax.scanner(text)
   var kinds = Map.of_pairs([(copy rules.neighbor.name, copy rules.neighbor)])
-  var by_name = Map<Text, Rule>()
+  var all_rules = List<Rule>(), starts = Map<Text, Size>()
   while input.skip_to_token() is not none {
     if eat_keyword(edit input, "fact") {
       kind = parse_declaration(edit input, kinds)
@@ -16,17 +17,19 @@ pub fn parse(text: Str) -> Program {
     } else if eat_keyword(edit input, "rule") {
       start = token_start(edit input)
       rule = parse_rule(edit input, kinds)
-      if by_name.has(rule.name) {
+      if starts.has(rule.name) {
         fail input.error_at(start, "there's already a rule named `{rule.name}`")
       }
 
-      by_name[rule.name] = rule
+      starts[rule.name] = start
+      all_rules.push(rule)
     } else {
       fail input.error("expected `fact` or `rule`")
     }
   }
 
-  Program { kinds, rules: by_name.values() }
+  plan = stages.plan(all_rules) catch e { fail input.error_at(starts[e.rule], e.message) }
+  Program { kinds, rules: all_rules, stages: plan }
 }
 
 // Reads `route(via, hops) lasts 3`. The names in parentheses are only there for people to read.

@@ -51,3 +51,14 @@ test "a variable gets its value from a fact before it's used" {
   )
   expect mistake("rule a: {rule}").contains("`X` has no value here")
 }
+
+test "a rule can't count for ever within a round" {
+  expect mistake("rule a: if route(V, H) then route(V, H + 1)")
+    == "6: rule `a` does arithmetic on `route`, which depends on this rule in the same round, so it could count for ever"
+  through_another =
+    "fact n(n) lasts 1 rule a: if n(H) then route(me, H * 2) rule b: if route(_, H) then n(H)"
+  expect mistake(through_another).starts_with("24: rule `a` does arithmetic on `n`")
+
+  // A message takes a round, so it breaks the loop.
+  expect mistake("rule a: if route(V, H) send route(me, H + 1) to V") == "none"
+}

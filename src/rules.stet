@@ -3,7 +3,10 @@
 import ./expressions { Expression }
 import ./facts { Kind, Round, Value }
 
-pub data Program { kinds: Map<Text, Kind>, rules: List<Rule> }
+pub data Program { kinds: Map<Text, Kind>, rules: List<Rule>, stages: List<Stage> }
+
+// Rules that a node runs together. In a loop, they read each other's conclusions.
+pub data Stage { rules: List<Rule>, is_loop: Bool }
 
 // Each node holds one of these for each of its links, whether or not the link is working.
 pub const neighbor = Kind { name: "neighbor", value_count: 1, lifetime: 1 }

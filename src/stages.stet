@@ -1,0 +1,48 @@
+// Puts a node's own reasoning in order, so that the order of the rules in the file doesn't decide
+// what it believes, and so that each round comes to an end.
+import graph
+import ./rules { Rule, Stage }
+
+// A rule that depends on its own conclusion within a round, in a way that can't be allowed.
+pub data Circular { rule: Text, message: Text }
+
+// Returns the rules that conclude with `then`. Each stage only reads its own conclusions and those
+// of earlier stages.
+pub fn plan(all_rules: [Rule]) -> List<Stage> {
+  local = all_rules.filter(rule => rule.conclusion.destination is :here)
+  by_kind = local.group_by(rule => copy rule.conclusion.kind.name)
+  var reads = List<(Text, Text)>()
+  for rule in local {
+    for kind in kinds_read(rule) {
+      if by_kind.has(kind) { reads.push((rule.conclusion.kind.name, kind)) }
+    }
+  }
+
+  graph.strongly_connected_components(by_kind.keys(), reads).map(kinds => {
+    stage(kinds.flat_map(kind => copy by_kind[kind]), Set.of(kinds))
+  })
+}
+
+fn kinds_read(rule: Rule) -> List<Text> {
+  rule.conditions
+    .filter_map(condition => condition.premise())
+    .map(pattern => copy pattern.kind.name)
+}
+
+fn stage(take members: List<Rule>, kinds: Set<Text>) -> Stage {
+  var is_loop = false
+  for rule in members {
+    own = kinds_read(rule).first_where(kind => kinds.has(kind)) else continue
+    is_loop = true
+    if rule.conclusion.values.any(value => value is :arithmetic(_, _)) {
+      fail circular(rule, "does arithmetic on `{own}`", "it could count for ever")
+    }
+  }
+
+  Stage { rules: members, is_loop }
+}
+
+fn circular(rule: Rule, action: Str, harm: Str) -> Circular {
+  message = "rule `{rule.name}` {action}, which depends on this rule in the same round, so {harm}"
+  Circular { rule: rule.name, message }
+}
