@@ -2,7 +2,7 @@
 import ./expressions { Expression, Scope }
 import ./facts { Fact, Value }
 import ./memory { Belief, Memory }
-import ./rules { Condition, Pattern, Rule }
+import ./rules { Condition, Pattern, Pick, Preference, Rule }
 import ./trails { Reason, Step }
 
 // One way in which a rule's conditions hold. It has a premise for each fact that they matched.
@@ -17,7 +17,7 @@ pub fn findings(rule: Rule, node: Str, memory: Memory) -> List<Finding> {
 
   lead = lead_premise(rule)
   var found = List<Finding>(), seen = Set<(Fact, Value?)>()
-  for each in matches(rule, node, memory) {
+  for each in picked(matches(rule, node, memory), rule.pick) {
     conclusion = rule.conclusion
     fact = Fact {
       kind: conclusion.kind,
@@ -56,6 +56,11 @@ fn extend(take partial: Match, condition: Condition, memory: Memory, edit longer
     :holds(pattern) => each_fit(pattern, partial.scope, memory, (belief, scope) => {
       longer.push(Match { scope, premises: partial.premises + [belief.last_refresh] })
     })
+    :lacks(pattern) => {
+      var is_held = false
+      each_fit(pattern, partial.scope, memory, (_, _) => is_held = true)
+      if not is_held { longer.push(partial) }
+    }
     :compare(left, comparison, right) => {
       if comparison.is_true_of(left.value(partial.scope), right.value(partial.scope)) {
         longer.push(partial)
@@ -91,6 +96,32 @@ fn fits(pattern: Pattern, fact: Fact, edit scope: Scope) -> Bool {
   }
 
   true
+}
+
+// A tie goes to the first match. Matches are in the order of their facts, and not of their arrival.
+fn picked(take candidates: List<Match>, rule_pick: Pick?) -> List<Match> {
+  pick = rule_pick else return candidates
+  var best = Map<List<Value>, (List<Value>, Match)>()
+  for each in take candidates {
+    group = pick.per.map(key => key.value(each.scope))
+    keys = pick.preferences.map(preference => preference.key.value(each.scope))
+    if best.get(group) is some((best_keys, _))
+        and not is_better(keys, best_keys, pick.preferences) {
+      continue
+    }
+
+    best[group] = (keys, each)
+  }
+
+  best.map((_, (_, winner)) => copy winner)
+}
+
+fn is_better(keys: [Value], rival: [Value], preferences: [Preference]) -> Bool {
+  for at, preference in preferences {
+    if keys[at] != rival[at] { return (keys[at] > rival[at]) == preference.is_highest }
+  }
+
+  false
 }
 
 fn Match.reason(self, rule: Str, lead: Int?) -> Reason {

@@ -64,3 +64,22 @@ test "the trail follows the premise that gives the conclusion the most values" {
   expect reason.lead?.fact.text() == lead
   expect reason.others.map(fact => fact.text()) == [other]
 }
+
+test "`not` holds when no fact fits" {
+  held = "one(1), one(2), two(1, a)"
+  expect found("if one(X), not two(X, _) then out(X)", held) == "out(2)"
+  expect found("if one(X), not one(X + 1) then out(X)", held) == "out(2)"
+  expect found("if not two(_, a) then up", held) == ""
+  expect found("if not up then out(0)", held) == "out(0)"
+}
+
+test "`pick` keeps one match in each group" {
+  held = "two(c, 1), two(b, 1), two(b, 7), two(a, 3), two(a, 10)"
+  expect found("if two(X, N) pick highest N then out(X)", held) == "out(a)"
+  expect found("if two(X, N) pick lowest N then out(X)", held) == "out(b)"
+  expect found("if two(X, N) pick lowest N, highest X then out(X)", held) == "out(c)"
+  expect found("if two(X, N) pick highest N per X then out(N)", held) == "out(10) out(7) out(1)"
+  expect found("if two(X, N) pick lowest N per X send out(N) to X", held)
+    == "out(3) to a out(1) to b out(1) to c"
+  expect found("if one(N) pick lowest N then up", held) == ""
+}

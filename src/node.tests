@@ -62,3 +62,13 @@ test "arithmetic with no answer names its rule" {
     ..,
   }
 }
+
+test "`not` and `pick` wait for all that they read, wherever its rules are written" {
+  text = """
+    fact cost(n) lasts 1  fact best(n) lasts 1  fact alone lasts 1
+    rule worry: if not best(_) then alone
+    rule choose: if cost(N) pick lowest N then best(N)
+    rule cheap: then cost(2)
+    """
+  expect beliefs(text, ["cost(5)"]) == ["best(2) cost(2) cost(5)"]
+}

@@ -2,7 +2,7 @@
 import scan { Scanner }
 import ./expressions
 import ./facts { Kind }
-import ./rules { Comparison, Conclusion, Condition, Pattern, Program, Rule, Slot }
+import ./rules { Comparison, Conclusion, Condition, Pattern, Pick, Preference, Program, Rule, Slot }
 import ./stages
 import ./syntax { comma_list, eat_keyword, expect_keyword, token_start }
 
@@ -62,7 +62,19 @@ fn parse_rule(edit input: Scanner, kinds: Map<Text, Kind>) -> Rule {
       comma_list(edit input, (edit rest) => parse_condition(edit rest, kinds, edit variables))
   }
 
-  Rule { name, period, conditions, conclusion: parse_conclusion(edit input, kinds, variables) }
+  pick: Pick? = if eat_keyword(edit input, "pick") {
+    parse_pick(edit input, variables)
+  } else {
+    none
+  }
+
+  Rule {
+    name,
+    period,
+    conditions,
+    pick,
+    conclusion: parse_conclusion(edit input, kinds, variables),
+  }
 }
 
 fn parse_condition(
@@ -70,6 +82,7 @@ fn parse_condition(
   kinds: Map<Text, Kind>,
   edit variables: List<Text>,
 ) -> Condition {
+  if eat_keyword(edit input, "not") { return :lacks(parse_absent(edit input, kinds, variables)) }
   if is_at_fact(input) {
     return :holds(parse_pattern(edit input, kinds, edit variables))
   }
@@ -102,6 +115,19 @@ fn parse_pattern(
   Pattern { kind, slots }
 }
 
+// A fact that isn't there can't give a variable a value.
+fn parse_absent(edit input: Scanner, kinds: Map<Text, Kind>, variables: [Text]) -> Pattern {
+  (kind, slots) = syntax.fact(edit input, kinds, (edit rest) => {
+    if eat_keyword(edit rest, "_") {
+      Slot.anything
+    } else {
+      Slot.equal(expressions.parse(edit rest, variables))
+    }
+  })
+
+  Pattern { kind, slots }
+}
+
 fn parse_slot(edit input: Scanner, edit variables: List<Text>) -> Slot {
   if eat_keyword(edit input, "_") { return :anything }
 
@@ -116,6 +142,24 @@ fn parse_slot(edit input: Scanner, edit variables: List<Text>) -> Slot {
   }
 
   :equal(expressions.parse(edit input, variables))
+}
+
+// Reads `highest Signal, lowest Hops per Gateway`.
+fn parse_pick(edit input: Scanner, variables: [Text]) -> Pick {
+  preferences = comma_list(edit input, (edit rest) => {
+    is_highest = eat_keyword(edit rest, "highest")
+    if not is_highest and not eat_keyword(edit rest, "lowest") {
+      fail rest.error("expected `lowest` or `highest`")
+    }
+
+    Preference { is_highest, key: expressions.parse(edit rest, variables) }
+  })
+
+  if not eat_keyword(edit input, "per") { return Pick { preferences, per: [] } }
+  Pick {
+    preferences,
+    per: comma_list(edit input, (edit rest) => expressions.parse(edit rest, variables)),
+  }
 }
 
 fn parse_conclusion(edit input: Scanner, kinds: Map<Text, Kind>, variables: [Text]) -> Conclusion {

@@ -62,3 +62,16 @@ test "a rule can't count for ever within a round" {
   // A message takes a round, so it breaks the loop.
   expect mistake("rule a: if route(V, H) send route(me, H + 1) to V") == "none"
 }
+
+test "a rule can't contradict itself within a round" {
+  expect mistake("rule a: if not up then route(me, 1) rule b: if route(_, _) then up")
+    == "6: rule `a` tests `not up`, which depends on this rule in the same round, so it could undo its own reason"
+  expect mistake("rule a: if route(_, H) pick lowest H then route(me, H)")
+    == "6: rule `a` picks from `route`, which depends on this rule in the same round, so it could undo its own choice"
+  expect mistake("rule a: if route(V, H), not up then route(H, V)") == "none"
+}
+
+test "mistakes in `not` and `pick`" {
+  expect mistake("rule a: if not route(X, _) then up").starts_with("22: `X` has no value here")
+  expect mistake("rule a: if route(_, H) pick H then up") == "29: expected `lowest` or `highest`"
+}

@@ -13,9 +13,19 @@ pub const neighbor = Kind { name: "neighbor", value_count: 1, lifetime: 1 }
 
 pub type Period = Int where it >= 1
 
-pub data Rule { name: Text, period: Period, conditions: List<Condition>, conclusion: Conclusion }
+pub data Rule {
+  name: Text,
+  period: Period,
+  conditions: List<Condition>,
+  pick: Pick? = none,
+  conclusion: Conclusion,
+}
 
-pub type Condition = holds(Pattern) | compare(Expression, Comparison, Expression)
+// Keeps only the best match in each group. Later preferences settle the ties of earlier ones.
+pub data Pick { preferences: List<Preference>, per: List<Expression> }
+pub data Preference { is_highest: Bool, key: Expression }
+
+pub type Condition = holds(Pattern) | lacks(Pattern) | compare(Expression, Comparison, Expression)
 
 pub data Pattern { kind: Kind, slots: List<Slot> }
 
@@ -56,6 +66,6 @@ pub fn Rule.is_due(self, round: Round) -> Bool { (round - 1) % @period == 0 }
 pub fn Condition.premise(self) -> Pattern? {
   match self {
     :holds(pattern) => pattern
-    :compare(_, _, _) => none
+    :lacks(_) | :compare(_, _, _) => none
   }
 }

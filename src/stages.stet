@@ -24,9 +24,10 @@ pub fn plan(all_rules: [Rule]) -> List<Stage> {
 }
 
 fn kinds_read(rule: Rule) -> List<Text> {
-  rule.conditions
-    .filter_map(condition => condition.premise())
-    .map(pattern => copy pattern.kind.name)
+  rule.conditions.filter_map(condition => match condition {
+    :holds(pattern) | :lacks(pattern) => some(copy pattern.kind.name)
+    :compare(_, _, _) => none
+  })
 }
 
 fn stage(take members: List<Rule>, kinds: Set<Text>) -> Stage {
@@ -34,6 +35,16 @@ fn stage(take members: List<Rule>, kinds: Set<Text>) -> Stage {
   for rule in members {
     own = kinds_read(rule).first_where(kind => kinds.has(kind)) else continue
     is_loop = true
+    for condition in rule.conditions {
+      if condition is :lacks(pattern) and kinds.has(pattern.kind.name) {
+        fail circular(rule, "tests `not {pattern.kind.name}`", "it could undo its own reason")
+      }
+    }
+
+    if rule.pick is not none {
+      fail circular(rule, "picks from `{own}`", "it could undo its own choice")
+    }
+
     if rule.conclusion.values.any(value => value is :arithmetic(_, _)) {
       fail circular(rule, "does arithmetic on `{own}`", "it could count for ever")
     }
