@@ -6,7 +6,7 @@ import ./trails { Cause, Step }
 pub data Belief { last_refresh: Frozen<Step> }
 
 pub type Memory {
-  pub readonly round: Round = 0,
+  pub readonly round: Round,
   pub readonly beliefs: SortedMap<Fact, Belief> = SortedMap.new(),
 }
   claim @beliefs.is_valid()
@@ -18,7 +18,7 @@ pub type Memory {
     }
   }
 
-pub fn Memory.new() -> Memory { Memory {} }
+pub fn Memory.new(round: Round = 0) -> Memory { Memory { round } }
 
 // Moves on to the next round, and forgets the facts whose lifetimes have ended.
 pub fn Memory.begin_round(edit self) {
@@ -51,7 +51,7 @@ pub fn Memory.learn(edit self, fact: Fact, take cause: Cause) {
   }
 
   if @is_fresh(fact) { return }
-  _ = @beliefs.put(fact, Belief { last_refresh: Frozen.of(Step { fact, round: @round, cause }) })
+  _ = @beliefs.put(fact, Belief { last_refresh: Frozen.of(Step(fact, @round, cause)) })
 }
 
 // Counts this round, so it's 1 in the last round in which the fact is held.

@@ -2,7 +2,22 @@
 import ./facts { Fact, Round }
 
 // In this round, a node learned or refreshed this fact.
-pub data Step { fact: Fact, round: Round, cause: Cause }
+pub type Step {
+  pub readonly fact: Fact,
+  pub readonly round: Round,
+  pub readonly cause: Cause,
+  pub readonly hops: Int,  // How many messages the trail has so far.
+}
+
+pub fn Step.new(fact: Fact, round: Round, take cause: Cause) -> Step {
+  hops = match cause {
+    :script | :link => 0
+    :concluded(reason) => reason.hops()
+    :received(_, reason) => reason.hops() + 1
+  }
+
+  Step { fact, round, cause, hops }
+}
 
 pub type Cause =
   | script
@@ -13,6 +28,8 @@ pub type Cause =
 // A rule, and the facts that it matched. The trail only goes on through `lead`, so that a long run
 // doesn't keep the history of everything that a belief ever touched.
 pub data Reason { rule: Text, lead: Frozen<Step>?, others: List<Fact> = [] }
+
+pub fn Reason.hops(self) -> Int { @lead?.hops else 0 }
 
 pub fn Cause.reason(self) -> read Reason? {
   match self {

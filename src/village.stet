@@ -1,0 +1,114 @@
+// All the nodes and the radio between them, a round at a time.
+import ./facts { Fact, Round, Value }
+import ./memory { Memory }
+import ./node { Arrival, Node, RuleFailed, Turn, take_turn }
+import ./radio { Direction, LinkState, Message, Radio }
+import ./rules { Program }
+
+// A node, and the facts that it's going to be told other than by radio.
+pub data Roof { node: Node, every_round: List<Arrival> = [], once: List<Arrival> = [] }
+
+pub type Village {
+  pub readonly round: Round = 0,
+  pub readonly roofs: List<Roof> = [],  // These are in the order of their names.
+  pub readonly radio: Radio = Radio.new(),
+}
+
+// A rule failed at a node, so the round has no result.
+pub data Stopped { round: Round, node: Text, failure: RuleFailed }
+
+pub fn Village.new() -> Village { Village {} }
+
+pub fn Village.find(self, name: Str) -> Size? {
+  at = @roofs.partition_point(roof => roof.node.name < name)
+  if @roofs.get(at) is some(roof) and roof.node.name == name { at } else { none }
+}
+
+fn Village.find_or_add(edit self, name: Str) -> Size {
+  if @find(name) is some(at) { return at }
+  at = @roofs.partition_point(roof => roof.node.name < name)
+  @roofs.insert(at, Roof { node: Node { name, memory: Memory.new(@round) } })
+  at
+}
+
+pub fn Village.add_node(edit self, name: Str) { _ = @find_or_add(name) }
+
+// Adds one direction of a link, or cuts or restores it.
+pub fn Village.set_link(edit self, direction: Direction, state: LinkState) {
+  @radio.set_link(direction, state)
+  fact = Fact { kind: rules.neighbor, values: [Value.of_name(direction.to)] }
+  @add_node(direction.to)
+  at = @find_or_add(direction.from)
+  _ = @roofs[at].every_round.push_unique(Arrival { fact, cause: :link })
+}
+
+// Tells a node a fact in the next round.
+pub fn Village.give(edit self, name: Str, fact: Fact) {
+  at = @find_or_add(name)
+  @roofs[at].once.push(Arrival { fact, cause: :script })
+}
+
+// Tells a node a fact in every round from the next one on.
+pub fn Village.keep(edit self, name: Str, fact: Fact) {
+  at = @find_or_add(name)
+  _ = @roofs[at].every_round.push_unique(Arrival { fact, cause: :script })
+}
+
+// Stops refreshing a fact. The node still holds it until its lifetime ends.
+pub fn Village.stop(edit self, name: Str, fact: Fact) {
+  at = @find_or_add(name)
+  @roofs[at].every_round.retain(arrival => arrival.fact != fact)
+}
+
+// Returns the village a round later. `order` says in which order the roofs take their turns.
+pub fn Village.after_round(self, program: Program, order: [Int]) -> Village {
+  require is_order_of(order, @roofs.size)
+
+  var radio = copy @radio
+  mail = radio.deliver().group_by(message => copy message.direction.to)
+  outcomes = take_turns(program, @roofs, mail, order)
+
+  // The results are gathered by name, so that not even the first failure depends on `order`.
+  var roofs = List<Roof>()
+  for at, outcome in take outcomes {
+    match take outcome {
+      :done(turn) => {
+        for message in take turn.sent { radio.send(message) }
+        roofs.push(Roof { node: take turn.node, every_round: @roofs[at].every_round })
+      }
+      :failed(failure) => fail Stopped { round: @round + 1, node: @roofs[at].node.name, failure }
+      :waiting => panic("`order` has every roof")
+    }
+  }
+
+  Village { round: @round + 1, roofs, radio }
+}
+
+fn is_order_of(order: [Int], count: Size) -> Bool {
+  order.sorted() == List.filled_by(count, at => at)
+}
+
+type Outcome = waiting | done(Turn) | failed(RuleFailed)
+
+fn take_turns(
+  program: Program,
+  roofs: [Roof],
+  mail: Map<Text, List<Message>>,
+  order: [Int],
+) -> List<Outcome> {
+  var outcomes = List.filled(roofs.size, Outcome.waiting)
+  for at in order {
+    outcomes[at] = roofs[at].outcome(program, mail.get(roofs[at].node.name) else [])
+  }
+
+  outcomes
+}
+
+fn Roof.outcome(self, program: Program, inbox: [Message]) -> Outcome {
+  // A belief keeps its first cause, so of several copies it keeps the one with the shortest route.
+  received = inbox.sorted_by(message => message.reason.hops()).map(message => {
+    Arrival { fact: message.fact, cause: :received(message.direction.from, message.reason) }
+  })
+
+  :done(take_turn(program, @node, @every_round + @once + received) catch e { return :failed(e) })
+}
