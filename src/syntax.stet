@@ -6,7 +6,7 @@ const word_bytes = ascii_set_where(byte => byte is 'a'..='z' | 'A'..='Z' | '0'..
 
 const reserved: List<Text> = [
   "fact", "lasts", "rule", "every", "if", "not", "new", "pick", "lowest", "highest", "per", "then",
-  "next", "send", "to", "me", "now",
+  "next", "send", "to", "me", "now", "at",
 ]
 
 pub fn scanner(text: Str) -> Scanner { scan.new(text, scan.Comments { line: "#" }) }

@@ -1,0 +1,168 @@
+// Reads a script, which has a command on each line. All of it is checked before any of it runs.
+import scan { ParseError, Scanner }
+import ./facts { Fact, Kind }
+import ./radio { Direction, LinkState }
+import ./rules
+import ./syntax { comma_list, eat_keyword, token_start }
+
+pub type Command = change(Change, written: Text) | run(rounds: Int) | show(Selection) | traffic
+
+pub type Change =
+  | add_node(Text)
+  | set_links(List<Direction>, LinkState)
+  | give(node: Text, Fact)
+  | keep(node: Text, Fact)
+  | stop(node: Text, Fact)
+
+// Which beliefs to report, as in `route, offer at mill, barn`.
+pub data Selection { kinds: List<Kind> = [], nodes: List<Text> = [] }
+
+pub fn Selection.has_node(self, name: Str) -> Bool { @nodes.is_empty() or @nodes.has(name) }
+
+// `neighbor` only repeats the script, so it's left out unless it's asked for.
+pub fn Selection.has_kind(self, kind: Kind) -> Bool {
+  if @kinds.is_empty() { kind != rules.neighbor } else { @kinds.has(kind) }
+}
+
+// What the lines so far have set up, so that a misspelled name is caught.
+type Parser {
+  kinds: Map<Text, Kind>,
+  nodes: Set<Text> = Set(),
+  links: Set<Direction> = Set(),
+  kept: Set<(Text, Fact)> = Set(),
+}
+
+pub fn parse(text: Str, kinds: Map<Text, Kind>) -> List<Command> {
+  var parser = Parser { kinds }, commands = List<Command>()
+  for index, line in text.lines() {
+    var input = syntax.scanner(line)
+    if input.skip_to_token() is none { continue }
+    {
+      commands.push(parser.command(edit input))
+      if input.skip_to_token() is not none { fail input.error("expected the end of the line") }
+    } catch e {
+      fail ParseError { ..e, line: index + 1 }
+    }
+  }
+
+  commands
+}
+
+fn Parser.command(edit self, edit input: Scanner) -> Command {
+  start = input.offset()
+  change: Change = match syntax.word(edit input) {
+    "run" => return :run(syntax.count_of_rounds(edit input))
+    "show" => return :show(@selection(edit input))
+    "traffic" => return :traffic
+    "node" => :add_node(@new_or_known_node(edit input))
+    "link" => :set_links(@new_links(edit input), :working)
+    "cut" => :set_links(@known_link(edit input), :cut)
+    "restore" => :set_links(@known_link(edit input), :working)
+    "give" => :give(@known_node(edit input), @fact(edit input))
+    "keep" => @keep(edit input)
+    "stop" => @stop(edit input)
+    else => fail input.error_at(
+      start,
+      "expected node, link, cut, restore, give, keep, stop, run, show or traffic",
+    )
+  }
+
+  :change(change, input.text.cut('#').0.trim())
+}
+
+fn Parser.new_or_known_node(edit self, edit input: Scanner) -> Text {
+  name = syntax.name(edit input, "a node")
+  _ = @nodes.add(name)
+  name
+}
+
+fn Parser.known_node(self, edit input: Scanner) -> Text {
+  start = token_start(edit input)
+  name = syntax.name(edit input, "a node")
+  if not @nodes.has(name) {
+    fail input.error_at(start, "no `link` or `node` above has named `{name}`")
+  }
+
+  name
+}
+
+// Reads `a b c`, which links a with b, and b with c.
+fn Parser.new_links(edit self, edit input: Scanner) -> List<Direction> {
+  var from = @new_or_known_node(edit input), directions = List<Direction>()
+  while directions.is_empty() or input.skip_to_token() is not none {
+    start = token_start(edit input)
+    to = @new_or_known_node(edit input)
+    if to == from {
+      fail input.error_at(start, "a node can't be linked to itself")
+    }
+
+    for direction in both_ways(from, to) {
+      if not @links.add(direction) {
+        fail input.error_at(start, "`{from}` and `{to}` are already linked")
+      }
+
+      directions.push(direction)
+    }
+
+    from = to
+  }
+
+  directions
+}
+
+// Reads `a b` for both directions, or `a > b` for one.
+fn Parser.known_link(self, edit input: Scanner) -> List<Direction> {
+  start = token_start(edit input)
+  from = @known_node(edit input)
+  is_one_way = input.eat_token(">")
+  to = @known_node(edit input)
+  if not @links.has(Direction { from, to }) {
+    fail input.error_at(start, "there's no link between `{from}` and `{to}`")
+  }
+
+  if is_one_way { [Direction { from, to }] } else { both_ways(from, to) }
+}
+
+fn both_ways(a: Str, b: Str) -> List<Direction> {
+  [Direction { from: a, to: b }, Direction { from: b, to: a }]
+}
+
+fn Parser.fact(self, edit input: Scanner) -> Fact {
+  start = token_start(edit input)
+  (kind, values) = syntax.fact(edit input, @kinds, (edit rest) => syntax.value(edit rest))
+  if kind == rules.neighbor {
+    fail input.error_at(start, "only `link` can make a neighbor")
+  }
+
+  Fact { kind, values }
+}
+
+fn Parser.keep(edit self, edit input: Scanner) -> Change {
+  node = @known_node(edit input)
+  fact = @fact(edit input)
+  _ = @kept.add((node, fact))
+  :keep(node, fact)
+}
+
+fn Parser.stop(edit self, edit input: Scanner) -> Change {
+  node = @known_node(edit input)
+  start = token_start(edit input)
+  fact = @fact(edit input)
+  if not @kept.swap_remove((node, fact)) {
+    fail input.error_at(start, "`{fact}` isn't being kept at `{node}`")
+  }
+
+  :stop(node, fact)
+}
+
+fn Parser.selection(self, edit input: Scanner) -> Selection {
+  var selection = Selection {}
+  if input.skip_to_token() is none { return selection }
+  if not eat_keyword(edit input, "at") {
+    selection.kinds = comma_list(edit input, (edit rest) => syntax.kind(edit rest, @kinds))
+    if not eat_keyword(edit input, "at") { return selection }
+  }
+
+  selection.nodes = comma_list(edit input, (edit rest) => @known_node(edit rest))
+  selection
+}

@@ -1,0 +1,53 @@
+import ./facts { Value }
+import ./rule_parser
+
+const up = Kind { name: "up", value_count: 0, lifetime: 1 }
+const load = Kind { name: "load", value_count: 1, lifetime: 2 }
+
+// Reads a line that follows a chain of three nodes.
+fn command(line: Str) -> Command {
+  program = rule_parser.parse("fact up lasts 1  fact load(n) lasts 2")
+  commands = parse("# a chain\n\nlink a b c\n{line}", program.kinds)
+  commands[commands.size - 1]
+}
+
+fn mistake(line: Str) -> Text {
+  _ = command(line) catch e { return "{e.line}:{e.column}: {e.message}" }
+  "none"
+}
+
+fn way(from: Str, to: Str) -> Direction { Direction { from, to } }
+
+test "links are made in chains, and cut in one direction or both" {
+  chain: List<Direction> = [way("a", "b"), way("b", "a"), way("b", "c"), way("c", "b")]
+  expect command("") == :change(:set_links(chain, :working), "link a b c")
+  expect command(" cut b > a # fog") == :change(:set_links([way("b", "a")], :cut), "cut b > a")
+  expect command("restore a b")
+    == :change(:set_links([way("a", "b"), way("b", "a")], :working), "restore a b")
+}
+
+test "facts, rounds and reports" {
+  fact = Fact { kind: load, values: [Value.of_number(-4)] }
+  expect command("give a load(-4)") == :change(:give("a", fact), "give a load(-4)")
+  expect command("keep a load(-4)\nstop a load(-4)") == :change(:stop("a", fact), "stop a load(-4)")
+  expect command("run 12") == :run(12)
+  expect command("show") == :show(Selection {})
+  expect command("show at a") == :show(Selection { nodes: ["a"] })
+  expect command("show up, load at a, c")
+    == :show(Selection { kinds: [up, load], nodes: ["a", "c"] })
+}
+
+test "mistakes say where they are" {
+  expect mistake("climb a").starts_with("4:1: expected node, link, ")
+  expect mistake("cut a c") == "4:5: there's no link between `a` and `c`"
+  expect mistake("cut a d") == "4:7: no `link` or `node` above has named `d`"
+  expect mistake("cut a b c") == "4:9: expected the end of the line"
+  expect mistake("link d") == "4:7: expected a node"
+  expect mistake("link d d") == "4:8: a node can't be linked to itself"
+  expect mistake("link b a") == "4:8: `b` and `a` are already linked"
+  expect mistake("give a load") == "4:8: `load` has 1 value, but here it has 0"
+  expect mistake("give a neighbor(c)") == "4:8: only `link` can make a neighbor"
+  expect mistake("keep b up\nstop a up") == "5:8: `up` isn't being kept at `a`"
+  expect mistake("run 0") == "4:5: expected 1 round or more"
+  expect mistake("show a") == "4:6: no fact named `a` has been declared"
+}
