@@ -1,6 +1,9 @@
 // Helpers that several modules' tests share.
 import ./facts { Fact }
+import ./rule_parser
 import ./rules { Program }
+import ./script
+import ./simulation
 import ./syntax
 
 // Reads facts such as "up, route(mill, 2)".
@@ -11,4 +14,12 @@ pub fn facts_of(text: Str, program: Program) -> List<Fact> {
     (kind, values) = syntax.fact(edit rest, program.kinds, (edit inner) => syntax.value(edit inner))
     Fact { kind, values }
   })
+}
+
+// Returns all that a run prints.
+pub fn output(rules_text: Str, script_text: Str, seed: u64? = none) -> Text {
+  program = rule_parser.parse(rules_text)
+  var printed = ""
+  simulation.run(program, script.parse(script_text, program.kinds), seed, text => printed.add(text))
+  printed
 }

@@ -4,11 +4,20 @@ import io
 import printf
 import scan
 import ./rule_parser
+import ./script
+import ./simulation
+import ./village
 
-// Checks a file of rules for a mesh network.
-data Options { rules: cli.File }
+// Runs a mesh network's rules in rounds, while a script cuts and restores its links.
+data Options {
+  rules: cli.File,   // the facts and rules that every node runs
+  script: cli.File,  // the village, what happens to it, and what to show
+  shuffle: u64?,     // evaluate the nodes in a random order, which changes nothing
+}
 
-Options is cli.Cli { rules as "RULES" }
+Options is cli.Cli {
+  rules as "RULES", script as "SCRIPT", shuffle as "--shuffle SEED"
+}
 
 type Failure = mistake(Text) | read_failed(Text) | write_failed(Text)
 
@@ -28,10 +37,16 @@ fn point_at(file_name: Str, text: Str, mistake: scan.ParseError) -> Text {
 
 fn run(options: Options) {
   program = load(options.rules, text => rule_parser.parse(text))
+  commands = load(options.script, text => script.parse(text, program.kinds))
   io.with_stdout(
-    add => add("{program.rules.size.with_noun("rule", "rules")}, and no mistakes\n")
+    add => simulation.run(program, commands, options.shuffle, text => add(text))
   ) catch e {
-    fail Failure.write_failed("the output is incomplete: {e}")
+    fail match e {
+      village.Stopped(stop) => Failure.mistake(
+        "round {stop.round}, node `{stop.node}`, rule `{stop.failure.rule}`: {stop.failure.message}"
+      )
+      io.Error(reason) => Failure.write_failed("the output is incomplete: {reason}")
+    }
   }
 }
 

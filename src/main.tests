@@ -1,12 +1,45 @@
 // These tests run the real main on a simulated machine.
 import server/scenarios { CommandResult, run_command, write_file }
 
-fn with_tool(scene: fn()) { scenarios.run(main, autostart: false, scene) }
+fn with_tool(scene: fn()) {
+  files: [(Str, [u8])] = [
+    ("rules", "fact n(n) lasts 1\nrule share: if n(N), neighbor(To) send n(6 / N) to To\n"),
+    ("script", "link a b\ngive a n(2)\nrun 2\nshow at b\n"),
+  ]
+  scenarios.run(main, autostart: false, files: files, scene)
+}
 
-test "rules are checked, even with a byte-order mark and CR LF" with scenarios {
+const shown = """
+  Beliefs after round 2
+    node  belief  gone in round  from   route
+    b     n(3)                3  share  a > b
+
+  """
+
+test "a script is run, even with a byte-order mark and CR LF" with scenarios {
   with_tool(() => {
-    write_file("rules", "\u{feff}fact up lasts 1\r\nrule start: then up\r\n")
-    expect run_command("rules") == CommandResult { stdout: "1 rule, and no mistakes\n" }
+    expect run_command("rules script") == CommandResult { stdout: shown }
+    write_file("script", "\u{feff}link a b\r\ngive a n(2)\r\nrun 2\r\nshow at b\r\n")
+    expect run_command("rules script --shuffle 5") == CommandResult { stdout: shown }
+  })
+}
+
+test "a script with a mistake doesn't run at all" with scenarios {
+  with_tool(() => {
+    write_file("script", "show\nrun\n")
+    stderr = "rooftops: script:2:4: expected a whole number\n  run\n     ^\n"
+    expect run_command("rules script") == CommandResult { exit_code: 1, stderr }
+  })
+}
+
+test "a rule that fails stops the run, after what it has printed" with scenarios {
+  with_tool(() => {
+    write_file("script", "link a b\ngive a n(2)\nrun 2\nshow at b\ngive b n(0)\nrun 1\nshow\n")
+    expect run_command("rules script") == CommandResult {
+      exit_code: 1,
+      stdout: "{shown}\nbefore round 3: give b n(0)\n",
+      stderr: "rooftops: round 3, node `b`, rule `share`: 6 / 0 divides by zero\n",
+    }
   })
 }
 
@@ -19,17 +52,17 @@ test "a mistake is shown in its line" with scenarios {
                           ^
 
       """
-    expect run_command("rules") == CommandResult { exit_code: 1, stderr }
+    expect run_command("rules script") == CommandResult { exit_code: 1, stderr }
 
     write_file("rules", "fact up\n")
-    expect run_command("rules")
+    expect run_command("rules script")
       == CommandResult { exit_code: 1, stderr: "rooftops: rules:2:1: expected `lasts`\n" }
   })
 }
 
 test "a file that can't be read" with scenarios {
   with_tool(() => {
-    expect run_command("x")
+    expect run_command("rules x")
       == CommandResult { exit_code: 2, stderr: "rooftops: \"x\": no such file or folder\n" }
   })
 }

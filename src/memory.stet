@@ -5,6 +5,9 @@ import ./trails { Cause, Step }
 
 pub data Belief { last_refresh: Frozen<Step> }
 
+// The first round in which the belief won't be held, unless it's refreshed.
+pub fn Belief.expiry(self) -> i128 { i128(@last_refresh.round) + @last_refresh.fact.kind.lifetime }
+
 pub type Memory {
   pub readonly round: Round,
   pub readonly beliefs: SortedMap<Fact, Belief> = SortedMap.new(),
@@ -52,10 +55,4 @@ pub fn Memory.learn(edit self, fact: Fact, take cause: Cause) {
 
   if @is_fresh(fact) { return }
   _ = @beliefs.put(fact, Belief { last_refresh: Frozen.of(Step(fact, @round, cause)) })
-}
-
-// Counts this round, so it's 1 in the last round in which the fact is held.
-pub fn Memory.rounds_left(self, fact: Fact) -> Int {
-  belief = @beliefs.get(fact) else return 0
-  fact.kind.lifetime - (@round - belief.last_refresh.round)
 }

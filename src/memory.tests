@@ -9,8 +9,8 @@ test "a fact is held for exactly its lifetime" {
   var memory = Memory.new()
   memory.begin_round()
   memory.learn(ping(lifetime), :script)
-  for age in 0..lifetime {
-    expect memory.rounds_left(ping(lifetime)) == lifetime - age
+  for _ in 0..lifetime {
+    expect memory.beliefs.get(ping(lifetime))?.expiry() == 1 + lifetime
     memory.begin_round()
   }
 
@@ -22,7 +22,7 @@ test "the longest lifetime doesn't overflow" {
   memory.begin_round()
   memory.learn(ping(Int.max_value()), :script)
   memory.begin_round()
-  expect memory.rounds_left(ping(Int.max_value())) == Int.max_value() - 1
+  expect memory.beliefs.get(ping(Int.max_value()))?.expiry() == 9_223_372_036_854_775_808
 }
 
 test "a fact is held just when it was refreshed in the last 3 rounds" (refreshes: List<Bool>) {

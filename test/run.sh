@@ -19,10 +19,14 @@ expect_text() {
 }
 
 echo 'fact up lasts 1  rule start: then up' > rules
-expect_exit 0 "$PROGRAM" rules
-expect_text out '1 rule, and no mistakes'
+printf 'node mill\nrun 1\n' > script
+expect_exit 0 "$PROGRAM" rules script
+expect_text out 'mill  up'
 
-expect_exit 2 "$PROGRAM" missing
+expect_exit 1 "$PROGRAM" script rules
+expect_text err 'script:1:1: expected'
+
+expect_exit 2 "$PROGRAM" rules missing
 expect_text err 'no such file or folder'
 
 expect_exit 0 "$PROGRAM" --help

@@ -1,0 +1,62 @@
+// Carries out a script's commands.
+import random
+import ./report
+import ./rules { Program }
+import ./script { Change, Command, Selection }
+import ./village { Village }
+
+// With a seed, the nodes take their turns in a new random order in each round.
+pub fn run<E>(program: Program, commands: [Command], seed: u64?, print: fn(Str) fails E) {
+  var village = Village.new(), shuffler = seed.map(number => random.new(number)), page = Page {}
+  for command in with_a_report(commands) {
+    match command {
+      :change(change, written) => {
+        apply(edit village, change)
+        if village.round > 0 {
+          print(page.event("before round {village.round + 1}: {written}"))
+        }
+      }
+      :run(rounds) => for _ in 0..rounds {
+        var order = List.filled_by(village.roofs.size, at => at)
+        if edit shuffler is some(rng) { rng.shuffle(edit order) }
+        village = village.after_round(program, order)
+      }
+      :show(selection) => print(page.section(report.beliefs(village, selection)))
+      :traffic => print(page.section(report.traffic(village, program)))
+    }
+  }
+}
+
+// A script that asks for nothing gets the beliefs and the traffic at its end.
+fn with_a_report(commands: [Command]) -> List<Command> {
+  var all = copy commands
+  if commands.all(command => command is :change(_, _) | :run(_)) {
+    all.append([:show(Selection {}), :traffic])
+  }
+
+  all
+}
+
+fn apply(edit village: Village, change: Change) {
+  match change {
+    :add_node(name) => village.add_node(name)
+    :set_links(directions, state) => for direction in directions {
+      village.set_link(direction, state)
+    }
+    :give(name, fact) => village.give(name, fact)
+    :keep(name, fact) => village.keep(name, fact)
+    :stop(name, fact) => village.stop(name, fact)
+  }
+}
+
+// Puts a blank line between a section and whatever is next to it.
+type Page { last: Printed = :nothing }
+type Printed = nothing | event | section
+
+fn Page.event(edit self, line: Str) -> Text {
+  if replace(edit @last, :event) == :section { "\n{line}\n" } else { "{line}\n" }
+}
+
+fn Page.section(edit self, text: Str) -> Text {
+  if replace(edit @last, :section) == :nothing { text } else { "\n{text}" }
+}

@@ -1,0 +1,51 @@
+import ./helpers { output }
+
+const relay = """
+  fact uplink lasts 1
+  fact offer(hops) lasts 2
+  rule announce: if uplink, neighbor(N) send offer(1) to N
+  rule relay: if offer(H), neighbor(N), N > me send offer(H + 1) to N
+  rule stray every 4: if uplink send offer(0) to 7
+  """
+
+test "a script that asks for nothing gets the beliefs and the traffic" {
+  expect output(relay, "link a b c\nnode d\nkeep a uplink\nrun 3\ncut a b\nrun 1") == """
+    before round 4: cut a b
+
+    Beliefs after round 4
+      node  belief     gone in round  from      route
+      a     uplink                 5  (script)  a
+      b     offer(1)               5  announce  a > b
+      c     offer(2)               6  relay     a > b > c
+      d     (nothing)
+
+    Messages up to round 4
+      rule      sent  arrived  lost  no link  in the air
+      announce     4        2     2        0           0
+      relay        3        2     0        0           1
+      stray        1        0     0        1           0
+      (all)        8        4     2        1           1
+
+    """
+}
+
+test "`show` chooses facts and nodes, and a change waits for the next round" {
+  expect output(relay, "link a b c\nrun 1\ngive b uplink\nshow neighbor, uplink at b\ncut a > b")
+    == """
+      before round 2: give b uplink
+
+      Beliefs after round 1
+        node  belief       gone in round  from    route
+        b     neighbor(a)              2  (link)  b
+              neighbor(c)              2  (link)  b
+
+      before round 2: cut a > b
+
+      """
+}
+
+test "a long route shows its ends" {
+  printed = output(relay, "link a b c d e f g h i j k l m\nkeep a uplink\nrun 13\nshow at l, m")
+  expect printed.contains("  a > b > c > d > e > f > g > h > i > j > k > l\n")
+  expect printed.contains("  a > b > c > d > e > (3 more) > i > j > k > l > m\n")
+}
