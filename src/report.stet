@@ -3,7 +3,7 @@ import unicode
 import ./radio { Tally }
 import ./rules { Program }
 import ./script { Selection }
-import ./trails { Cause, Step }
+import ./trails { Cause, Reason, Step }
 import ./village { Village }
 
 pub fn beliefs(village: Village, selection: Selection) -> Text {
@@ -45,6 +45,77 @@ fn route(step: Frozen<Step>, holder: Str) -> Text {
   nodes = trails.route(step, holder)
   if nodes.size <= 12 { return nodes.join(" > ") }
   "{nodes.first_items(5).join(" > ")} > ({nodes.size - 10} more) > {nodes.last_items(5).join(" > ")}"
+}
+
+// Lists each step of the trail of each selected belief.
+pub fn explanations(village: Village, selection: Selection) -> Text {
+  var parts = List<Text>()
+  for roof in village.roofs {
+    name = roof.node.name
+    if not selection.has_node(name) { continue }
+    for (fact, belief) in roof.node.memory.beliefs.pairs() {
+      if not selection.has_kind(fact.kind) { continue }
+      heading = "Why {name} believes {fact} after round {village.round}"
+      parts.push("{heading}\n{explanation(belief.last_refresh, name)}")
+    }
+  }
+
+  if parts.is_empty() { "No such belief after round {village.round}\n" } else { parts.join("\n") }
+}
+
+fn explanation(last: Frozen<Step>, holder: Str) -> Text {
+  nodes = trails.route(last, holder)
+  var rows: List<List<Text>> = [["round", "node", "belief", "how"]]
+  for step in trails.steps_to(last) {
+    rows.push(["{step.round}", nodes[step.hops], step.fact.text(), how(step.cause)])
+  }
+
+  indented_table(rows, [:right])
+}
+
+fn how(cause: Cause) -> Text {
+  match cause {
+    :script => "from the script"
+    :link => "from its links"
+    :concluded(reason) => "by {rule_and_others(reason)}"
+    :received(sender, reason) => "from {sender}, by {rule_and_others(reason)}"
+  }
+}
+
+fn rule_and_others(reason: Reason) -> Text {
+  if reason.others.is_empty() { return reason.rule }
+  "{reason.rule} with {reason.others.map(fact => fact.text()).join(", ")}"
+}
+
+// Returns a line for each selected belief that a round took away or brought.
+pub fn changes(before: Village, after: Village, selection: Selection) -> List<Text> {
+  require before.roofs.size == after.roofs.size
+
+  var lines = List<Text>()
+  for at, roof in after.roofs {
+    name = roof.node.name
+    if not selection.has_node(name) { continue }
+    had = before.roofs[at].node.memory.beliefs
+    has = roof.node.memory.beliefs
+    for (fact, _) in had.pairs() {
+      if selection.has_kind(fact.kind) and not has.has(fact) {
+        lines.push("round {after.round}: {name} loses {fact}")
+      }
+    }
+
+    for (fact, belief) in has.pairs() {
+      if not selection.has_kind(fact.kind) or had.has(fact) { continue }
+      way = if belief.last_refresh.hops == 0 {
+        ""
+      } else {
+        " by {route(belief.last_refresh, name)}"
+      }
+
+      lines.push("round {after.round}: {name} gains {fact}{way}")
+    }
+  }
+
+  lines
 }
 
 pub fn traffic(village: Village, program: Program) -> Text {

@@ -5,7 +5,14 @@ import ./radio { Direction, LinkState }
 import ./rules
 import ./syntax { comma_list, eat_keyword, token_start }
 
-pub type Command = change(Change, written: Text) | run(rounds: Int) | show(Selection) | traffic
+pub type Command =
+  | change(Change, written: Text)
+  | run(rounds: Int)
+  | show(Selection)
+  | why(Selection)
+  | watch(Selection)
+  | unwatch
+  | traffic
 
 pub type Change =
   | add_node(Text)
@@ -53,6 +60,9 @@ fn Parser.command(edit self, edit input: Scanner) -> Command {
   change: Change = match syntax.word(edit input) {
     "run" => return :run(syntax.count_of_rounds(edit input))
     "show" => return :show(@selection(edit input))
+    "why" => return :why(@selection(edit input))
+    "watch" => return :watch(@selection(edit input))
+    "unwatch" => return :unwatch
     "traffic" => return :traffic
     "node" => :add_node(@new_or_known_node(edit input))
     "link" => :set_links(@new_links(edit input), :working)
@@ -63,7 +73,7 @@ fn Parser.command(edit self, edit input: Scanner) -> Command {
     "stop" => @stop(edit input)
     else => fail input.error_at(
       start,
-      "expected node, link, cut, restore, give, keep, stop, run, show or traffic",
+      "expected node, link, cut, restore, give, keep, stop, run, show, why, watch, unwatch or traffic",
     )
   }
 

@@ -8,6 +8,7 @@ import ./village { Village }
 // With a seed, the nodes take their turns in a new random order in each round.
 pub fn run<E>(program: Program, commands: [Command], seed: u64?, print: fn(Str) fails E) {
   var village = Village.new(), shuffler = seed.map(number => random.new(number)), page = Page {}
+  var watched: Selection? = none
   for command in with_a_report(commands) {
     match command {
       :change(change, written) => {
@@ -19,9 +20,17 @@ pub fn run<E>(program: Program, commands: [Command], seed: u64?, print: fn(Str) 
       :run(rounds) => for _ in 0..rounds {
         var order = List.filled_by(village.roofs.size, at => at)
         if edit shuffler is some(rng) { rng.shuffle(edit order) }
-        village = village.after_round(program, order)
+        after = village.after_round(program, order)
+        if watched is some(selection) {
+          for line in report.changes(village, after, selection) { print(page.event(line)) }
+        }
+
+        village = after
       }
       :show(selection) => print(page.section(report.beliefs(village, selection)))
+      :why(selection) => print(page.section(report.explanations(village, selection)))
+      :watch(selection) => watched = selection
+      :unwatch => watched = none
       :traffic => print(page.section(report.traffic(village, program)))
     }
   }

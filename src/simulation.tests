@@ -49,3 +49,32 @@ test "a long route shows its ends" {
   expect printed.contains("  a > b > c > d > e > f > g > h > i > j > k > l\n")
   expect printed.contains("  a > b > c > d > e > (3 more) > i > j > k > l > m\n")
 }
+
+test "`why` gives each step, with the round and the node where it happened" {
+  near = "{relay}\nfact near(hops) lasts 1  rule notice: if offer(H) then near(H)"
+  expect output(near, "link a b c\ngive a uplink\nrun 4\nwhy near at c\nwhy uplink") == """
+    Why c believes near(2) after round 4
+      round  node  belief    how
+          1  a     uplink    from the script
+          2  b     offer(1)  from a, by announce with neighbor(b)
+          4  c     offer(2)  from b, by relay with neighbor(c)
+          4  c     near(2)   by notice
+
+    No such belief after round 4
+
+    """
+}
+
+test "`watch` reports what comes and goes, and not what's only refreshed" {
+  steps =
+    "link a b c\nkeep a uplink\nwatch offer\nrun 4\ncut a b\nrun 5\nunwatch\nrestore a b\nrun 5"
+  expect output(relay, steps) == """
+    round 2: b gains offer(1) by a > b
+    round 3: c gains offer(2) by a > b > c
+    before round 5: cut a b
+    round 6: b loses offer(1)
+    round 8: c loses offer(2)
+    before round 10: restore a b
+
+    """
+}
