@@ -56,6 +56,11 @@ fn extend(take partial: Match, condition: Condition, memory: Memory, edit longer
     :holds(pattern) => each_fit(pattern, partial.scope, memory, (belief, scope) => {
       longer.push(Match { scope, premises: partial.premises + [belief.last_refresh] })
     })
+    :holds_new(pattern) => each_fit(pattern, partial.scope, memory, (belief, scope) => {
+      if not memory.was_held_last_round(belief.last_refresh.fact) {
+        longer.push(Match { scope, premises: partial.premises + [belief.last_refresh] })
+      }
+    })
     :lacks(pattern) => {
       var is_held = false
       each_fit(pattern, partial.scope, memory, (_, _) => is_held = true)

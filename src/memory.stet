@@ -11,6 +11,7 @@ pub fn Belief.expiry(self) -> i128 { i128(@last_refresh.round) + @last_refresh.f
 pub type Memory {
   pub readonly round: Round,
   pub readonly beliefs: SortedMap<Fact, Belief> = SortedMap.new(),
+  previous: SortedMap<Fact, Belief> = SortedMap.new(),  // As they were when the last round ended.
 }
   claim @beliefs.is_valid()
 
@@ -36,6 +37,7 @@ pub fn Memory.begin_round(edit self) {
   }
 
   round = @round + 1
+  @previous = @beliefs
   @beliefs.retain((fact, belief) => round - belief.last_refresh.round < fact.kind.lifetime)
   @round = round
 }
@@ -44,6 +46,9 @@ pub fn Memory.begin_round(edit self) {
 pub fn Memory.is_fresh(self, fact: Fact) -> Bool {
   @beliefs.get(fact) is some(belief) and belief.last_refresh.round == @round
 }
+
+// A fact that expires and is learned again in the same round was never missed, so it isn't new.
+pub fn Memory.was_held_last_round(self, fact: Fact) -> Bool { @previous.has(fact) }
 
 // Adds a fact, or starts its lifetime again. Of several causes in one round, the first is kept.
 pub fn Memory.learn(edit self, fact: Fact, take cause: Cause) {

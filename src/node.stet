@@ -6,9 +6,9 @@ import ./radio { Direction, Message }
 import ./rules { Program, Rule, Stage }
 import ./trails { Cause }
 
-pub data Node { name: Text, memory: Memory }
+pub data Node { name: Text, memory: Memory, deferred: List<Arrival> = [] }
 
-// A fact that reaches a node from outside, at the start of a round.
+// A fact that reaches a node at the start of a round.
 pub data Arrival { fact: Fact, cause: Cause }
 
 pub data Turn { node: Node, sent: List<Message> }
@@ -20,10 +20,13 @@ pub data RuleFailed { rule: Text, message: Text }
 pub fn take_turn(program: Program, node: Node, arrivals: [Arrival]) -> Turn {
   var memory = copy node.memory
   memory.begin_round()
-  for arrival in arrivals { memory.learn(arrival.fact, arrival.cause) }
+  for arrival in arrivals + node.deferred { memory.learn(arrival.fact, arrival.cause) }
   for stage in program.stages { run_stage(stage, node.name, edit memory) }
   sent = messages(program, node.name, memory)
-  Turn { node: Node { name: node.name, memory }, sent }
+  Turn {
+    node: Node { name: node.name, memory, deferred: deferred(program, node.name, memory) },
+    sent,
+  }
 }
 
 fn run_stage(stage: Stage, name: Str, edit memory: Memory) {
@@ -59,6 +62,18 @@ fn messages(program: Program, name: Str, memory: Memory) -> List<Message> {
   }
 
   sent
+}
+
+fn deferred(program: Program, name: Str, memory: Memory) -> List<Arrival> {
+  var arrivals = List<Arrival>()
+  for rule in program.rules {
+    if rule.conclusion.destination is not :next_round { continue }
+    for finding in take findings(rule, name, memory) {
+      arrivals.push(Arrival { fact: finding.fact, cause: :deferred(finding.reason) })
+    }
+  }
+
+  arrivals
 }
 
 fn findings(rule: Rule, name: Str, memory: Memory) -> List<matching.Finding> {

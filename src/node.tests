@@ -72,3 +72,14 @@ test "`not` and `pick` wait for all that they read, wherever its rules are writt
     """
   expect beliefs(text, ["cost(5)"]) == ["best(2) cost(2) cost(5)"]
 }
+
+test "`new` matches a fact only if it wasn't held in the round before" {
+  text = "fact a lasts 1  fact b lasts 1  rule notice: if new a then b"
+  expect beliefs(text, ["a", "a", "", "a", "a"]) == ["a b", "a", "", "a b", "a"]
+}
+
+test "`then next` concludes a round later, without a message" {
+  text = "fact n(n) lasts 1  rule count: if n(N), N < 3 then next n(N + 1)"
+  expect beliefs(text, ["n(1)", "", "", ""]) == ["n(1)", "n(2)", "n(3)", ""]
+  expect turns(text, ["n(1)", ""]).all(turn => turn.sent.is_empty())
+}

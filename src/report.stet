@@ -35,7 +35,7 @@ fn source(cause: Cause) -> Text {
   match cause {
     :script => "(script)"
     :link => "(link)"
-    :concluded(reason) | :received(_, reason) => reason.rule
+    :concluded(reason) | :deferred(reason) | :received(_, reason) => reason.rule
   }
 }
 
@@ -78,6 +78,7 @@ fn how(cause: Cause) -> Text {
     :script => "from the script"
     :link => "from its links"
     :concluded(reason) => "by {rule_and_others(reason)}"
+    :deferred(reason) => "from the round before, by {rule_and_others(reason)}"
     :received(sender, reason) => "from {sender}, by {rule_and_others(reason)}"
   }
 }

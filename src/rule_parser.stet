@@ -83,6 +83,10 @@ fn parse_condition(
   edit variables: List<Text>,
 ) -> Condition {
   if eat_keyword(edit input, "not") { return :lacks(parse_absent(edit input, kinds, variables)) }
+  if eat_keyword(edit input, "new") {
+    return :holds_new(parse_pattern(edit input, kinds, edit variables))
+  }
+
   if is_at_fact(input) {
     return :holds(parse_pattern(edit input, kinds, edit variables))
   }
@@ -168,6 +172,7 @@ fn parse_conclusion(edit input: Scanner, kinds: Map<Text, Kind>, variables: [Tex
     fail input.error("expected `then` or `send`")
   }
 
+  is_deferred = not is_sent and eat_keyword(edit input, "next")
   start = token_start(edit input)
   (kind, values) =
     syntax.fact(edit input, kinds, (edit rest) => expressions.parse(edit rest, variables))
@@ -175,6 +180,7 @@ fn parse_conclusion(edit input: Scanner, kinds: Map<Text, Kind>, variables: [Tex
     fail input.error_at(start, "only a script's `link` can make a neighbor")
   }
 
+  if is_deferred { return Conclusion { kind, values, destination: :next_round } }
   if not is_sent { return Conclusion { kind, values, destination: :here } }
 
   expect_keyword(edit input, "to")

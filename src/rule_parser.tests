@@ -54,20 +54,21 @@ test "a variable gets its value from a fact before it's used" {
 
 test "a rule can't count for ever within a round" {
   expect mistake("rule a: if route(V, H) then route(V, H + 1)")
-    == "6: rule `a` does arithmetic on `route`, which depends on this rule in the same round, so it could count for ever"
+    == "6: rule `a` does arithmetic on `route`, which depends on this rule in the same round, so it could count for ever. `then next` would break the loop"
   through_another =
     "fact n(n) lasts 1 rule a: if n(H) then route(me, H * 2) rule b: if route(_, H) then n(H)"
   expect mistake(through_another).starts_with("24: rule `a` does arithmetic on `n`")
 
-  // A message takes a round, so it breaks the loop.
+  // A message or `next` takes a round, so it breaks the loop.
   expect mistake("rule a: if route(V, H) send route(me, H + 1) to V") == "none"
+  expect mistake("rule a: if route(V, H) then next route(V, H + 1)") == "none"
 }
 
 test "a rule can't contradict itself within a round" {
   expect mistake("rule a: if not up then route(me, 1) rule b: if route(_, _) then up")
-    == "6: rule `a` tests `not up`, which depends on this rule in the same round, so it could undo its own reason"
+    == "6: rule `a` tests `not up`, which depends on this rule in the same round, so it could undo its own reason. `then next` would break the loop"
   expect mistake("rule a: if route(_, H) pick lowest H then route(me, H)")
-    == "6: rule `a` picks from `route`, which depends on this rule in the same round, so it could undo its own choice"
+    == "6: rule `a` picks from `route`, which depends on this rule in the same round, so it could undo its own choice. `then next` would break the loop"
   expect mistake("rule a: if route(V, H), not up then route(H, V)") == "none"
 }
 

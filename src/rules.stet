@@ -25,7 +25,11 @@ pub data Rule {
 pub data Pick { preferences: List<Preference>, per: List<Expression> }
 pub data Preference { is_highest: Bool, key: Expression }
 
-pub type Condition = holds(Pattern) | lacks(Pattern) | compare(Expression, Comparison, Expression)
+pub type Condition =
+  | holds(Pattern)
+  | holds_new(Pattern)
+  | lacks(Pattern)
+  | compare(Expression, Comparison, Expression)
 
 pub data Pattern { kind: Kind, slots: List<Slot> }
 
@@ -46,7 +50,7 @@ pub table Comparison | symbol: Str {
 
 pub data Conclusion { kind: Kind, values: List<Expression>, destination: Destination }
 
-pub type Destination = here | neighbor(Expression)
+pub type Destination = here | next_round | neighbor(Expression)
 
 pub fn Comparison.is_true_of(self, left: Value, right: Value) -> Bool {
   match self {
@@ -65,7 +69,7 @@ pub fn Rule.is_due(self, round: Round) -> Bool { (round - 1) % @period == 0 }
 // Returns the pattern of a condition that's met by a fact being there.
 pub fn Condition.premise(self) -> Pattern? {
   match self {
-    :holds(pattern) => pattern
+    :holds(pattern) | :holds_new(pattern) => pattern
     :lacks(_) | :compare(_, _, _) => none
   }
 }

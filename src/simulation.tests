@@ -78,3 +78,14 @@ test "`watch` reports what comes and goes, and not what's only refreshed" {
 
     """
 }
+
+test "a conclusion for the next round is explained, and isn't a hop" {
+  echo = "fact a lasts 1  fact b lasts 1  rule echo: if a then next b"
+  expect output(echo, "node m\ngive m a\nrun 2\nwhy b") == """
+    Why m believes b after round 2
+      round  node  belief  how
+          1  m     a       from the script
+          2  m     b       from the round before, by echo
+
+    """
+}

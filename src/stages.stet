@@ -6,8 +6,8 @@ import ./rules { Rule, Stage }
 // A rule that depends on its own conclusion within a round, in a way that can't be allowed.
 pub data Circular { rule: Text, message: Text }
 
-// Returns the rules that conclude with `then`. Each stage only reads its own conclusions and those
-// of earlier stages.
+// Returns the rules that conclude within the round. Each stage only reads its own conclusions and
+// those of earlier stages.
 pub fn plan(all_rules: [Rule]) -> List<Stage> {
   local = all_rules.filter(rule => rule.conclusion.destination is :here)
   by_kind = local.group_by(rule => copy rule.conclusion.kind.name)
@@ -25,7 +25,7 @@ pub fn plan(all_rules: [Rule]) -> List<Stage> {
 
 fn kinds_read(rule: Rule) -> List<Text> {
   rule.conditions.filter_map(condition => match condition {
-    :holds(pattern) | :lacks(pattern) => some(copy pattern.kind.name)
+    :holds(pattern) | :holds_new(pattern) | :lacks(pattern) => some(copy pattern.kind.name)
     :compare(_, _, _) => none
   })
 }
@@ -54,6 +54,6 @@ fn stage(take members: List<Rule>, kinds: Set<Text>) -> Stage {
 }
 
 fn circular(rule: Rule, action: Str, harm: Str) -> Circular {
-  message = "rule `{rule.name}` {action}, which depends on this rule in the same round, so {harm}"
+  message = "rule `{rule.name}` {action}, which depends on this rule in the same round, so {harm}. `then next` would break the loop"
   Circular { rule: rule.name, message }
 }

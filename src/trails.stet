@@ -12,7 +12,7 @@ pub type Step {
 pub fn Step.new(fact: Fact, round: Round, take cause: Cause) -> Step {
   hops = match cause {
     :script | :link => 0
-    :concluded(reason) => reason.hops()
+    :concluded(reason) | :deferred(reason) => reason.hops()
     :received(_, reason) => reason.hops() + 1
   }
 
@@ -23,6 +23,7 @@ pub type Cause =
   | script
   | link  // Each node is told who its neighbors are.
   | concluded(Reason)
+  | deferred(Reason)  // The node concluded it in the round before, with `then next`.
   | received(sender: Text, Reason)
 
 // A rule, and the facts that it matched. The trail only goes on through `lead`, so that a long run
@@ -34,7 +35,7 @@ pub fn Reason.hops(self) -> Int { @lead?.hops else 0 }
 pub fn Cause.reason(self) -> read Reason? {
   match self {
     :script | :link => none
-    :concluded(reason) | :received(_, reason) => reason
+    :concluded(reason) | :deferred(reason) | :received(_, reason) => reason
   }
 }
 
