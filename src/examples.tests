@@ -1,0 +1,28 @@
+// The files in examples/ do what their comments say.
+import ./helpers { output }
+
+const hops: Str = embed "../examples/hops.rules"
+const beacons: Str = embed "../examples/beacons.rules"
+const storm: Str = embed "../examples/storm.script"
+
+test "after the storm, hop counts chase each other round the loop" {
+  printed = output(hops, storm)
+  expect printed.contains(
+    "round 17: mill gains route(school, church, 5) by school > church > mill > bakery > church > mill\n"
+  )
+  expect printed.contains("round 31: mill loses route(school, church, 8)\n")
+}
+
+test "after the storm, beacons are forgotten until the clinic has an uplink" {
+  expect output(beacons, storm).contains("""
+    before round 9: cut school church
+    round 12: mill loses route(school, church, 2)
+    before round 29: keep clinic uplink
+    round 31: mill gains route(clinic, barn, 2) by clinic > barn > mill
+    """)
+}
+
+test "shuffling the nodes changes nothing" (seed: u64) {
+  rules_text = each(hops, beacons)
+  expect output(rules_text, storm, seed) == output(rules_text, storm)
+}
