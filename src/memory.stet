@@ -42,6 +42,18 @@ pub fn Memory.begin_round(edit self) {
   @round = round
 }
 
+// Says that a fact was either refreshed in this round, or else has only grown older since `before`:
+// it's still there, unchanged, just if its lifetime hasn't ended.
+pub spec fn Memory.is_refreshed_or_aged(self, before: Memory, fact: Fact) -> Bool {
+  if @beliefs.get(fact) is some(belief) and belief.last_refresh.round == @round { return true }
+  if before.beliefs.get(fact) is some(earlier)
+      and @round < earlier.last_refresh.round + fact.kind.lifetime {
+    identical(@beliefs.get(fact), before.beliefs.get(fact))
+  } else {
+    not @beliefs.has(fact)
+  }
+}
+
 // Says whether a fact has been learned or refreshed in this round.
 pub fn Memory.is_fresh(self, fact: Fact) -> Bool {
   @beliefs.get(fact) is some(belief) and belief.last_refresh.round == @round

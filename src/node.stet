@@ -18,6 +18,32 @@ pub data RuleFailed { rule: Text, message: Text }
 
 // Returns the node as it is at the end of the next round, and what it sends in that round.
 pub fn take_turn(program: Program, node: Node, arrivals: [Arrival]) -> Turn {
+  claim if succeeds {
+    result.node.name == node.name and result.node.memory.round == node.memory.round + 1
+  }
+
+  claim if succeeds {
+    every fact: Fact { result.node.memory.is_refreshed_or_aged(node.memory, fact) }
+  }
+
+  claim if succeeds {
+    every arrival in arrivals { result.node.memory.is_fresh(arrival.fact) }
+  }
+
+  claim if succeeds {
+    every message in result.sent { message.direction.from == node.name }
+  }
+
+  // A fact is only refreshed if it arrives, or if there's a rule that can conclude it.
+  claim if succeeds {
+    every fact: Fact {
+      if result.node.memory.is_fresh(fact) {
+        (any arrival in arrivals + node.deferred { arrival.fact == fact })
+          or any stage in program.stages { can_conclude(stage, fact) }
+      }
+    }
+  }
+
   var memory = copy node.memory
   memory.begin_round()
   for arrival in arrivals + node.deferred { memory.learn(arrival.fact, arrival.cause) }
@@ -29,7 +55,20 @@ pub fn take_turn(program: Program, node: Node, arrivals: [Arrival]) -> Turn {
   }
 }
 
+spec fn can_conclude(stage: Stage, fact: Fact) -> Bool {
+  any rule in stage.rules { rule.conclusion.kind == fact.kind }
+}
+
 fn run_stage(stage: Stage, name: Str, edit memory: Memory) {
+  claim memory.round == old memory.round
+  claim every fact: Fact {
+    memory.is_fresh(fact) or identical(memory.beliefs.get(fact), (old memory).beliefs.get(fact))
+  }
+
+  claim every fact: Fact {
+    can_conclude(stage, fact) or identical(memory.beliefs.get(fact), (old memory).beliefs.get(fact))
+  }
+
   // This ends because a loop of rules does no arithmetic, so it can only make so many facts.
   loop {
     size_before = memory.beliefs.size

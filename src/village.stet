@@ -63,14 +63,54 @@ pub fn Village.stop(edit self, name: Str, fact: Fact) {
 // Returns the village a round later. `order` says in which order the roofs take their turns.
 pub fn Village.after_round(self, program: Program, order: [Int]) -> Village {
   require is_order_of(order, @roofs.size)
+  claim if succeeds {
+    result.round == @round + 1 and result.roofs.size == @roofs.size
+  }
 
-  var radio = copy @radio
-  mail = radio.deliver().group_by(message => copy message.direction.to)
-  outcomes = take_turns(program, @roofs, mail, order)
+  // Each node's new state comes from its own roof, and from just those messages for it that were
+  // in the air before this round began.
+  claim if succeeds {
+    every at, roof in @roofs {
+      roof.outcome(program, addressed_to(roof.node.name, over_working_links(@radio))) is :done(turn)
+        and identical(result.roofs[at].node, turn.node)
+    }
+  }
 
-  // The results are gathered by name, so that not even the first failure depends on `order`.
+  // Nothing takes off over a link that isn't working.
+  claim if succeeds {
+    every message in result.radio.in_the_air { @radio.links.get(message.direction) == :working }
+  }
+
+  (radio, mail) = delivery(@radio)
+  @gather(take_turns(program, @roofs, mail, order), radio)
+}
+
+// This goes by name, so that not even the first failure depends on the order of the turns.
+fn Village.gather(self, take outcomes: List<Outcome>, take radio: Radio) -> Village {
+  require outcomes.size == @roofs.size, radio.in_the_air.is_empty()
+  claim if succeeds {
+    result.round == @round + 1 and result.roofs.size == @roofs.size
+  }
+
+  claim if succeeds {
+    every at, outcome in old outcomes {
+      outcome is :done(turn) and identical(result.roofs[at].node, turn.node)
+    }
+  }
+
+  claim if succeeds {
+    every message in result.radio.in_the_air {
+      (old radio).links.get(message.direction) == :working
+    }
+  }
+
   var roofs = List<Roof>()
   for at, outcome in take outcomes {
+    invariant roofs.size == at
+    invariant every done in 0..at {
+      (old outcomes)[done] is :done(turn) and identical(roofs[done].node, turn.node)
+    }
+
     match take outcome {
       :done(turn) => {
         for message in take turn.sent { radio.send(message) }
@@ -82,6 +122,43 @@ pub fn Village.after_round(self, program: Program, order: [Int]) -> Village {
   }
 
   Village { round: @round + 1, roofs, radio }
+}
+
+// Returns the radio with nothing in the air, and each node's messages.
+fn delivery(before: Radio) -> (Radio, Map<Text, List<Message>>) {
+  claim identical(result.0.links, before.links) and result.0.in_the_air.is_empty()
+  claim every name: Text {
+    identical(result.1.get(name) else [], addressed_to(name, over_working_links(before)))
+  }
+
+  var radio = copy before
+  mail = radio.deliver().group_by(message => copy message.direction.to)
+  (radio, mail)
+}
+
+spec fn addressed_to(name: Text, messages: [Message]) -> [Message] {
+  messages.filter(message => message.direction.to == name)
+}
+
+spec fn over_working_links(radio: Radio) -> [Message] {
+  radio.in_the_air.filter(message => radio.links.get(message.direction) == :working)
+}
+
+type Ending = played(Village) | stopped(Stopped)
+
+// In any two orders, a round ends with the same village or the same failure.
+pub fn order_never_matters(
+  village: Village,
+  program: Program,
+  one: [Int],
+  another: [Int],
+) -> ProofOnly<Bool> {
+  require is_order_of(one, village.roofs.size), is_order_of(another, village.roofs.size)
+  claim result
+
+  first = Ending.played(village.after_round(program, one)) catch e { Ending.stopped(e) }
+  second = Ending.played(village.after_round(program, another)) catch e { Ending.stopped(e) }
+  proof_only(identical(first, second))
 }
 
 fn is_order_of(order: [Int], count: Size) -> Bool {
@@ -96,6 +173,12 @@ fn take_turns(
   mail: Map<Text, List<Message>>,
   order: [Int],
 ) -> List<Outcome> {
+  require is_order_of(order, roofs.size)
+  claim result.size == roofs.size
+  claim every at, roof in roofs {
+    identical(result[at], roof.outcome(program, mail.get(roof.node.name) else []))
+  }
+
   var outcomes = List.filled(roofs.size, Outcome.waiting)
   for at in order {
     outcomes[at] = roofs[at].outcome(program, mail.get(roofs[at].node.name) else [])
