@@ -1,0 +1,29 @@
+#!/bin/sh
+# Runs the built program on a town of 400 roofs, and on a belief that's 100,000 hops old.
+set -eu
+
+cat > rules <<'END'
+fact uplink lasts 1
+fact offer(via, hops) lasts 1
+fact route(via, hops) lasts 1
+rule announce: if uplink, neighbor(N) send offer(me, 1) to N
+rule choose: if not uplink, offer(Via, Hops) pick lowest Hops then route(Via, Hops)
+rule relay: if route(Via, Hops), neighbor(N), N != Via send offer(me, Hops + 1) to N
+END
+
+# In a grid of 20 by 20, the far corner is 38 hops away, so it first hears in round 39.
+for i in $(seq 20); do
+  echo link $(seq -f "r${i}_%g" 20)
+  echo link $(seq -f "r%g_$i" 20)
+done > town
+printf 'keep r1_1 uplink\nwatch route at r20_20\nrun 100\n' >> town
+"$PROGRAM" rules town > out
+[ "$(wc -l < out)" -eq 1 ]
+grep -q '^round 39: r20_20 gains route(r19_20, 38) by r1_1 > ' out
+"$PROGRAM" rules town --shuffle 7 | cmp - out
+
+# With no limit on hops, one announcement goes round a triangle for ever.
+printf 'link gate a b c a\ngive gate uplink\nrun 100001\nshow route\nwhy route at a\n' > loop
+"$PROGRAM" rules loop > out
+grep -qF 'gate > a > c > b > a > (99991 more) > b > a > c > b > a' out
+[ "$(grep -c ', by relay with ' out)" -eq 99999 ]
