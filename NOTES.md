@@ -17,3 +17,27 @@
 5. The order in which the nodes are evaluated within a round never matters.
 6. Every message is counted once, against the rule that sent it.
 7. The route that's shown for a belief is the way that it really came.
+
+## Other rules that a user would notice
+- A rule sends the same fact to the same node at most once in a round, however many matches it has.
+  Two rules that send the same fact send two messages.
+- A lost message is never sent again by itself. One that a node addresses to itself has no link.
+- A link that's cut and restored with no round in between loses nothing.
+- A belief's route is that of its latest refresh. If it has several causes in one round, the script
+  comes first, then the message with the fewest hops (by the sender's name if they tie), then a
+  `then next` conclusion, then a `then` one.
+- If two of a rule's facts give its conclusion as many values, the route follows the first. It follows
+  `neighbor` only if the rule matches nothing else.
+- A conclusion doesn't go when its premises do. It lives out its own lifetime, so an earlier `pick`
+  can be held beside a later one, and facts that conclude each other can keep each other alive.
+- Numbers sort before names, and names sort by their ASCII codes. A tie in `pick` goes to the match
+  whose facts sort first.
+- Numbers have 64 bits, and `/` rounds toward zero. Overflow, dividing by zero and arithmetic on a name
+  stop the run with exit code 1, and name the round, the rule and the first such node by name.
+- A name has ASCII letters, digits and `_`, and can't be one of the rule language's words or `at`.
+  Parentheses nest fewer than 200 deep.
+- The whole script is checked before it runs. Naming an unknown node or link, linking a pair twice and
+  stopping a fact that isn't kept are mistakes.
+- A node joins when the script first names it. Changes after the first round are echoed in the output.
+- `neighbor` facts are only reported if they're asked for by name. A new `watch` replaces the last.
+- `show` and `watch` give just the ends of a route of more than 12 nodes. `why` gives all of it.
