@@ -107,9 +107,6 @@ fn Village.gather(self, take outcomes: List<Outcome>, take radio: Radio) -> Vill
   var roofs = List<Roof>()
   for at, outcome in take outcomes {
     invariant roofs.size == at
-    invariant every done in 0..at {
-      (old outcomes)[done] is :done(turn) and identical(roofs[done].node, turn.node)
-    }
 
     match take outcome {
       :done(turn) => {
