@@ -9,8 +9,8 @@ believes, the route by which each belief arrived, and the traffic that each rule
     out/rooftops examples/hops.rules examples/storm.script
     out/rooftops examples/beacons.rules examples/storm.script
 
-The examples put two ideas through the same storm. Counting hops sends a dead route round a loop for
-twenty rounds. Dated beacons forget it in four, with a quarter of the messages.
+The examples put two ideas through the same storm. Counting hops leaves the mill with a dead route
+for over twenty rounds. With dated beacons it's gone in four, for a quarter of the messages.
 
 ## A first try
 Save this as `first.rules`:
@@ -68,7 +68,7 @@ can't be read, and 3 if output was lost. `--shuffle SEED` evaluates the nodes in
 that you can see that it changes nothing.
 
 ## Rules
-Every node runs the same rules. Names are in lower case, variables start with a capital, and `#`
+Every node runs the same rules. Names start with a small letter and variables with a capital, and `#`
 starts a comment. A value is a name or a whole number.
 
 `fact offer(via, hops) lasts 3` declares a kind of fact, above the rules that use it. An offer that's
@@ -122,14 +122,16 @@ Proved, for any rules and any village, of each round that ends without a crash:
   tell it, and the messages that it receives.
 - It receives just the messages that were in the air before the round began, that are addressed to
   it, and whose link is working. No message gets into the air over a link that isn't working.
-- A fact that isn't refreshed stays as it is until its lifetime ends, and is then gone. A fact that
-  arrives is refreshed. Any other is refreshed only if some `then` rule concludes facts of its kind.
+- A fact that isn't refreshed stays as it is until its lifetime ends, and is then gone. A fact that's
+  handed to a node at the start of its turn is refreshed. Any other is refreshed only if `then next`
+  left it for this round, or some `then` rule concludes facts of its kind.
 - For each rule, the messages counted as sent add up to those that arrived, were lost, had no link or
   are in the air.
 
 Only tested:
 - Reading rules and scripts, carrying out a script's commands, and the printed tables.
 - That a rule concludes and sends exactly what it should, and that each round comes to an end.
+- That each message a node sends is passed to the radio, and each one it receives is handed to it as a fact.
 - That the route shown is the one that the belief took. Whole runs of examples/hops.rules are compared
   with a hand-written model, for beliefs, expiry, routes and traffic, while links are cut at random.
 
