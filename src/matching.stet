@@ -13,6 +13,7 @@ pub data Finding { fact: Fact, to: Value?, reason: Reason }
 
 // The same conclusion is only found once, however many matches lead to it.
 pub fn findings(rule: Rule, node: Str, memory: Memory) -> List<Finding> {
+  require not node.is_empty()
   claim if succeeds {
     every finding in result { finding.fact.kind == rule.conclusion.kind }
   }
