@@ -1,13 +1,7 @@
 # Notes
 
 ## Open questions about the spec
-- **A link is cut while a message is on it.** The spec says only that messages cross working links.
-  Here the link has to work both in the round of sending and in the round of arrival.
-- **How much later is "a later round"?** Here it's always the next one.
-- **When does a lifetime end?** Here the round of the last refresh counts as its first round, so a
-  fact that lasts 3 and is refreshed in round 5 is held in rounds 5, 6 and 7.
-- **Does a node know that a link is cut?** Here it doesn't. It knows who its neighbors are, but only
-  finds out about a cut when the facts from that neighbor expire, as on a real roof.
+None.
 
 ## Rules that must always hold
 1. A node reasons only from the facts that it holds.
@@ -19,6 +13,9 @@
 7. The route that's shown for a belief is the way that it really came.
 
 ## Other rules that a user would notice
+- A message arrives in the round after it's sent, and its link has to work in both rounds.
+- The round of a fact's last refresh is the first round of its lifetime.
+- A node isn't told of a cut. It only finds out when the facts from that neighbor expire.
 - A rule sends the same fact to the same node at most once in a round, however many matches it has.
   Two rules that send the same fact send two messages.
 - A lost message is never sent again by itself. One that a node addresses to itself has no link.
