@@ -11,6 +11,9 @@ None.
 5. The order in which the nodes are evaluated within a round never matters.
 6. Every message is counted once, against the rule that sent it.
 7. The route that's shown for a belief is the way that it really came.
+8. A belief that takes a value from a fact that came by radio is never shown as having begun at the
+   node that concluded it.
+9. Which fact's route is followed never changes what a node believes, when it expires, or the traffic.
 
 ## Other rules that a user would notice
 - A message arrives in the round after it's sent, and its link has to work in both rounds.
@@ -23,8 +26,8 @@ None.
 - A belief's route is that of its latest refresh. If it has several causes in one round, the script
   comes first, then the message with the fewest hops (by the sender's name if they tie), then a
   `then next` conclusion, then a `then` one.
-- If two of a rule's facts give its conclusion as many values, the route follows the first. It follows
-  `neighbor` only if the rule matches nothing else.
+- If several matches of a rule lead to the same conclusion, it takes its values, and so its route, from
+  the first of them.
 - A conclusion doesn't go when its premises do. It lives out its own lifetime, so an earlier `pick`
   can be held beside a later one, and facts that conclude each other can keep each other alive.
 - Numbers sort before names, and names sort by their ASCII codes. A tie in `pick` goes to the match

@@ -112,8 +112,24 @@ A script has one command on each line. A change takes effect in the next round t
 `show`, `why` and `watch` can choose facts, nodes or both, as in `show route, offer at mill, barn`. A
 script with no such command ends with `show` and `traffic`.
 
-When a rule matches several facts, its conclusion carries on the route of the one that gives it the
-most values. `why` names the others after "with".
+## Whose route a conclusion carries on
+A matched fact gives the conclusion one value for each different variable that stands alone in it and
+is used in the concluded fact. The address after `to` doesn't count. For each match, the conclusion
+carries on the route of one fact, chosen in this order:
+
+1. A fact that gives at least one value, and whose route has crossed a link, comes before any other.
+2. Then the one that gives the most values.
+3. Then, if they give at least one, the one whose route has the most hops.
+4. Then the first in the rule.
+
+`neighbor` is followed only if the rule matches nothing else, and `why` names the other facts after
+"with". This goes for `then`, `then next` and `send`, and for `show`, `watch` and `why`. So
+`if cost(Via, C), offer(Via, D) then route(Via, C + D)` follows an offer that came by radio, and not
+a cost from the script.
+
+No rule can always know which fact you meant. Where no fact gives a value, the first is followed, so
+write that one first: `if alarm, awake then ring` follows the alarm, and `if awake, alarm then ring`
+doesn't, however far the alarm has come.
 
 ## What's proved, and what's tested
 Proved, for any rules and any village, of each round that ends without a crash:

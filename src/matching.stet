@@ -20,7 +20,7 @@ pub fn findings(rule: Rule, node: Str, memory: Memory) -> List<Finding> {
 
   if not rule.is_due(memory.round) { return [] }
 
-  lead = lead_premise(rule)
+  given = values_given(rule)
   var found = List<Finding>(), seen = Set<(Fact, Value?)>()
   for each in picked(matches(rule, node, memory), rule.pick) {
     conclusion = rule.conclusion
@@ -36,7 +36,7 @@ pub fn findings(rule: Rule, node: Str, memory: Memory) -> List<Finding> {
     }
 
     if seen.add((fact, to)) {
-      found.push(Finding { fact, to, reason: each.reason(rule.name, lead) })
+      found.push(Finding { fact, to, reason: each.reason(rule.name, given) })
     }
   }
 
@@ -134,7 +134,9 @@ fn is_better(keys: [Value], rival: [Value], preferences: [Preference]) -> Bool {
   false
 }
 
-fn Match.reason(self, rule: Str, lead: Int?) -> Reason {
+// `given` says how many values each premise gives the conclusion.
+fn Match.reason(self, rule: Str, given: [Int]) -> Reason {
+  lead = lead_premise(@premises, given)
   var reason = Reason { rule, lead: none }
   for at, premise in @premises {
     if at == lead { reason.lead = premise } else { reason.others.push(premise.fact) }
@@ -143,18 +145,49 @@ fn Match.reason(self, rule: Str, lead: Int?) -> Reason {
   reason
 }
 
-// A conclusion carries on the route of the premise that gives it the most values, and of the first
-// if there's a tie. `neighbor` never travels, so it's the last choice.
-fn lead_premise(rule: Rule) -> Int? {
-  patterns = rule.conditions.filter_map(condition => condition.premise())
-  patterns.find_min_by(
-    pattern => (pattern.kind == rules.neighbor, -shared_values(pattern, rule.conclusion.values))
-  )
+// A conclusion carries on the route of the premise with the highest rank, and of the first if
+// there's a tie.
+fn lead_premise(premises: [Frozen<Step>], given: [Int]) -> Int? {
+  require given.size == premises.size
+
+  if premises.is_empty() { return none }
+  var lead = 0
+  for at in 1..premises.size {
+    if rank(premises[at], given[at]) > rank(premises[lead], given[lead]) { lead = at }
+  }
+
+  lead
 }
 
-fn shared_values(pattern: Pattern, values: [Expression]) -> Int {
-  pattern.slots.count(slot => {
-    (:bind(variable) | :equal(:variable(variable))) = slot else return false
-    values.any(value => value.uses(variable))
-  })
+// Later fields settle the ties of earlier ones.
+data Rank { can_travel: Bool, brings_a_value_by_radio: Bool, values: Int, hops: Int }
+
+Rank is Ordered
+
+// How far a fact has come only counts if the conclusion takes a value from it.
+fn rank(premise: Step, values: Int) -> Rank {
+  hops = if values > 0 { premise.hops } else { 0 }
+  Rank {
+    can_travel: premise.fact.kind != rules.neighbor,
+    brings_a_value_by_radio: hops > 0,
+    values,
+    hops,
+  }
+}
+
+// Returns how many values each of a rule's premises gives its conclusion.
+fn values_given(rule: Rule) -> List<Int> {
+  patterns = rule.conditions.filter_map(condition => condition.premise())
+  patterns.map(pattern => shared_variables(pattern, rule.conclusion.values).size)
+}
+
+// Returns the different variables that stand alone in a pattern and are used in `values`.
+fn shared_variables(pattern: Pattern, values: [Expression]) -> List<Size> {
+  var variables = List<Size>()
+  for slot in pattern.slots {
+    (:bind(variable) | :equal(:variable(variable))) = slot else continue
+    if values.any(value => value.uses(variable)) { _ = variables.push_unique(variable) }
+  }
+
+  variables
 }

@@ -53,7 +53,7 @@ test "a rule with a period runs in round 1, and then once in each period" {
   expect run("rule r every 3: then up", "", round).size == if round is 1 | 4 | 7 { 1 } else { 0 }
 }
 
-test "the trail follows the premise that gives the conclusion the most values" {
+test "of premises that never travelled, the trail follows the one that gives the most values" {
   (body, lead, other) = each(
     ("if one(A), two(A, B) send two(B + 1, A) to A", "two(a, 1)", "one(a)"),
     ("if one(A), two(A, _) then out(A)", "one(a)", "two(a, 1)"),
