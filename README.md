@@ -143,6 +143,8 @@ Proved, for any rules and any village, of each round that ends without a crash:
   left it for this round, or some `then` rule concludes facts of its kind.
 - For each rule, the messages counted as sent add up to those that arrived, were lost, had no link or
   are in the air.
+- If a match has a fact other than `neighbor` that came by radio and is counted as giving a value, the
+  fact that's chosen to be followed came by radio too. It's always one of that match's own facts.
 
 Only tested:
 - Reading rules and scripts, carrying out a script's commands, and the printed tables.
@@ -150,5 +152,7 @@ Only tested:
 - That each message a node sends is passed to the radio, and each one it receives is handed to it as a fact.
 - That the route shown is the one that the belief took. Whole runs of examples/hops.rules are compared
   with a hand-written model, for beliefs, expiry, routes and traffic, while links are cut at random.
+- Counting the values that a fact gives, the rest of the order in which one is chosen, and that `show`,
+  `watch` and `why` print its route. Made-up rules are compared with a model of that order.
 
 A town of 400 nodes takes about 7 seconds for 1,000 rounds of counting hops.

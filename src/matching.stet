@@ -136,10 +136,24 @@ fn is_better(keys: [Value], rival: [Value], preferences: [Preference]) -> Bool {
 
 // `given` says how many values each premise gives the conclusion.
 fn Match.reason(self, rule: Str, given: [Int]) -> Reason {
+  require given.size == @premises.size
+
+  // A conclusion that takes a value from a fact that came by radio never seems to have begun here.
+  claim every at, premise in @premises {
+    if given[at] > 0 and premise.hops > 0 and premise.fact.kind != rules.neighbor {
+      result.hops() > 0
+    }
+  }
+
+  // It never carries on a route that none of its premises took.
+  claim if result.lead is some(followed) {
+    any premise in @premises { identical(premise, followed) }
+  }
+
   lead = lead_premise(@premises, given)
-  var reason = Reason { rule, lead: none }
+  var reason = Reason { rule, lead: lead.map(at => copy @premises[at]) }
   for at, premise in @premises {
-    if at == lead { reason.lead = premise } else { reason.others.push(premise.fact) }
+    if at != lead { reason.others.push(premise.fact) }
   }
 
   reason
@@ -149,6 +163,13 @@ fn Match.reason(self, rule: Str, given: [Int]) -> Reason {
 // there's a tie.
 fn lead_premise(premises: [Frozen<Step>], given: [Int]) -> Int? {
   require given.size == premises.size
+  claim if result is some(chosen) {
+    0 <= chosen < premises.size and every at, premise in premises {
+      rank(premise, given[at]) <= rank(premises[chosen], given[chosen])
+    }
+  } else {
+    premises.is_empty()
+  }
 
   if premises.is_empty() { return none }
   var lead = 0
