@@ -1,7 +1,10 @@
 # Notes
 
 ## Open questions about the spec
-None.
+- **Two matches give the same belief in one round, and only one of them has a fact that came by radio.**
+  The order in README.md chooses within a match, and not between matches. Here the belief takes its
+  values and its route from the first match, so if that one is all local, it's shown as having begun at
+  the node. Should rule 8 make the match that came by radio win?
 
 ## Rules that must always hold
 1. A node reasons only from the facts that it holds.
@@ -26,8 +29,8 @@ None.
 - A belief's route is that of its latest refresh. If it has several causes in one round, the script
   comes first, then the message with the fewest hops (by the sender's name if they tie), then a
   `then next` conclusion, then a `then` one.
-- If several matches of a rule lead to the same conclusion, it takes its values, and so its route, from
-  the first of them.
+- If several matches of a rule lead to the same conclusion, its route comes from the match whose facts
+  sort first.
 - A conclusion doesn't go when its premises do. It lives out its own lifetime, so an earlier `pick`
   can be held beside a later one, and facts that conclude each other can keep each other alive.
 - Numbers sort before names, and names sort by their ASCII codes. A tie in `pick` goes to the match

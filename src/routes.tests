@@ -182,3 +182,25 @@ test "each match of a rule has its own choice of route" {
 
     """
 }
+
+test "where no fact gives a value, the first is followed" {
+  (conditions, way) = each(("alarm, awake", " by school > mill"), ("awake, alarm", ""))
+  rules_text = """
+    fact alarm lasts 1  fact awake lasts 1  fact ring lasts 1
+    rule warn: if me = school send alarm to mill
+    rule wake: if {conditions} then ring
+    """
+  expect output(rules_text, "link school mill\nkeep mill awake\nwatch ring\nrun 2")
+    == "round 2: mill gains ring{way}\n"
+}
+
+test "of several matches with the same conclusion, the first gives the route" {
+  (own, way) = each(("attic", ""), ("tower", " by school > mill"))
+  rules_text = """
+    fact offer(via, mbits) lasts 1  fact speed(mbits) lasts 1
+    rule announce: if me = school send offer(me, 20) to mill
+    rule note: if offer(_, S) then speed(S)
+    """
+  script_text = "link school mill\nrun 1\ngive mill offer({own}, 20)\nwatch speed\nrun 1"
+  expect output(rules_text, script_text).ends_with("round 2: mill gains speed(20){way}\n")
+}
