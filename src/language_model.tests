@@ -344,3 +344,77 @@ test "beliefs, expiry and traffic match the model, which follows no routes" (see
 
   expect without_routes(output(made_up.rules_text(model.rules), script, seed)) == expected
 }
+
+// A row of what `why` prints.
+data Row { round: Int, node: Text, belief: Text, how: Text }
+
+fn rows_of(explanation: Str) -> List<Row> {
+  explanation.lines()[2..].map(line => {
+    [round, node, belief, how] = cells(line) else panic("a row has four cells")
+    Row { round: round.to_int() else panic("it starts with a round"), node, belief, how }
+  })
+}
+
+// Says whether this is what `row` describes, and came from what `earlier` describes.
+fn Model.is_step(self, learning: Learning, row: Row, earlier: Row?) -> Bool {
+  if learning.round != row.round or learning.fact.written() != row.belief { return false }
+  by = learning.by else {
+    how = if learning.fact.kind == :neighbor { "from its links" } else { "from the script" }
+    return earlier is none and row.how == how
+  }
+
+  source = if by.node != row.node {
+    "from {by.node}, "
+  } else if by.round != row.round {
+    "from the round before, "
+  } else {
+    ""
+  }
+
+  lead = earlier else return by.premises.is_empty() and row.how == "{source}by {by.rule}"
+  for at, premise in by.premises {
+    if lead.node != by.node or lead.belief != premise.written() { continue }
+
+    // A loop of rules may use a fact first, and then refresh it.
+    is_latest = lead.round == @held(by.node, by.round).get(premise)
+      or (source == "" and lead.round == @held(by.node, by.round - 1).get(premise))
+    others = (by.premises[..at] + by.premises[at + 1..]).map(other => other.written())
+    with_others = if others.is_empty() { "" } else { " with {others.join(", ")}" }
+    if is_latest and row.how == "{source}by {by.rule}{with_others}" { return true }
+  }
+
+  false
+}
+
+test "each step that `why` gives really happened, and `show` gives the nodes on the way" (
+  seed: u64,
+) {
+  var rng = random.new(seed)
+  var (model, script) = draw_start(edit rng)
+  for _ in 0..rng.between(1, 10) { script += model.draw_round(edit rng) }
+  rules_text = made_up.rules_text(model.rules)
+  for node in places {
+    held = model.held(node, model.round)
+    if shown(held).is_empty() { continue }
+    printed = output(rules_text, "{script}traffic\nshow at {node}\nwhy at {node}")
+    sections = printed.split_text("\n\n").list().last_items(shown(held).size + 1)
+    for at, fact in shown(held) {
+      rows = rows_of(sections[at + 1])
+      last = rows[rows.size - 1]
+      expect (last.round, last.node, last.belief) == (held[fact], node, fact.written())
+      for step, row in rows {
+        expect model.log[row.node].any(each => model.is_step(each, row, rows.get(step - 1)))
+      }
+
+      var route = rows.map(row => copy row.node)
+      route.dedup()
+
+      // A rule that matches no fact leaves no row at its sender.
+      if rows[0].how.words().list() is ["from", sender, "by", _] {
+        route.insert(0, sender.trim_suffix(","))
+      }
+
+      expect sections[0].lines()[at + 2].ends_with("  {route.join(" > ")}")
+    }
+  }
+}
