@@ -27,12 +27,37 @@ pub type Radio {
     is_balanced(tally_in(@tallies, rule), count_of(@in_the_air, rule))
   }
 
+  // So a message that doesn't arrive once it's in the air was on a link, and that link was cut.
+  claim every message in @in_the_air { @links.has(message.direction) }
+
 spec fn is_balanced(tally: Tally, in_the_air: Int) -> Bool {
   tally.sent == tally.arrived + tally.lost + tally.no_link + in_the_air
 }
 
 spec fn count_of(messages: [Message], rule: Text) -> Int {
   messages.count(message => message.reason.rule == rule)
+}
+
+// How many of a rule's messages are for a link in this state, or with none, for no link at all.
+pub spec fn Radio.count_for(self, messages: [Message], rule: Text, state: LinkState?) -> Int {
+  messages.count(message => message.reason.rule == rule and @links.get(message.direction) == state)
+}
+
+pub spec fn Radio.over_working_links(self, messages: [Message]) -> [Message] {
+  messages.filter(message => @links.get(message.direction) == :working)
+}
+
+// Says that this is the radio `before`, once the messages that were `due` have had their chance to
+// arrive and the others have been `sent`.
+pub spec fn Radio.has_counted(self, before: Radio, due: [Message], sent: [Message]) -> Bool {
+  every rule: Text {
+    (was, now) = (before.tally(rule), @tally(rule))
+    now.sent == was.sent + count_of(sent, rule)
+      and now.arrived == was.arrived + before.count_for(due, rule, :working)
+      and now.lost
+        == was.lost + before.count_for(due, rule, :cut) + before.count_for(sent, rule, :cut)
+      and now.no_link == was.no_link + before.count_for(sent, rule, none)
+  }
 }
 
 pub fn Radio.new() -> Radio { Radio {} }
@@ -56,17 +81,8 @@ pub fn Radio.set_link(edit self, direction: Direction, state: LinkState) {
 // Puts a message in the air if its link is working, and otherwise loses it.
 pub fn Radio.send(edit self, take message: Message) {
   claim identical(@links, old @links)
-  claim @in_the_air
-    == if @links.get(old message.direction) == :working {
-      old @in_the_air + [old message]
-    } else {
-      old @in_the_air
-    }
-
-  claim every rule: Text {
-    @tally(rule).sent
-      == (old self).tally(rule).sent + if rule == old message.reason.rule { 1 } else { 0 }
-  }
+  claim identical(@in_the_air, old @in_the_air + @over_working_links([old message]))
+  claim @has_counted(old self, [], [old message])
 
   edit tally = @tallies.get_or_insert(message.reason.rule, Tally {})
   tally.sent += 1
@@ -80,22 +96,21 @@ pub fn Radio.send(edit self, take message: Message) {
 // Empties the air, and returns the messages whose links are still working.
 pub fn Radio.deliver(edit self) -> List<Message> {
   claim identical(@links, old @links) and @in_the_air.is_empty()
-  claim result == (old @in_the_air).filter(message => @links.get(message.direction) == :working)
-  claim every rule: Text { @tally(rule).sent == (old self).tally(rule).sent }
-  claim every rule: Text {
-    @tally(rule).arrived == (old self).tally(rule).arrived + count_of(result, rule)
-  }
+  claim identical(result, @over_working_links(old @in_the_air))
+  claim @has_counted(old self, old @in_the_air, [])
 
   due = replace(edit @in_the_air, [])
   var arrived = List<Message>()
   for at, message in due {
     invariant identical(@links, old @links) and @in_the_air.is_empty()
-    invariant arrived == due[..at].filter(each => @links.get(each.direction) == :working)
+    invariant identical(arrived, (old self).over_working_links(due[..at]))
     invariant every rule: Text {
-      tally_in(@tallies, rule).sent == (old self).tally(rule).sent
-        and tally_in(@tallies, rule).arrived
-          == (old self).tally(rule).arrived + count_of(arrived, rule)
-        and is_balanced(tally_in(@tallies, rule), count_of(due, rule) - count_of(due[..at], rule))
+      (was, now) = ((old self).tally(rule), tally_in(@tallies, rule))
+      now.sent == was.sent
+        and now.no_link == was.no_link
+        and now.arrived == was.arrived + (old self).count_for(due[..at], rule, :working)
+        and now.lost == was.lost + (old self).count_for(due[..at], rule, :cut)
+        and is_balanced(now, count_of(due, rule) - count_of(due[..at], rule))
     }
 
     edit tally = @tallies.get_or_insert(message.reason.rule, Tally {})
