@@ -39,7 +39,7 @@ spec fn count_of(messages: [Message], rule: Text) -> Int {
 }
 
 // How many of a rule's messages are for a link in this state, or with none, for no link at all.
-pub spec fn Radio.count_for(self, messages: [Message], rule: Text, state: LinkState?) -> Int {
+spec fn Radio.count_for(self, messages: [Message], rule: Text, state: LinkState?) -> Int {
   messages.count(message => message.reason.rule == rule and @links.get(message.direction) == state)
 }
 
@@ -58,6 +58,18 @@ pub spec fn Radio.has_counted(self, before: Radio, due: [Message], sent: [Messag
         == was.lost + before.count_for(due, rule, :cut) + before.count_for(sent, rule, :cut)
       and now.no_link == was.no_link + before.count_for(sent, rule, none)
   }
+}
+
+// Says that this is the radio `before` at the end of a round in which these messages were sent.
+pub spec fn Radio.is_after(self, before: Radio, sent: [Message]) -> Bool {
+  identical(@links, before.links)
+    and identical(@in_the_air, before.over_working_links(sent))
+    and @has_counted(before, before.in_the_air, sent)
+}
+
+// The messages that a node is going to receive at the start of the next round.
+pub spec fn Radio.inbox(self, name: Text) -> [Message] {
+  @over_working_links(@in_the_air).filter(message => message.direction.to == name)
 }
 
 pub fn Radio.new() -> Radio { Radio {} }
@@ -79,7 +91,7 @@ pub fn Radio.set_link(edit self, direction: Direction, state: LinkState) {
 }
 
 // Puts a message in the air if its link is working, and otherwise loses it.
-pub fn Radio.send(edit self, take message: Message) {
+fn Radio.send(edit self, take message: Message) {
   claim identical(@links, old @links)
   claim identical(@in_the_air, old @in_the_air + @over_working_links([old message]))
   claim @has_counted(old self, [], [old message])
@@ -90,6 +102,20 @@ pub fn Radio.send(edit self, take message: Message) {
     some(:working) => @in_the_air.push(message)
     some(:cut) => tally.lost += 1
     none => tally.no_link += 1
+  }
+}
+
+pub fn Radio.send_all(edit self, take messages: List<Message>) {
+  claim identical(@links, old @links)
+  claim identical(@in_the_air, old @in_the_air + @over_working_links(old messages))
+  claim @has_counted(old self, [], old messages)
+
+  for at, message in take messages {
+    invariant identical(@links, old @links)
+    invariant identical(@in_the_air, old @in_the_air + @over_working_links((old messages)[..at]))
+    invariant @has_counted(old self, [], (old messages)[..at])
+
+    @send(message)
   }
 }
 

@@ -10,9 +10,16 @@ pub data Roof { node: Node, every_round: List<Arrival> = [], once: List<Arrival>
 
 pub type Village {
   pub readonly round: Round = 0,
-  pub readonly roofs: List<Roof> = [],  // These are in the order of their names.
+  pub readonly roofs: List<Roof> = [],
   pub readonly radio: Radio = Radio.new(),
 }
+  // The roofs are in the order of their names, so a message's address fits only one.
+  claim every later in 0..@roofs.size {
+    every earlier in 0..later { @roofs[earlier].node.name < @roofs[later].node.name }
+  }
+
+  // Each node counts lifetimes by the village's rounds, even if it joined late.
+  claim every roof in @roofs { roof.node.memory.round == @round }
 
 // A rule failed at a node, so the round has no result.
 pub data Stopped { round: Round, node: Text, failure: RuleFailed }
@@ -67,11 +74,17 @@ pub fn Village.after_round(self, program: Program, order: [Int]) -> Village {
     result.round == @round + 1 and result.roofs.size == @roofs.size
   }
 
+  claim if succeeds {
+    any outcomes: List<Outcome> {
+      @has_outcomes(program, outcomes) and result.is_after(self, outcomes)
+    }
+  }
+
   // Each node's new state comes from its own roof, and from just those messages for it that were
   // in the air before this round began.
   claim if succeeds {
     every at, roof in @roofs {
-      roof.outcome(program, addressed_to(roof.node.name, over_working_links(@radio))) is :done(turn)
+      roof.outcome(program, @radio.inbox(roof.node.name)) is :done(turn)
         and identical(result.roofs[at].node, turn.node)
     }
   }
@@ -87,30 +100,25 @@ pub fn Village.after_round(self, program: Program, order: [Int]) -> Village {
 
 // This goes by name, so that not even the first failure depends on the order of the turns.
 fn Village.gather(self, take outcomes: List<Outcome>, take radio: Radio) -> Village {
-  require outcomes.size == @roofs.size, radio.in_the_air.is_empty()
-  claim if succeeds {
-    result.round == @round + 1 and result.roofs.size == @roofs.size
-  }
-
-  claim if succeeds {
-    every at, outcome in old outcomes {
-      outcome is :done(turn) and identical(result.roofs[at].node, turn.node)
+  require outcomes.size == @roofs.size
+  proved require radio.is_after(@radio, [])
+  proved require every at, outcome in outcomes {
+    if outcome is :done(turn) {
+      turn.node.name == @roofs[at].node.name and turn.node.memory.round == @round + 1
     }
   }
 
-  claim if succeeds {
-    every message in result.radio.in_the_air {
-      (old radio).links.get(message.direction) == :working
-    }
-  }
+  claim if succeeds { result.is_after(self, old outcomes) }
 
   var roofs = List<Roof>()
   for at, outcome in take outcomes {
     invariant roofs.size == at
+    invariant every done in 0..at { roofs[done].is_after(@roofs[done], (old outcomes)[done]) }
+    invariant radio.is_after(@radio, sent_in((old outcomes)[..at]))
 
     match take outcome {
       :done(turn) => {
-        for message in take turn.sent { radio.send(message) }
+        radio.send_all(take turn.sent)
         roofs.push(Roof { node: take turn.node, every_round: @roofs[at].every_round })
       }
       :failed(failure) => fail Stopped { round: @round + 1, node: @roofs[at].node.name, failure }
@@ -123,22 +131,38 @@ fn Village.gather(self, take outcomes: List<Outcome>, take radio: Radio) -> Vill
 
 // Returns the radio with nothing in the air, and each node's messages.
 fn delivery(before: Radio) -> (Radio, Map<Text, List<Message>>) {
-  claim identical(result.0.links, before.links) and result.0.in_the_air.is_empty()
-  claim every name: Text {
-    identical(result.1.get(name) else [], addressed_to(name, over_working_links(before)))
-  }
+  claim result.0.is_after(before, [])
+  claim every name: Text { identical(result.1.get(name) else [], before.inbox(name)) }
 
   var radio = copy before
   mail = radio.deliver().group_by(message => copy message.direction.to)
   (radio, mail)
 }
 
-spec fn addressed_to(name: Text, messages: [Message]) -> [Message] {
-  messages.filter(message => message.direction.to == name)
+spec fn Village.has_outcomes(self, program: Program, outcomes: [Outcome]) -> Bool {
+  outcomes.size == @roofs.size and every at, roof in @roofs {
+    identical(outcomes[at], roof.outcome(program, @radio.inbox(roof.node.name)))
+  }
 }
 
-spec fn over_working_links(radio: Radio) -> [Message] {
-  radio.in_the_air.filter(message => radio.links.get(message.direction) == :working)
+// Says that this is the village `before` a round later, if its nodes' turns had these outcomes.
+spec fn Village.is_after(self, before: Village, outcomes: [Outcome]) -> Bool {
+  @round == before.round + 1
+    and @roofs.size == before.roofs.size == outcomes.size
+    and (every at, roof in @roofs { roof.is_after(before.roofs[at], outcomes[at]) })
+    and @radio.is_after(before.radio, sent_in(outcomes))
+}
+
+// What's kept stays, and what was given isn't told again.
+spec fn Roof.is_after(self, before: Roof, outcome: Outcome) -> Bool {
+  outcome is :done(turn)
+    and identical(@node, turn.node)
+    and identical(@every_round, before.every_round)
+    and @once.is_empty()
+}
+
+spec fn sent_in(outcomes: [Outcome]) -> [Message] {
+  outcomes.flat_map(outcome => if outcome is :done(turn) { turn.sent } else { [] })
 }
 
 type Ending = played(Village) | stopped(Stopped)
@@ -185,10 +209,27 @@ fn take_turns(
 }
 
 fn Roof.outcome(self, program: Program, inbox: [Message]) -> Outcome {
-  // A belief keeps its first cause, so of several copies it keeps the one with the shortest route.
+  claim if take_turn(program, @node, @arrivals(inbox)) returns turn {
+    identical(result, :done(turn))
+  }
+
+  claim if take_turn(program, @node, @arrivals(inbox)) fails failure { result == :failed(failure) }
+
+  :done(take_turn(program, @node, @arrivals(inbox)) catch e { return :failed(e) })
+}
+
+// Returns all that the node is handed at the start of a round. A belief keeps its first cause, so
+// the script comes first, and then the copy with the shortest route.
+fn Roof.arrivals(self, inbox: [Message]) -> List<Arrival> {
+  claim is_permutation(result, @every_round + @once + inbox.map(message => arrival_of(message)))
+
   received = inbox.sorted_by(message => message.reason.hops()).map(message => {
     Arrival { fact: message.fact, cause: :received(message.direction.from, message.reason) }
   })
 
-  :done(take_turn(program, @node, @every_round + @once + received) catch e { return :failed(e) })
+  @every_round + @once + received
+}
+
+spec fn arrival_of(message: Message) -> Arrival {
+  Arrival { fact: message.fact, cause: :received(message.direction.from, message.reason) }
 }
