@@ -80,14 +80,18 @@ fn tally_in(tallies: Map<Text, Tally>, rule: Text) -> Tally { tallies.get(rule) 
 
 // Adds one direction of a link, or cuts or restores it.
 pub fn Radio.set_link(edit self, direction: Direction, state: LinkState) {
-  claim @links.get(direction) == state
-  claim every other: Direction {
-    other == direction or @links.get(other) == (old @links).get(other)
-  }
-
-  claim identical(self, Radio { ..old self, links: @links })
+  claim @has_set(old self, direction, state)
 
   @links[direction] = state
+}
+
+pub spec fn Radio.has_set(self, before: Radio, direction: Direction, state: LinkState) -> Bool {
+  @links.get(direction) == state
+    and (every other: Direction {
+      other == direction or @links.get(other) == before.links.get(other)
+    })
+    and identical(@in_the_air, before.in_the_air)
+    and identical(@tallies, before.tallies)
 }
 
 // Puts a message in the air if its link is working, and otherwise loses it.

@@ -27,21 +27,66 @@ pub data Stopped { round: Round, node: Text, failure: RuleFailed }
 pub fn Village.new() -> Village { Village {} }
 
 pub fn Village.find(self, name: Str) -> Size? {
+  claim if result is some(at) {
+    at < @roofs.size and @roofs[at].node.name == name
+  } else {
+    every roof in @roofs { roof.node.name != name }
+  }
+
   at = @roofs.partition_point(roof => roof.node.name < name)
   if @roofs.get(at) is some(roof) and roof.node.name == name { at } else { none }
 }
 
+// The roof with this name, or the empty one that it would get if it joined now.
+spec fn Village.roof(self, name: Text) -> Roof {
+  if @roofs.find_where(roof => roof.node.name == name) is some(at) { return @roofs[at] }
+  Roof { node: Node { name, memory: Memory.new(@round) } }
+}
+
+// Says that this is the village `before`, with just the roof of this name changed to `roof`.
+spec fn Village.has_changed(self, before: Village, name: Text, roof: Roof) -> Bool {
+  @round == before.round and @find(name) is not none and every other: Text {
+    identical(@roof(other), if other == name { roof } else { before.roof(other) })
+  }
+}
+
+spec fn Roof.keeping(self, arrival: Arrival) -> Roof {
+  if @every_round.has(arrival) {
+    self
+  } else {
+    Roof { ..self, every_round: @every_round + [arrival] }
+  }
+}
+
 fn Village.find_or_add(edit self, name: Str) -> Size {
+  claim @find(name) == result
+  claim @round == old @round and identical(@radio, old @radio)
+  claim every other: Text { identical(@roof(other), (old self).roof(other)) }
+
   if @find(name) is some(at) { return at }
   at = @roofs.partition_point(roof => roof.node.name < name)
   @roofs.insert(at, Roof { node: Node { name, memory: Memory.new(@round) } })
   at
 }
 
-pub fn Village.add_node(edit self, name: Str) { _ = @find_or_add(name) }
+pub fn Village.add_node(edit self, name: Str) {
+  claim @has_changed(old self, name, (old self).roof(name)) and identical(@radio, old @radio)
+
+  _ = @find_or_add(name)
+}
 
 // Adds one direction of a link, or cuts or restores it.
 pub fn Village.set_link(edit self, direction: Direction, state: LinkState) {
+  // The node is told who's at the other end, but never whether the link is working.
+  spec link = Arrival {
+    fact: Fact { kind: rules.neighbor, values: [Value.of_name(direction.to)] },
+    cause: :link,
+  }
+
+  claim @has_changed(old self, direction.from, (old self).roof(direction.from).keeping(link))
+  claim @find(direction.to) is not none
+  claim @radio.has_set(old @radio, direction, state)
+
   @radio.set_link(direction, state)
   fact = Fact { kind: rules.neighbor, values: [Value.of_name(direction.to)] }
   @add_node(direction.to)
@@ -51,18 +96,38 @@ pub fn Village.set_link(edit self, direction: Direction, state: LinkState) {
 
 // Tells a node a fact in the next round.
 pub fn Village.give(edit self, name: Str, fact: Fact) {
+  spec was = (old self).roof(name)
+  claim @has_changed(old self, name, Roof {
+    ..was,
+    once: was.once + [Arrival { fact, cause: :script }],
+  })
+
+  claim identical(@radio, old @radio)
+
   at = @find_or_add(name)
   @roofs[at].once.push(Arrival { fact, cause: :script })
 }
 
 // Tells a node a fact in every round from the next one on.
 pub fn Village.keep(edit self, name: Str, fact: Fact) {
+  claim @has_changed(old self, name, (old self).roof(name)
+    .keeping(Arrival { fact, cause: :script }))
+  claim identical(@radio, old @radio)
+
   at = @find_or_add(name)
   _ = @roofs[at].every_round.push_unique(Arrival { fact, cause: :script })
 }
 
 // Stops refreshing a fact. The node still holds it until its lifetime ends.
 pub fn Village.stop(edit self, name: Str, fact: Fact) {
+  spec was = (old self).roof(name)
+  claim @has_changed(old self, name, Roof {
+    ..was,
+    every_round: was.every_round.filter(arrival => arrival.fact != fact),
+  })
+
+  claim identical(@radio, old @radio)
+
   at = @find_or_add(name)
   @roofs[at].every_round.retain(arrival => arrival.fact != fact)
 }
