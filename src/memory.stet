@@ -15,6 +15,10 @@ pub type Memory {
 }
   claim @beliefs.is_valid()
 
+  claim every fact: Fact {
+    if @beliefs.get(fact) is some(belief) { belief.last_refresh.fact == fact }
+  }
+
   // No fact is ever held after its lifetime has ended.
   claim every fact: Fact {
     if @beliefs.get(fact) is some(belief) {

@@ -1,5 +1,8 @@
 // The tables that a script asks for.
 import unicode
+import ./facts { Fact }
+import ./memory { Belief }
+import ./node { Node }
 import ./radio { Tally }
 import ./rules { Program }
 import ./script { Selection }
@@ -9,26 +12,49 @@ import ./village { Village }
 pub fn beliefs(village: Village, selection: Selection) -> Text {
   var rows: List<List<Text>> = [["node", "belief", "gone in round", "from", "route"]]
   for roof in village.roofs {
-    name = roof.node.name
-    if not selection.has_node(name) { continue }
-
-    var label = copy name
-    for (fact, belief) in roof.node.memory.beliefs.pairs() {
-      if not selection.has_kind(fact.kind) { continue }
-      step = belief.last_refresh
-      rows.push([
-        replace(edit label, ""),
-        fact.text(),
-        "{belief.expiry()}",
-        source(step.cause),
-        route(step, name),
-      ])
-    }
-
-    if not label.is_empty() { rows.push([label, "(nothing)"]) }
+    if selection.has_node(roof.node.name) { rows.append(belief_rows(roof.node, selection)) }
   }
 
   "Beliefs after round {village.round}\n{indented_table(rows, [:left, :left, :right])}"
+}
+
+fn belief_rows(node: Node, selection: Selection) -> List<List<Text>> {
+  spec shown = node.memory.beliefs.entries().filter(entry => selection.has_kind(entry.key.kind))
+  claim result.size == max(shown.size, 1)
+    and every at, entry in shown { is_row_for(result[at], entry.key, entry.value, node.name) }
+
+  var rows = List<List<Text>>()
+  for at, entry in node.memory.beliefs.iter() {
+    spec all = node.memory.beliefs.entries()
+    spec done = all[..at].filter(each => selection.has_kind(each.key.kind))
+
+    invariant at <= all.size and identical(_rest.remaining(), all[at..])
+    invariant rows.size == done.size
+    invariant every row, each in done { is_row_for(rows[row], each.key, each.value, node.name) }
+
+    if selection.has_kind(entry.key.kind) {
+      rows.push(belief_row(entry.key, entry.value, node.name))
+    }
+  }
+
+  if rows.is_empty() { return [[node.name, "(nothing)"]] }
+  rows[0][0] = node.name
+  rows
+}
+
+// The first cell is for the node's name, which only its first row has.
+fn belief_row(fact: Fact, belief: Belief, holder: Str) -> List<Text> {
+  claim is_row_for(result, fact, belief, holder)
+
+  step = belief.last_refresh
+  ["", fact.text(), "{belief.expiry()}", source(step.cause), route(step, holder)]
+}
+
+spec fn is_row_for(row: [Text], fact: Fact, belief: Belief, holder: Text) -> Bool {
+  row is [_, written, gone_in_round, _, way]
+    and written == fact.text()
+    and gone_in_round == signed_decimal(belief.expiry())
+    and way == route(belief.last_refresh, holder)
 }
 
 fn source(cause: Cause) -> Text {

@@ -154,6 +154,19 @@ pub fn Village.after_round(self, program: Program, order: [Int]) -> Village {
     }
   }
 
+  // Unless it's refreshed, a belief goes in just the round that `show` gives for it.
+  claim if succeeds {
+    every at, roof in @roofs {
+      every fact: Fact {
+        after = result.roofs[at].node.memory
+        if roof.node.memory.beliefs.get(fact) is some(belief) and not after.is_fresh(fact) {
+          after.beliefs.get(fact)?.expiry()
+            == if result.round < belief.expiry() { some(belief.expiry()) } else { none }
+        }
+      }
+    }
+  }
+
   // Nothing takes off over a link that isn't working.
   claim if succeeds {
     every message in result.radio.in_the_air { @radio.links.get(message.direction) == :working }
