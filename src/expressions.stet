@@ -1,6 +1,7 @@
 // The values that a rule works out, such as `Hops + 1`.
 import scan { Scanner }
 import ./facts { Round, Value }
+import ./meaning
 import ./syntax
 
 pub type Expression =
@@ -26,6 +27,9 @@ pub data Scope { me: Value, now: Round, variables: List<Value> = [] }
 pub data BadArithmetic { message: Text }
 
 pub fn Expression.value(self, scope: Scope) -> Value {
+  spec meant = meaning.value_of(self, meaning.bindings(scope))
+  claim if succeeds { meant == result } else { meant is none }
+
   match self {
     :constant(value) => value
     :variable(position) => scope.variables[position]
@@ -33,7 +37,9 @@ pub fn Expression.value(self, scope: Scope) -> Value {
     :now => Value.of_number(scope.now)
     :arithmetic(first, operations) => {
       var total = first.value(scope)
-      for operation in operations {
+      for at, operation in operations {
+        invariant meaning.total_from(total, operations, at, meaning.bindings(scope)) == meant
+
         total = operation.operator.apply(total, operation.operand.value(scope))
       }
 
@@ -52,6 +58,9 @@ pub fn Expression.uses(self, variable: Size) -> Bool {
 }
 
 fn Operator.apply(self, left: Value, right: Value) -> Value {
+  spec meant = meaning.answer_of(left, self, right)
+  claim if succeeds { meant == result } else { meant is none }
+
   (some(a), some(b)) = (left.as_number(), right.as_number())
     else fail BadArithmetic { message: "{left} {@symbol} {right} does arithmetic on a name" }
 
