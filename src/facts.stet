@@ -40,6 +40,12 @@ pub data Fact { kind: Kind, values: List<Value> = [] }
 
 Fact is Ordered
 
+pub fn Fact.starts_with(self, start: Fact) -> Bool {
+  claim result == (@kind == start.kind and start.values.is_prefix_of(@values))
+
+  @kind == start.kind and @values.first_items(start.values.size) == start.values
+}
+
 pub Fact is Shown {
   fn text(self) -> Text {
     if @values.is_empty() { return @kind.name }

@@ -1,12 +1,23 @@
 // Finds what one rule concludes from one node's memory.
 import ./expressions { Expression, Scope }
 import ./facts { Fact, Value }
-import ./memory { Belief, Memory }
+import ./meaning { Way, bindings }
+import ./memory { Memory }
 import ./rules { Condition, Pattern, Pick, Preference, Rule }
 import ./trails { Reason, Step }
 
 // One way in which a rule's conditions hold. It has a premise for each fact that they matched.
 type Match { scope: Scope, premises: List<Frozen<Step>> }
+
+spec fn Match.way(self) -> Way {
+  Way { known: bindings(@scope), premises: @premises.map(premise => premise.fact) }
+}
+
+spec fn ways_of(found: [Match]) -> [Way] { found.map(each => each.way()) }
+
+spec fn Match.is_from(self, memory: Memory) -> Bool {
+  every premise in @premises { memory.has_step(premise) }
+}
 
 // `to` is none unless the rule sends its conclusion.
 pub data Finding { fact: Fact, to: Value?, reason: Reason }
@@ -44,11 +55,32 @@ pub fn findings(rule: Rule, node: Str, memory: Memory) -> List<Finding> {
 }
 
 fn matches(rule: Rule, node: Str, memory: Memory) -> List<Match> {
+  require not node.is_empty()
+  claim if succeeds {
+    ways_of(result) == meaning.ways(rule.conditions, Value.of_name(node), memory.outlook())
+  }
+
+  claim if succeeds {
+    every each in result { each.is_from(memory) }
+  }
+
   scope = Scope { me: Value.of_name(node), now: memory.round }
   var so_far: List<Match> = [Match { scope, premises: [] }]
-  for condition in rule.conditions {
+  for at, condition in rule.conditions {
+    invariant ways_of(so_far)
+      == meaning.ways(rule.conditions[..at], Value.of_name(node), memory.outlook())
+    invariant every each in so_far { each.is_from(memory) }
+
+    spec shorter = so_far
     var longer = List<Match>()
-    for each in take so_far { extend(each, condition, memory, edit longer) }
+    for done, each in take so_far {
+      invariant ways_of(longer)
+        == ways_of(shorter)[..done].flat_map(way => way.meeting(condition, memory.outlook()))
+      invariant every other in longer { other.is_from(memory) }
+
+      extend(each, condition, memory, edit longer)
+    }
+
     so_far = longer
   }
 
@@ -57,19 +89,21 @@ fn matches(rule: Rule, node: Str, memory: Memory) -> List<Match> {
 
 // Adds to `longer` each way in which a match can go on to meet one more condition.
 fn extend(take partial: Match, condition: Condition, memory: Memory, edit longer: List<Match>) {
+  proved require partial.is_from(memory), every each in longer { each.is_from(memory) }
+  claim if succeeds {
+    ways_of(longer)
+      == ways_of(old longer) + (old partial).way().meeting(condition, memory.outlook())
+  }
+
+  claim every each in longer { each.is_from(memory) }
+
   match condition {
-    :holds(pattern) => each_fit(pattern, partial.scope, memory, (belief, scope) => {
-      longer.push(Match { scope, premises: partial.premises + [belief.last_refresh] })
-    })
-    :holds_new(pattern) => each_fit(pattern, partial.scope, memory, (belief, scope) => {
-      if not memory.was_held_last_round(belief.last_refresh.fact) {
-        longer.push(Match { scope, premises: partial.premises + [belief.last_refresh] })
-      }
-    })
+    :holds(pattern) => add_fits(partial, pattern, memory, edit longer, has_to_be_new: false)
+    :holds_new(pattern) => add_fits(partial, pattern, memory, edit longer, has_to_be_new: true)
     :lacks(pattern) => {
-      var is_held = false
-      each_fit(pattern, partial.scope, memory, (_, _) => is_held = true)
-      if not is_held { longer.push(partial) }
+      var objections = List<Match>()
+      add_fits(partial, pattern, memory, edit objections, has_to_be_new: false)
+      if objections.is_empty() { longer.push(partial) }
     }
     :compare(left, comparison, right) => {
       if comparison.is_true_of(left.value(partial.scope), right.value(partial.scope)) {
@@ -79,25 +113,89 @@ fn extend(take partial: Match, condition: Condition, memory: Memory, edit longer
   }
 }
 
-// Visits each belief that fits a pattern, in order, with the scope that has its variables added.
-fn each_fit(pattern: Pattern, scope: Scope, memory: Memory, visit: fn(Belief, Scope)) {
-  // Beliefs are sorted, so those that start with the values that are known already lie together.
+// Adds to `longer` a match for each belief that fits a pattern, in order.
+fn add_fits(
+  partial: Match,
+  pattern: Pattern,
+  memory: Memory,
+  edit longer: List<Match>,
+  has_to_be_new: Bool,
+) {
+  spec held = memory.outlook().held
+  spec left_out = if has_to_be_new { memory.outlook().held_before } else { [] }
+  proved require partial.is_from(memory), every each in longer { each.is_from(memory) }
+  claim if succeeds {
+    ways_of(longer) == ways_of(old longer) + partial.way().with_each(pattern, held, left_out)
+  }
+
+  claim every each in longer { each.is_from(memory) }
+
+  start = known_start(pattern, partial.scope)
+  candidates = memory.starting_with(start)
+  spec fitting = candidates.map(step => step.fact)
+  prove partial.way().with_each(pattern, held, left_out)
+      == partial.way().with_each(pattern, fitting, left_out) by {
+    filter_flat_map(
+      held,
+      fact => fact.starts_with(start),
+      fact => if left_out.has(fact) { [] } else { partial.way().with_premise(pattern, fact) },
+    )
+  }
+
+  var inner = copy partial.scope
+  for at, step in candidates {
+    invariant ways_of(longer)
+      == ways_of(old longer) + partial.way().with_each(pattern, fitting[..at], left_out)
+    invariant every each in longer { each.is_from(memory) }
+    invariant inner.me == partial.scope.me and inner.now == partial.scope.now
+    invariant partial.scope.variables.is_prefix_of(inner.variables)
+
+    inner.variables.truncate(partial.scope.variables.size)
+    if not fits(pattern, step.fact, edit inner) { continue }
+    if has_to_be_new and memory.was_held_last_round(step.fact) { continue }
+    longer.push(Match { scope: inner, premises: partial.premises + [step] })
+  }
+}
+
+// Returns the pattern's kind, with as many of its first values as are known already.
+fn known_start(pattern: Pattern, scope: Scope) -> Fact {
+  claim if succeeds {
+    result.kind == pattern.kind and every fact: Fact {
+      if meaning.fitted(bindings(scope), pattern.slots, fact.values, 0) is not none {
+        result.values.is_prefix_of(fact.values)
+      }
+    }
+  }
+
   var start = Fact { kind: pattern.kind }
-  for slot in pattern.slots {
+  for at, slot in pattern.slots {
+    invariant start.kind == pattern.kind and start.values.size == at
+    invariant every fact: Fact {
+      if meaning.fitted(bindings(scope), pattern.slots, fact.values, 0) is not none {
+        start.values.is_prefix_of(fact.values)
+          and meaning.fitted(bindings(scope), pattern.slots, fact.values, at) is not none
+      }
+    }
+
     :equal(known) = slot else break
     start.values.push(known.value(scope))
   }
 
-  var inner = copy scope
-  for (fact, belief) in memory.beliefs.iter().at_least(start).pairs() {
-    if fact.kind != start.kind or fact.values[..start.values.size] != start.values { break }
-    inner.variables.truncate(scope.variables.size)
-    if fits(pattern, fact, edit inner) { visit(belief, inner) }
-  }
+  start
 }
 
 fn fits(pattern: Pattern, fact: Fact, edit scope: Scope) -> Bool {
+  spec meant = meaning.fitted(bindings(old scope), pattern.slots, fact.values, 0)
+  claim if succeeds {
+    meant == if result { some(bindings(scope)) } else { none }
+  }
+
+  claim scope.me == old scope.me and scope.now == old scope.now
+  claim (old scope.variables).is_prefix_of(scope.variables)
+
   for at, slot in pattern.slots {
+    invariant meaning.fitted(bindings(scope), pattern.slots, fact.values, at) == meant
+
     match slot {
       :anything => {}
       :bind(_) => scope.variables.push(fact.values[at])

@@ -1,6 +1,7 @@
 // What rules mean, for the claims about the code that runs them. None of this is built.
 import ./expressions { Expression, Operation, Operator, Scope }
-import ./facts { Round, Value }
+import ./facts { Fact, Round, Value }
+import ./rules { Comparison, Condition, Pattern, Slot }
 
 // A Scope, as a proof holds it.
 pub spec data Bindings { me: Value, now: Round, variables: List<Value> }
@@ -38,4 +39,78 @@ pub spec fn answer_of(left: Value, operator: Operator, right: Value) -> Value? {
   }
 
   if Int.min_value() <= exact <= Int.max_value() { Value.of_number(exact) } else { none }
+}
+
+// All that a node knows, without the routes. Each list is in order, and has no fact twice.
+pub spec data Outlook {
+  now: Round,
+  held: List<Fact>,
+  refreshed: List<Fact>,
+  held_before: List<Fact>,
+}
+
+// One way in which some conditions hold, with the facts that they matched.
+pub spec data Way { known: Bindings, premises: List<Fact> }
+
+// Every way in which all the conditions hold at this node, in the order of their facts.
+pub spec fn ways(conditions: [Condition], me: Value, outlook: Outlook) -> [Way] {
+  last = conditions.last()
+    else return [Way { known: Bindings { me, now: outlook.now, variables: [] }, premises: [] }]
+
+  ways(conditions[..conditions.size - 1], me, outlook).flat_map(way => way.meeting(last, outlook))
+}
+
+// Every way to go on from this one, and meet one more condition.
+pub spec fn Way.meeting(self, condition: Condition, outlook: Outlook) -> [Way] {
+  match condition {
+    :holds(pattern) => @with_each(pattern, outlook.held, [])
+    :holds_new(pattern) => @with_each(pattern, outlook.held, outlook.held_before)
+    :lacks(pattern) => if @with_each(pattern, outlook.held, []).is_empty() { [self] } else { [] }
+    :compare(left, comparison, right) => if compares(
+      value_of(left, @known),
+      comparison,
+      value_of(right, @known),
+    ) {
+      [self]
+    } else {
+      []
+    }
+  }
+}
+
+pub spec fn Way.with_each(self, pattern: Pattern, held: [Fact], left_out: [Fact]) -> [Way] {
+  held.flat_map(fact => if left_out.has(fact) { [] } else { @with_premise(pattern, fact) })
+}
+
+// This is empty if the fact doesn't fit.
+pub spec fn Way.with_premise(self, pattern: Pattern, fact: Fact) -> [Way] {
+  if fact.kind != pattern.kind { return [] }
+  known = fitted(@known, pattern.slots, fact.values, 0) else return []
+  [Way { known, premises: @premises + [fact] }]
+}
+
+// Fits the values into their slots from `at` on, and returns what's known then.
+pub spec fn fitted(known: Bindings, slots: [Slot], values: [Value], at: Int) -> Bindings? {
+  if at < 0 or at >= slots.size { return known }
+  match slots[at] {
+    :anything => fitted(known, slots, values, at + 1)
+    :bind(_) => fitted(
+      Bindings { ..known, variables: known.variables + [try values.get(at)] },
+      slots,
+      values,
+      at + 1,
+    )
+    :equal(expected) => if value_of(expected, known) == try values.get(at) {
+      fitted(known, slots, values, at + 1)
+    } else {
+      none
+    }
+  }
+}
+
+pub spec fn compares(one: Value?, comparison: Comparison, other: Value?) -> Bool {
+  (some(left), some(right)) = (one, other) else return false
+  if left < right { return comparison is :less | :at_most | :different }
+  if left > right { return comparison is :greater | :at_least | :different }
+  comparison is :same | :at_most | :at_least
 }

@@ -1,6 +1,7 @@
 // What one node believes. This is the only place where a fact is stored, refreshed or forgotten.
 import sorted { SortedMap }
 import ./facts { Fact, Round }
+import ./meaning { Outlook }
 import ./trails { Cause, Step }
 
 pub data Belief { last_refresh: Frozen<Step> }
@@ -13,7 +14,7 @@ pub type Memory {
   pub readonly beliefs: SortedMap<Fact, Belief> = SortedMap.new(),
   previous: SortedMap<Fact, Belief> = SortedMap.new(),  // As they were when the last round ended.
 }
-  claim @beliefs.is_valid()
+  claim @beliefs.is_valid() and @previous.is_valid()
 
   claim every fact: Fact {
     if @beliefs.get(fact) is some(belief) { belief.last_refresh.fact == fact }
@@ -27,6 +28,24 @@ pub type Memory {
   }
 
 pub fn Memory.new(round: Round = 0) -> Memory { Memory { round } }
+
+pub spec fn Memory.outlook(self) -> Outlook {
+  Outlook {
+    now: @round,
+    held: facts_in(@beliefs),
+    refreshed: facts_in(@beliefs).filter(fact => @is_fresh(fact)),
+    held_before: facts_in(@previous),
+  }
+}
+
+pub spec fn facts_in(beliefs: SortedMap<Fact, Belief>) -> [Fact] {
+  beliefs.entries().map(entry => entry.key)
+}
+
+// Says whether this is the step by which the node last refreshed a fact that it holds.
+pub spec fn Memory.has_step(self, step: Frozen<Step>) -> Bool {
+  @beliefs.get(step.fact) is some(belief) and identical(belief.last_refresh, step)
+}
 
 // Moves on to the next round, and forgets the facts whose lifetimes have ended.
 pub fn Memory.begin_round(edit self) {
@@ -64,7 +83,52 @@ pub fn Memory.is_fresh(self, fact: Fact) -> Bool {
 }
 
 // A fact that expires and is learned again in the same round was never missed, so it isn't new.
-pub fn Memory.was_held_last_round(self, fact: Fact) -> Bool { @previous.has(fact) }
+pub fn Memory.was_held_last_round(self, fact: Fact) -> Bool {
+  claim result == @outlook().held_before.has(fact)
+
+  @previous.has(fact)
+}
+
+// Returns the last step of each belief that has this kind and these first values, in order.
+pub fn Memory.starting_with(self, start: Fact) -> List<Frozen<Step>> {
+  spec held = facts_in(@beliefs)
+  claim result.map(step => step.fact) == held.filter(fact => fact.starts_with(start))
+  claim every step in result { @has_step(step) }
+
+  // Beliefs are sorted, so these lie together.
+  var steps = List<Frozen<Step>>()
+  candidates = @beliefs.iter().at_least(start)
+  spec all = @beliefs.entries()
+  spec skipped = sorted.count_below(all, start)
+  proof {
+    @beliefs.is_ascending_when_valid()
+    sorted.ranges_split_at_key(all, sorted.WrappedKey { key: start })
+  }
+
+  prove identical(candidates.remaining(), all[skipped..])
+  prove every fact in held[..skipped] { fact < start }
+  prove every fact in held[..skipped] { not fact.starts_with(start) }
+  for at, entry in candidates {
+    invariant _rest.is_valid()
+    invariant skipped + at <= all.size and identical(_rest.remaining(), all[skipped + at..])
+    invariant steps.map(step => step.fact)
+      == held[..skipped + at].filter(fact => fact.starts_with(start))
+    invariant every step in steps { @has_step(step) }
+
+    prove identical(entry, all[skipped + at])
+    prove not entry.key < start
+    if not entry.key.starts_with(start) {
+      prove every later in held[skipped + at..] { not later < entry.key }
+      prove every later in held[skipped + at..] { not later.starts_with(start) }
+      break
+    }
+
+    prove identical(@beliefs.get(entry.key), some(entry.value))
+    steps.push(entry.value.last_refresh)
+  }
+
+  steps
+}
 
 // Adds a fact, or starts its lifetime again. Of several causes in one round, the first is kept.
 pub fn Memory.learn(edit self, fact: Fact, take cause: Cause) {
