@@ -1,7 +1,7 @@
 // Finds what one rule concludes from one node's memory.
 import ./expressions { Expression, Scope }
 import ./facts { Fact, Value }
-import ./meaning { Way, bindings }
+import ./meaning { Drawn, Way, bindings }
 import ./memory { Memory }
 import ./rules { Condition, Pattern, Pick, Preference, Rule }
 import ./trails { Reason, Step }
@@ -22,6 +22,8 @@ spec fn Match.is_from(self, memory: Memory) -> Bool {
 // `to` is none unless the rule sends its conclusion.
 pub data Finding { fact: Fact, to: Value?, reason: Reason }
 
+pub spec fn Finding.drawn(self) -> Drawn { Drawn { fact: @fact, to: @to } }
+
 // The same conclusion is only found once, however many matches lead to it.
 pub fn findings(rule: Rule, node: Str, memory: Memory) -> List<Finding> {
   require not node.is_empty()
@@ -29,29 +31,46 @@ pub fn findings(rule: Rule, node: Str, memory: Memory) -> List<Finding> {
     every finding in result { finding.fact.kind == rule.conclusion.kind }
   }
 
+  claim if succeeds {
+    result.map(finding => finding.drawn())
+      == meaning.conclusions(rule, Value.of_name(node), memory.outlook())
+  }
+
   if not rule.is_due(memory.round) { return [] }
 
   given = values_given(rule)
+  used = picked(matches(rule, node, memory), rule.pick)
   var found = List<Finding>(), seen = Set<(Fact, Value?)>()
-  for each in picked(matches(rule, node, memory), rule.pick) {
-    conclusion = rule.conclusion
-    fact = Fact {
-      kind: conclusion.kind,
-      values: conclusion.values.map(value => value.value(each.scope)),
+  for at, each in used {
+    spec drawn = found.map(finding => finding.drawn())
+
+    invariant drawn == meaning.without_repeats(ways_of(used).map(way => way.drawn(rule))[..at])
+    invariant every key: (Fact, Value?) {
+      seen.has(key) == drawn.has(Drawn { fact: key.0, to: key.1 })
     }
 
-    to: Value? = if conclusion.destination is :neighbor(address) {
-      address.value(each.scope)
-    } else {
-      none
-    }
-
+    (fact, to) = each.conclusion(rule)
     if seen.add((fact, to)) {
       found.push(Finding { fact, to, reason: each.reason(rule.name, given) })
     }
   }
 
   found
+}
+
+fn Match.conclusion(self, rule: Rule) -> (Fact, Value?) {
+  claim if succeeds { Drawn { fact: result.0, to: result.1 } == @way().drawn(rule) }
+
+  conclusion = rule.conclusion
+  fact = Fact { kind: conclusion.kind, values: @values(conclusion.values) }
+  :neighbor(address) = conclusion.destination else return (fact, none)
+  (fact, address.value(@scope))
+}
+
+fn Match.values(self, expressions: [Expression]) -> List<Value> {
+  claim if succeeds { result == @way().values(expressions) }
+
+  expressions.map(expression => expression.value(@scope))
 }
 
 fn matches(rule: Rule, node: Str, memory: Memory) -> List<Match> {
@@ -208,11 +227,32 @@ fn fits(pattern: Pattern, fact: Fact, edit scope: Scope) -> Bool {
 
 // A tie goes to the first match. Matches are in the order of their facts, and not of their arrival.
 fn picked(take candidates: List<Match>, rule_pick: Pick?) -> List<Match> {
+  spec all = ways_of(old candidates)
+  claim if succeeds {
+    ways_of(result) == if rule_pick is some(pick) { meaning.winners(all, pick) } else { all }
+  }
+
+  claim if succeeds {
+    every winner in result {
+      any each in old candidates { identical(each, winner) }
+    }
+  }
+
   pick = rule_pick else return candidates
   var best = Map<List<Value>, (List<Value>, Match)>()
-  for each in take candidates {
-    group = pick.per.map(key => key.value(each.scope))
+  for at, each in take candidates {
+    spec entries = best.entry_list()
+
+    invariant entries.map(entry => entry.value.1.way()) == meaning.winners(all[..at], pick)
+    invariant every entry in entries {
+      entry.key == entry.value.1.way().values(pick.per)
+        and entry.value.0 == entry.value.1.way().keys(pick)
+        and any other in old candidates { identical(other, entry.value.1) }
+    }
+
+    group = each.values(pick.per)
     keys = pick.preferences.map(preference => preference.key.value(each.scope))
+    prove keys == all[at].keys(pick)
     if best.get(group) is some((best_keys, _))
         and not is_better(keys, best_keys, pick.preferences) {
       continue
@@ -225,6 +265,9 @@ fn picked(take candidates: List<Match>, rule_pick: Pick?) -> List<Match> {
 }
 
 fn is_better(keys: [Value], rival: [Value], preferences: [Preference]) -> Bool {
+  require keys.size == rival.size == preferences.size
+  claim result == meaning.beats(keys, rival, preferences)
+
   for at, preference in preferences {
     if keys[at] != rival[at] { return (keys[at] > rival[at]) == preference.is_highest }
   }

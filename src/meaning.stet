@@ -1,7 +1,7 @@
 // What rules mean, for the claims about the code that runs them. None of this is built.
 import ./expressions { Expression, Operation, Operator, Scope }
 import ./facts { Fact, Round, Value }
-import ./rules { Comparison, Condition, Pattern, Slot }
+import ./rules { Comparison, Condition, Pattern, Pick, Preference, Rule, Slot }
 
 // A Scope, as a proof holds it.
 pub spec data Bindings { me: Value, now: Round, variables: List<Value> }
@@ -113,4 +113,79 @@ pub spec fn compares(one: Value?, comparison: Comparison, other: Value?) -> Bool
   if left < right { return comparison is :less | :at_most | :different }
   if left > right { return comparison is :greater | :at_least | :different }
   comparison is :same | :at_most | :at_least
+}
+
+// The run stops at arithmetic that has no answer, so it never matters what this returns for that.
+pub spec fn Way.values(self, expressions: [Expression]) -> [Value] {
+  expressions.map(expression => value_of(expression, @known) else Value.of_number(0))
+}
+
+pub spec fn Way.keys(self, pick: Pick) -> [Value] {
+  @values(pick.preferences.map(preference => preference.key))
+}
+
+// Says whether the first preference that tells these keys from their rival's is for them.
+pub spec fn beats(keys: [Value], rival: [Value], preferences: [Preference]) -> Bool {
+  keys.size == rival.size == preferences.size and any at, preference in preferences {
+    (every earlier in 0..at { keys[earlier] == rival[earlier] })
+      and if preference.is_highest { keys[at] > rival[at] } else { keys[at] < rival[at] }
+  }
+}
+
+pub spec fn Way.beats(self, rival: Way, pick: Pick) -> Bool {
+  beats(@keys(pick), rival.keys(pick), pick.preferences)
+}
+
+pub spec fn Way.is_rival_of(self, other: Way, pick: Pick) -> Bool {
+  @values(pick.per) == other.values(pick.per)
+}
+
+// The best way in each group. A later one has to beat the best so far, so a tie goes to the first.
+pub spec fn winners(all: [Way], pick: Pick) -> [Way] {
+  claim every winner in result { all.has(winner) }
+  claim every later in 0..result.size {
+    every earlier in 0..later { not result[earlier].is_rival_of(result[later], pick) }
+  }
+
+  claim every way in all {
+    any winner in result {
+      winner.is_rival_of(way, pick) and not way.beats(winner, pick)
+    }
+  }
+
+  last = all.last() else return []
+  so_far = winners(all[..all.size - 1], pick)
+  at = so_far.find_where(winner => winner.is_rival_of(last, pick)) else return so_far + [last]
+  if last.beats(so_far[at], pick) { so_far.with_item_at(at, last) } else { so_far }
+}
+
+// The ways that a rule draws a conclusion from.
+pub spec fn ways_used(rule: Rule, me: Value, outlook: Outlook) -> [Way] {
+  if (outlook.now - 1) % rule.period != 0 { return [] }
+  all = ways(rule.conditions, me, outlook)
+  if rule.pick is some(pick) { winners(all, pick) } else { all }
+}
+
+// A fact, and the address if the rule sends it.
+pub spec data Drawn { fact: Fact, to: Value? }
+
+pub spec fn Way.drawn(self, rule: Rule) -> Drawn {
+  conclusion = rule.conclusion
+  Drawn {
+    fact: Fact { kind: conclusion.kind, values: @values(conclusion.values) },
+    to: if conclusion.destination is :neighbor(address) { value_of(address, @known) } else { none },
+  }
+}
+
+// All that a rule concludes at this node.
+pub spec fn conclusions(rule: Rule, me: Value, outlook: Outlook) -> [Drawn] {
+  without_repeats(ways_used(rule, me, outlook).map(way => way.drawn(rule)))
+}
+
+pub spec fn without_repeats(all: [Drawn]) -> [Drawn] {
+  claim (every each in all { result.has(each) }) and every each in result { all.has(each) }
+
+  last = all.last() else return []
+  so_far = without_repeats(all[..all.size - 1])
+  if so_far.has(last) { so_far } else { so_far + [last] }
 }
