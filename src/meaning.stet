@@ -1,7 +1,7 @@
 // What rules mean, for the claims about the code that runs them. None of this is built.
 import ./expressions { Expression, Operation, Operator, Scope }
 import ./facts { Fact, Round, Value }
-import ./rules { Comparison, Condition, Pattern, Pick, Preference, Rule, Slot }
+import ./rules { Comparison, Condition, Pattern, Pick, Preference, Rule, Slot, Stage }
 
 // A Scope, as a proof holds it.
 pub spec data Bindings { me: Value, now: Round, variables: List<Value> }
@@ -188,4 +188,77 @@ pub spec fn without_repeats(all: [Drawn]) -> [Drawn] {
   last = all.last() else return []
   so_far = without_repeats(all[..all.size - 1])
   if so_far.has(last) { so_far } else { so_far + [last] }
+}
+
+// What a node knows once it has also learned or refreshed these facts.
+pub spec fn Outlook.learning(self, learned: [Fact]) -> Outlook {
+  Outlook { ..self, held: in_order(@held + learned), refreshed: in_order(@refreshed + learned) }
+}
+
+pub spec fn in_order(all: [Fact]) -> [Fact] {
+  claim is_in_order(result)
+  claim every fact: Fact { result.has(fact) == all.has(fact) }
+
+  last = all.last() else return []
+  so_far = in_order(all[..all.size - 1])
+  so_far.filter(fact => fact < last) + [last] + so_far.filter(fact => fact > last)
+}
+
+pub spec fn is_in_order(all: [Fact]) -> Bool {
+  every later in 0..all.size {
+    every earlier in 0..later { all[earlier] < all[later] }
+  }
+}
+
+pub proof fn has_one_order(one: [Fact], other: [Fact]) {
+  require is_in_order(one), is_in_order(other)
+  require every fact: Fact { one.has(fact) == other.has(fact) }
+  claim one == other
+
+  same_members_sorted(one, other, (a, b) => a < b)
+}
+
+// It makes no difference in what order facts are learned, or how often.
+pub proof fn learning_in_two_parts(start: Outlook, first: [Fact], second: [Fact], all: [Fact]) {
+  require every fact: Fact { all.has(fact) == (first.has(fact) or second.has(fact)) }
+  claim start.learning(first).learning(second) == start.learning(all)
+
+  has_one_order(start.learning(first).learning(second).held, start.learning(all).held)
+  has_one_order(start.learning(first).learning(second).refreshed, start.learning(all).refreshed)
+}
+
+pub proof fn learning_nothing(start: Outlook) {
+  require is_in_order(start.held), is_in_order(start.refreshed)
+  claim start.learning([]) == start
+
+  has_one_order(start.learning([]).held, start.held)
+  has_one_order(start.learning([]).refreshed, start.refreshed)
+}
+
+pub spec fn concluded(rule: Rule, me: Value, outlook: Outlook) -> [Fact] {
+  conclusions(rule, me, outlook).map(each => each.fact)
+}
+
+// Each rule sees what those before it concluded.
+pub spec fn after_rules(all: [Rule], me: Value, start: Outlook) -> Outlook {
+  last = all.last() else return start
+  so_far = after_rules(all[..all.size - 1], me, start)
+  so_far.learning(concluded(last, me, so_far))
+}
+
+// A loop runs again as long as it adds a fact. No memory has room for more than the limit.
+pub spec fn after_stage(stage: Stage, me: Value, start: Outlook) -> Outlook {
+  decreases max(Size.max_items() - start.held.size, 0)
+
+  end = after_rules(stage.rules, me, start)
+  if stage.is_loop and start.held.size < end.held.size <= Size.max_items() {
+    after_stage(stage, me, end)
+  } else {
+    end
+  }
+}
+
+pub spec fn after_stages(all: [Stage], me: Value, start: Outlook) -> Outlook {
+  last = all.last() else return start
+  after_stage(last, me, after_stages(all[..all.size - 1], me, start))
 }

@@ -30,6 +30,8 @@ pub type Memory {
 pub fn Memory.new(round: Round = 0) -> Memory { Memory { round } }
 
 pub spec fn Memory.outlook(self) -> Outlook {
+  claim meaning.is_in_order(result.held) and meaning.is_in_order(result.refreshed)
+
   Outlook {
     now: @round,
     held: facts_in(@beliefs),
@@ -38,7 +40,24 @@ pub spec fn Memory.outlook(self) -> Outlook {
   }
 }
 
-pub spec fn facts_in(beliefs: SortedMap<Fact, Belief>) -> [Fact] {
+// What it knows as the next round begins, before anything arrives.
+pub spec fn Memory.next_outlook(self) -> Outlook {
+  Outlook {
+    now: @round + 1,
+    held: facts_in(@beliefs).filter(
+      fact => @beliefs.get(fact) is some(belief)
+        and @round + 1 < belief.last_refresh.round + fact.kind.lifetime
+    ),
+    refreshed: [],
+    held_before: facts_in(@beliefs),
+  }
+}
+
+spec fn facts_in(beliefs: SortedMap<Fact, Belief>) -> [Fact] {
+  claim if beliefs.is_valid() {
+    meaning.is_in_order(result) and every fact: Fact { result.has(fact) == beliefs.has(fact) }
+  }
+
   beliefs.entries().map(entry => entry.key)
 }
 
@@ -50,6 +69,10 @@ pub spec fn Memory.has_step(self, step: Frozen<Step>) -> Bool {
 // Moves on to the next round, and forgets the facts whose lifetimes have ended.
 pub fn Memory.begin_round(edit self) {
   claim @round == old @round + 1
+  claim @outlook() == (old self).next_outlook() by {
+    meaning.has_one_order(@outlook().held, (old self).next_outlook().held)
+  }
+
   claim every fact: Fact {
     if (old @beliefs).get(fact) is some(belief)
         and @round < belief.last_refresh.round + fact.kind.lifetime {
@@ -133,6 +156,11 @@ pub fn Memory.starting_with(self, start: Fact) -> List<Frozen<Step>> {
 // Adds a fact, or starts its lifetime again. Of several causes in one round, the first is kept.
 pub fn Memory.learn(edit self, fact: Fact, take cause: Cause) {
   claim @round == old @round
+  claim @outlook() == (old self).outlook().learning([fact]) by {
+    meaning.has_one_order(@outlook().held, (old self).outlook().learning([fact]).held)
+    meaning.has_one_order(@outlook().refreshed, (old self).outlook().learning([fact]).refreshed)
+  }
+
   claim @beliefs.get(fact) is some(belief) and belief.last_refresh.round == @round
   claim every other: Fact {
     other == fact or identical(@beliefs.get(other), (old @beliefs).get(other))

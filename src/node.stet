@@ -1,10 +1,11 @@
 // One node's turn. It's given nothing but the rules, its own memory and what reaches it.
-import ./facts { Fact }
+import ./facts { Fact, Value }
 import ./matching
+import ./meaning
 import ./memory { Memory }
 import ./radio { Direction, Message }
 import ./rules { Program, Rule, Stage }
-import ./trails { Cause }
+import ./trails { Cause, Reason }
 
 pub data Node { name: Text, memory: Memory, deferred: List<Arrival> = [] }
 
@@ -18,6 +19,13 @@ pub data RuleFailed { rule: Text, message: Text }
 
 // Returns the node as it is at the end of the next round, and what it sends in that round.
 pub fn take_turn(program: Program, node: Node, arrivals: [Arrival]) -> Turn {
+  require not node.name.is_empty()
+
+  // It believes just what follows from what it still holds and what it's handed.
+  claim if succeeds {
+    result.node.memory.outlook() == node.outlook_after(program, arrivals)
+  }
+
   claim if succeeds {
     result.node.name == node.name and result.node.memory.round == node.memory.round + 1
   }
@@ -46,12 +54,49 @@ pub fn take_turn(program: Program, node: Node, arrivals: [Arrival]) -> Turn {
 
   var memory = copy node.memory
   memory.begin_round()
-  for arrival in arrivals + node.deferred { memory.learn(arrival.fact, arrival.cause) }
-  for stage in program.stages { run_stage(stage, node.name, edit memory) }
+  learn_all(arrivals + node.deferred, edit memory)
+  spec start = memory.outlook()
+  for at, stage in program.stages {
+    invariant memory.outlook()
+      == meaning.after_stages(program.stages[..at], Value.of_name(node.name), start)
+
+    run_stage(stage, node.name, edit memory)
+  }
+
   sent = messages(program, node.name, memory)
   Turn {
     node: Node { name: node.name, memory, deferred: deferred(program, node.name, memory) },
     sent,
+  }
+}
+
+// What the node knows at the end of its next turn. No route has any part in this.
+pub spec fn Node.outlook_after(self, program: Program, arrivals: [Arrival]) -> meaning.Outlook {
+  require not @name.is_empty()
+
+  start = @memory.next_outlook().learning(facts_in(arrivals + @deferred))
+  meaning.after_stages(program.stages, Value.of_name(@name), start)
+}
+
+pub spec fn facts_in(arrivals: [Arrival]) -> [Fact] { arrivals.map(arrival => arrival.fact) }
+
+fn learn_all(take arrivals: List<Arrival>, edit memory: Memory) {
+  spec all = facts_in(old arrivals)
+  claim memory.outlook() == (old memory).outlook().learning(all)
+  claim every fact: Fact {
+    if all.has(fact) {
+      memory.is_fresh(fact)
+    } else {
+      identical(memory.beliefs.get(fact), (old memory).beliefs.get(fact))
+    }
+  }
+
+  proof meaning.learning_nothing(memory.outlook())
+  for at, arrival in take arrivals {
+    invariant memory.outlook() == (old memory).outlook().learning(all[..at])
+
+    memory.learn(arrival.fact, take arrival.cause)
+    proof meaning.learning_in_two_parts((old memory).outlook(), all[..at], [all[at]], all[..at + 1])
   }
 }
 
@@ -60,7 +105,13 @@ spec fn can_conclude(stage: Stage, fact: Fact) -> Bool {
 }
 
 fn run_stage(stage: Stage, name: Str, edit memory: Memory) {
+  require not name.is_empty()
+  spec me = Value.of_name(name)
   claim memory.round == old memory.round
+  claim if succeeds {
+    memory.outlook() == meaning.after_stage(stage, me, (old memory).outlook())
+  }
+
   claim every fact: Fact {
     memory.is_fresh(fact) or identical(memory.beliefs.get(fact), (old memory).beliefs.get(fact))
   }
@@ -71,11 +122,16 @@ fn run_stage(stage: Stage, name: Str, edit memory: Memory) {
 
   // This ends because a loop of rules does no arithmetic, so it can only make so many facts.
   loop {
+    invariant meaning.after_stage(stage, me, memory.outlook())
+      == meaning.after_stage(stage, me, (old memory).outlook())
+
     size_before = memory.beliefs.size
-    for rule in stage.rules {
-      for finding in take findings(rule, name, memory) {
-        memory.learn(finding.fact, :concluded(finding.reason))
-      }
+    spec start = memory.outlook()
+    for at, rule in stage.rules {
+      invariant memory.outlook() == meaning.after_rules(stage.rules[..at], me, start)
+      invariant memory.beliefs.size >= size_before
+
+      learn_all(conclusions(rule, name, memory, reason => :concluded(reason)), edit memory)
     }
 
     if not stage.is_loop or memory.beliefs.size == size_before { return }
@@ -107,9 +163,30 @@ fn deferred(program: Program, name: Str, memory: Memory) -> List<Arrival> {
   var arrivals = List<Arrival>()
   for rule in program.rules {
     if rule.conclusion.destination is not :next_round { continue }
-    for finding in take findings(rule, name, memory) {
-      arrivals.push(Arrival { fact: finding.fact, cause: :deferred(finding.reason) })
-    }
+    arrivals.append(conclusions(rule, name, memory, reason => :deferred(reason)))
+  }
+
+  arrivals
+}
+
+fn conclusions(
+  rule: Rule,
+  name: Str,
+  memory: Memory,
+  cause: fn(take Reason) -> Cause,
+) -> List<Arrival> {
+  require not name.is_empty()
+  claim if succeeds {
+    facts_in(result) == meaning.concluded(rule, Value.of_name(name), memory.outlook())
+  }
+
+  claim if succeeds {
+    every arrival in result { arrival.fact.kind == rule.conclusion.kind }
+  }
+
+  var arrivals = List<Arrival>()
+  for finding in take findings(rule, name, memory) {
+    arrivals.push(Arrival { fact: take finding.fact, cause: cause(take finding.reason) })
   }
 
   arrivals
