@@ -18,8 +18,14 @@ pub fn Value.as_number(self) -> Int? {
   if @name.is_empty() { @number } else { none }
 }
 
+pub spec fn Value.written(self) -> [u8] {
+  if @name.is_empty() { signed_decimal(@number) } else { @name.bytes }
+}
+
 pub Value is Shown {
   fn text(self) -> Text {
+    claim result.bytes == @written()
+
     if @name.is_empty() { "{@number}" } else { @name }
   }
 }

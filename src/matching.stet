@@ -28,7 +28,9 @@ pub spec fn Finding.drawn(self) -> Drawn { Drawn { fact: @fact, to: @to } }
 pub fn findings(rule: Rule, node: Str, memory: Memory) -> List<Finding> {
   require not node.is_empty()
   claim if succeeds {
-    every finding in result { finding.fact.kind == rule.conclusion.kind }
+    every finding in result {
+      finding.fact.kind == rule.conclusion.kind and finding.reason.rule == rule.name
+    }
   }
 
   claim if succeeds {
@@ -278,6 +280,7 @@ fn is_better(keys: [Value], rival: [Value], preferences: [Preference]) -> Bool {
 // `given` says how many values each premise gives the conclusion.
 fn Match.reason(self, rule: Str, given: [Int]) -> Reason {
   require given.size == @premises.size
+  claim result.rule == rule
 
   // A conclusion that takes a value from a fact that came by radio never seems to have begun here.
   claim every at, premise in @premises {

@@ -262,3 +262,39 @@ pub spec fn after_stages(all: [Stage], me: Value, start: Outlook) -> Outlook {
   last = all.last() else return start
   after_stage(last, me, after_stages(all[..all.size - 1], me, start))
 }
+
+// What the `then next` rules leave for the next round.
+pub spec fn left_for_later(all: [Rule], me: Value, outlook: Outlook) -> [Fact] {
+  all.flat_map(rule => if rule.conclusion.destination is :next_round {
+    concluded(rule, me, outlook)
+  } else {
+    []
+  })
+}
+
+// A message, without its route.
+pub spec data Sending { rule: Text, from: Text, to: List<u8>, fact: Fact }
+
+// What the `send` rules send.
+pub spec fn sendings(all: [Rule], name: Text, outlook: Outlook) -> [Sending] {
+  require not name.is_empty()
+
+  all.flat_map(rule => if rule.conclusion.destination is :neighbor(_) {
+    sendings_by(rule, name, outlook)
+  } else {
+    []
+  })
+}
+
+pub spec fn sendings_by(rule: Rule, name: Text, outlook: Outlook) -> [Sending] {
+  require not name.is_empty()
+
+  conclusions(rule, Value.of_name(name), outlook).map(each => {
+    Sending {
+      rule: rule.name,
+      from: name,
+      to: if each.to is some(to) { to.written() } else { [] },
+      fact: each.fact,
+    }
+  })
+}

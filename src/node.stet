@@ -3,7 +3,7 @@ import ./facts { Fact, Value }
 import ./matching
 import ./meaning
 import ./memory { Memory }
-import ./radio { Direction, Message }
+import ./radio { Direction, Message, without_routes }
 import ./rules { Program, Rule, Stage }
 import ./trails { Cause, Reason }
 
@@ -139,29 +139,60 @@ fn run_stage(stage: Stage, name: Str, edit memory: Memory) {
 }
 
 fn messages(program: Program, name: Str, memory: Memory) -> List<Message> {
+  require not name.is_empty()
+  claim if succeeds {
+    without_routes(result) == meaning.sendings(program.rules, name, memory.outlook())
+  }
+
   claim if succeeds {
     every message in result { message.direction.from == name }
   }
 
   var sent = List<Message>()
-  for rule in program.rules {
-    if rule.conclusion.destination is not :neighbor(_) { continue }
-    for finding in take findings(rule, name, memory) {
-      to = finding.to else panic("a rule that sends gives an address")
-      sent.push(Message {
-        direction: Direction { from: name, to: to.text() },
-        fact: finding.fact,
-        reason: finding.reason,
-      })
-    }
+  for at, rule in program.rules {
+    invariant without_routes(sent) == meaning.sendings(program.rules[..at], name, memory.outlook())
+
+    if rule.conclusion.destination is :neighbor(_) { sent.append(messages_by(rule, name, memory)) }
+  }
+
+  sent
+}
+
+fn messages_by(rule: Rule, name: Str, memory: Memory) -> List<Message> {
+  require not name.is_empty()
+  spec meant = meaning.sendings_by(rule, name, memory.outlook())
+  claim if succeeds { without_routes(result) == meant }
+  claim if succeeds {
+    every message in result { message.direction.from == name }
+  }
+
+  var sent = List<Message>()
+  for at, finding in take findings(rule, name, memory) {
+    invariant at <= meant.size and without_routes(sent) == meant[..at]
+
+    to = finding.to else panic("a rule that sends gives an address")
+    sent.push(Message {
+      direction: Direction { from: name, to: to.text() },
+      fact: finding.fact,
+      reason: finding.reason,
+    })
   }
 
   sent
 }
 
 fn deferred(program: Program, name: Str, memory: Memory) -> List<Arrival> {
+  require not name.is_empty()
+  spec me = Value.of_name(name)
+  claim if succeeds {
+    facts_in(result) == meaning.left_for_later(program.rules, me, memory.outlook())
+  }
+
   var arrivals = List<Arrival>()
-  for rule in program.rules {
+  for at, rule in program.rules {
+    invariant facts_in(arrivals)
+      == meaning.left_for_later(program.rules[..at], me, memory.outlook())
+
     if rule.conclusion.destination is not :next_round { continue }
     arrivals.append(conclusions(rule, name, memory, reason => :deferred(reason)))
   }

@@ -1,5 +1,6 @@
 // The links between nodes, the messages that are crossing them, and the count of those messages.
 import ./facts { Fact }
+import ./meaning { Sending }
 import ./trails { Reason }
 
 // One direction of a link. The two can be cut separately, as radio links often fail one way.
@@ -8,6 +9,17 @@ pub data Direction { from: Text, to: Text }
 pub type LinkState = working | cut
 
 pub data Message { direction: Direction, fact: Fact, reason: Reason }
+
+pub spec fn without_routes(messages: [Message]) -> [Sending] {
+  messages.map(message => {
+    Sending {
+      rule: message.reason.rule,
+      from: message.direction.from,
+      to: message.direction.to.bytes,
+      fact: message.fact,
+    }
+  })
+}
 
 // What became of one rule's messages.
 pub data Tally {
