@@ -49,6 +49,8 @@ pub fn Expression.value(self, scope: Scope) -> Value {
 }
 
 pub fn Expression.uses(self, variable: Size) -> Bool {
+  claim result == meaning.mentions(self, variable)
+
   match self {
     :constant(_) | :me | :now => false
     :variable(position) => position == variable

@@ -24,6 +24,43 @@ pub data Finding { fact: Fact, to: Value?, reason: Reason }
 
 pub spec fn Finding.drawn(self) -> Drawn { Drawn { fact: @fact, to: @to } }
 
+// Says that a rule concludes this from a node's memory, and that `reason` truly tells how.
+pub spec fn is_reason_for(
+  drawn: Drawn,
+  reason: Reason,
+  rule: Rule,
+  me: Value,
+  memory: Memory,
+) -> Bool {
+  reason.rule == rule.name and any way in meaning.ways_used(rule, me, memory.outlook()) {
+    way.drawn(rule) == drawn
+      and follows_a_premise(reason, way, memory)
+      and hides_no_journey(reason, way, rule, memory)
+  }
+}
+
+spec fn follows_a_premise(reason: Reason, way: Way, memory: Memory) -> Bool {
+  lead = reason.lead else return way.premises.is_empty()
+  memory.has_step(lead) and any at, premise in way.premises {
+    premise == lead.fact and reason.others == way.premises.without(at)
+  }
+}
+
+// A conclusion that takes a value from a fact that came by radio never seems to have begun here.
+spec fn hides_no_journey(reason: Reason, way: Way, rule: Rule, memory: Memory) -> Bool {
+  patterns = meaning.patterns(rule.conditions)
+  patterns.size == way.premises.size and every at, premise in way.premises {
+    if premise.kind != rules.neighbor
+        and memory.beliefs.get(premise) is some(belief)
+        and belief.last_refresh.hops > 0
+        and any variable: Size {
+          meaning.gives(patterns[at], variable, rule.conclusion.values)
+        } {
+      reason.hops() > 0
+    }
+  }
+}
+
 // The same conclusion is only found once, however many matches lead to it.
 pub fn findings(rule: Rule, node: Str, memory: Memory) -> List<Finding> {
   require not node.is_empty()
@@ -36,6 +73,12 @@ pub fn findings(rule: Rule, node: Str, memory: Memory) -> List<Finding> {
   claim if succeeds {
     result.map(finding => finding.drawn())
       == meaning.conclusions(rule, Value.of_name(node), memory.outlook())
+  }
+
+  claim if succeeds {
+    every finding in result {
+      is_reason_for(finding.drawn(), finding.reason, rule, Value.of_name(node), memory)
+    }
   }
 
   if not rule.is_due(memory.round) { return [] }
@@ -51,9 +94,18 @@ pub fn findings(rule: Rule, node: Str, memory: Memory) -> List<Finding> {
       seen.has(key) == drawn.has(Drawn { fact: key.0, to: key.1 })
     }
 
+    invariant every finding in found {
+      is_reason_for(finding.drawn(), finding.reason, rule, Value.of_name(node), memory)
+    }
+
     (fact, to) = each.conclusion(rule)
     if seen.add((fact, to)) {
-      found.push(Finding { fact, to, reason: each.reason(rule.name, given) })
+      reason = each.reason(rule.name, given)
+      prove each.is_from(memory)
+      prove follows_a_premise(reason, each.way(), memory)
+      prove hides_no_journey(reason, each.way(), rule, memory)
+      prove each.way() == meaning.ways_used(rule, Value.of_name(node), memory.outlook())[at]
+      found.push(Finding { fact, to, reason })
     }
   }
 
@@ -289,14 +341,23 @@ fn Match.reason(self, rule: Str, given: [Int]) -> Reason {
     }
   }
 
-  // It never carries on a route that none of its premises took.
+  // It carries on the route of one of its premises, and names the rest.
   claim if result.lead is some(followed) {
-    any premise in @premises { identical(premise, followed) }
+    any at, premise in @premises {
+      identical(premise, followed) and result.others == @way().premises.without(at)
+    }
+  } else {
+    @premises.is_empty()
   }
 
   lead = lead_premise(@premises, given)
   var reason = Reason { rule, lead: lead.map(at => copy @premises[at]) }
   for at, premise in @premises {
+    spec done = @way().premises[..at]
+
+    invariant reason.others
+      == if lead is some(chosen) and chosen < at { done.without(chosen) } else { done }
+
     if at != lead { reason.others.push(premise.fact) }
   }
 
@@ -342,12 +403,23 @@ fn rank(premise: Step, values: Int) -> Rank {
 
 // Returns how many values each of a rule's premises gives its conclusion.
 fn values_given(rule: Rule) -> List<Int> {
+  claim result.size == meaning.patterns(rule.conditions).size
+  claim every at, pattern in meaning.patterns(rule.conditions) {
+    result[at] == shared_variables(pattern, rule.conclusion.values).size and every variable: Size {
+      if meaning.gives(pattern, variable, rule.conclusion.values) { result[at] > 0 }
+    }
+  }
+
   patterns = rule.conditions.filter_map(condition => condition.premise())
   patterns.map(pattern => shared_variables(pattern, rule.conclusion.values).size)
 }
 
 // Returns the different variables that stand alone in a pattern and are used in `values`.
 fn shared_variables(pattern: Pattern, values: [Expression]) -> List<Size> {
+  claim every variable: Size {
+    result.count_of(variable) == if meaning.gives(pattern, variable, values) { 1 } else { 0 }
+  }
+
   var variables = List<Size>()
   for slot in pattern.slots {
     (:bind(variable) | :equal(:variable(variable))) = slot else continue

@@ -41,6 +41,30 @@ pub spec fn answer_of(left: Value, operator: Operator, right: Value) -> Value? {
   if Int.min_value() <= exact <= Int.max_value() { Value.of_number(exact) } else { none }
 }
 
+pub spec fn mentions(expression: Expression, variable: Int) -> Bool {
+  match expression {
+    :constant(_) | :me | :now => false
+    :variable(position) => position == variable
+    :arithmetic(first, operations) => mentions(first, variable)
+      or any each in operations { mentions(each.operand, variable) }
+  }
+}
+
+// Says whether a fact that fits this pattern gives this variable's value to these expressions.
+pub spec fn gives(pattern: Pattern, variable: Size, values: [Expression]) -> Bool {
+  (pattern.slots.has(:bind(variable)) or pattern.slots.has(:equal(:variable(variable))))
+    and any value in values { mentions(value, variable) }
+}
+
+// The pattern that each of a rule's premises fits.
+pub spec fn patterns(conditions: [Condition]) -> [Pattern] {
+  conditions.flat_map(condition => if condition is :holds(pattern) | :holds_new(pattern) {
+    [pattern]
+  } else {
+    []
+  })
+}
+
 // All that a node knows, without the routes. Each list is in order, and has no fact twice.
 pub spec data Outlook {
   now: Round,
