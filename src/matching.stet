@@ -1,4 +1,5 @@
 // Finds what one rule concludes from one node's memory.
+import ./causes { follows_a_premise, hides_no_journey, is_reason_for }
 import ./expressions { Expression, Scope }
 import ./facts { Fact, Value }
 import ./meaning { Drawn, Way, bindings }
@@ -23,43 +24,6 @@ spec fn Match.is_from(self, memory: Memory) -> Bool {
 pub data Finding { fact: Fact, to: Value?, reason: Reason }
 
 pub spec fn Finding.drawn(self) -> Drawn { Drawn { fact: @fact, to: @to } }
-
-// Says that a rule concludes this from a node's memory, and that `reason` truly tells how.
-pub spec fn is_reason_for(
-  drawn: Drawn,
-  reason: Reason,
-  rule: Rule,
-  me: Value,
-  memory: Memory,
-) -> Bool {
-  reason.rule == rule.name and any way in meaning.ways_used(rule, me, memory.outlook()) {
-    way.drawn(rule) == drawn
-      and follows_a_premise(reason, way, memory)
-      and hides_no_journey(reason, way, rule, memory)
-  }
-}
-
-spec fn follows_a_premise(reason: Reason, way: Way, memory: Memory) -> Bool {
-  lead = reason.lead else return way.premises.is_empty()
-  memory.has_step(lead) and any at, premise in way.premises {
-    premise == lead.fact and reason.others == way.premises.without(at)
-  }
-}
-
-// A conclusion that takes a value from a fact that came by radio never seems to have begun here.
-spec fn hides_no_journey(reason: Reason, way: Way, rule: Rule, memory: Memory) -> Bool {
-  patterns = meaning.patterns(rule.conditions)
-  patterns.size == way.premises.size and every at, premise in way.premises {
-    if premise.kind != rules.neighbor
-        and memory.beliefs.get(premise) is some(belief)
-        and belief.last_refresh.hops > 0
-        and any variable: Size {
-          meaning.gives(patterns[at], variable, rule.conclusion.values)
-        } {
-      reason.hops() > 0
-    }
-  }
-}
 
 // The same conclusion is only found once, however many matches lead to it.
 pub fn findings(rule: Rule, node: Str, memory: Memory) -> List<Finding> {

@@ -100,6 +100,27 @@ pub spec fn Memory.is_refreshed_or_aged(self, before: Memory, fact: Fact) -> Boo
   }
 }
 
+// Says that this is a moment on the way from one memory to another: what's fresh now is still there
+// at the end, and the rest was there at the start.
+pub spec fn Memory.is_between(self, start: Memory, end: Memory) -> Bool {
+  @round == end.round and every fact: Fact {
+    if @beliefs.has(fact) {
+      identical(
+        @beliefs.get(fact),
+        if @is_fresh(fact) { end.beliefs.get(fact) } else { start.beliefs.get(fact) },
+      )
+    }
+  }
+}
+
+// Says that this is `before` later in the same round, when some facts may have become fresh.
+pub spec fn Memory.has_only_learned(self, before: Memory) -> Bool {
+  @round == before.round and every fact: Fact {
+    identical(@beliefs.get(fact), before.beliefs.get(fact))
+      or (@is_fresh(fact) and not before.is_fresh(fact))
+  }
+}
+
 // Says whether a fact has been learned or refreshed in this round.
 pub fn Memory.is_fresh(self, fact: Fact) -> Bool {
   @beliefs.get(fact) is some(belief) and belief.last_refresh.round == @round
@@ -162,6 +183,12 @@ pub fn Memory.learn(edit self, fact: Fact, take cause: Cause) {
   }
 
   claim @beliefs.get(fact) is some(belief) and belief.last_refresh.round == @round
+  claim if (old self).is_fresh(fact) {
+    identical(@beliefs.get(fact), (old @beliefs).get(fact))
+  } else {
+    @beliefs.get(fact) is some(belief) and identical(belief.last_refresh.cause, old cause)
+  }
+
   claim every other: Fact {
     other == fact or identical(@beliefs.get(other), (old @beliefs).get(other))
   }

@@ -1,11 +1,12 @@
 // One node's turn. It's given nothing but the rules, its own memory and what reaches it.
+import ./causes { has_first_cause, is_concluded, is_sent_by, stays_concluded }
 import ./facts { Fact, Value }
-import ./matching
-import ./meaning
+import ./matching { Finding }
+import ./meaning { Outlook }
 import ./memory { Memory }
 import ./radio { Direction, Message, without_routes }
 import ./rules { Program, Rule, Stage }
-import ./trails { Cause, Reason }
+import ./trails { Cause }
 
 pub data Node { name: Text, memory: Memory, deferred: List<Arrival> = [] }
 
@@ -52,15 +53,56 @@ pub fn take_turn(program: Program, node: Node, arrivals: [Arrival]) -> Turn {
     }
   }
 
+  // Each fresh belief has the cause that it was first handed with, or else a rule concluded it
+  // here.
+  spec me = Value.of_name(node.name)
+  claim if succeeds {
+    every fact: Fact {
+      if facts_in(arrivals + node.deferred).has(fact) {
+        has_first_cause(fact, result.node.memory, arrivals + node.deferred)
+      } else {
+        not result.node.memory.is_fresh(fact) or any stage in program.stages {
+          is_concluded(fact, stage.rules, me, node.memory, result.node.memory)
+        }
+      }
+    }
+  }
+
+  // What it sends, or leaves for the next round, carries on the route of a fact that it came from.
+  claim if succeeds {
+    (every message in result.sent {
+      any rule in program.rules { is_sent_by(message, rule, me, result.node.memory) }
+    })
+      and every arrival in result.node.deferred {
+        any rule in program.rules { causes.is_drawn_by(arrival, rule, me, result.node.memory) }
+      }
+  }
+
   var memory = copy node.memory
   memory.begin_round()
   learn_all(arrivals + node.deferred, edit memory)
-  spec start = memory.outlook()
+  spec start = memory
   for at, stage in program.stages {
-    invariant memory.outlook()
-      == meaning.after_stages(program.stages[..at], Value.of_name(node.name), start)
+    invariant memory.outlook() == meaning.after_stages(program.stages[..at], me, start.outlook())
+    invariant memory.has_only_learned(start)
+    invariant every fact: Fact {
+      if memory.is_fresh(fact) and not start.is_fresh(fact) {
+        any done in program.stages { is_concluded(fact, done.rules, me, node.memory, memory) }
+      }
+    }
 
+    spec before = memory
     run_stage(stage, node.name, edit memory)
+    proof stays_concluded(stage.rules, me, node.memory, before, memory, memory)
+    prove every done in program.stages {
+      every fact: Fact {
+        if before.is_fresh(fact) and is_concluded(fact, done.rules, me, node.memory, before) {
+          is_concluded(fact, done.rules, me, node.memory, memory)
+        }
+      }
+    } by {
+      stays_concluded(done.rules, me, node.memory, node.memory, before, memory)
+    }
   }
 
   sent = messages(program, node.name, memory)
@@ -71,7 +113,7 @@ pub fn take_turn(program: Program, node: Node, arrivals: [Arrival]) -> Turn {
 }
 
 // What the node knows at the end of its next turn. No route has any part in this.
-pub spec fn Node.outlook_after(self, program: Program, arrivals: [Arrival]) -> meaning.Outlook {
+pub spec fn Node.outlook_after(self, program: Program, arrivals: [Arrival]) -> Outlook {
   require not @name.is_empty()
 
   start = @memory.next_outlook().learning(facts_in(arrivals + @deferred))
@@ -91,9 +133,25 @@ fn learn_all(take arrivals: List<Arrival>, edit memory: Memory) {
     }
   }
 
+  claim memory.has_only_learned(old memory)
+  claim every fact: Fact {
+    if all.has(fact) and not (old memory).is_fresh(fact) {
+      has_first_cause(fact, memory, old arrivals)
+    }
+  }
+
   proof meaning.learning_nothing(memory.outlook())
   for at, arrival in take arrivals {
     invariant memory.outlook() == (old memory).outlook().learning(all[..at])
+    invariant memory.has_only_learned(old memory)
+    invariant every fact: Fact {
+      if all[..at].has(fact) {
+        memory.is_fresh(fact)
+          and ((old memory).is_fresh(fact) or has_first_cause(fact, memory, old arrivals))
+      } else {
+        identical(memory.beliefs.get(fact), (old memory).beliefs.get(fact))
+      }
+    }
 
     memory.learn(arrival.fact, take arrival.cause)
     proof meaning.learning_in_two_parts((old memory).outlook(), all[..at], [all[at]], all[..at + 1])
@@ -120,18 +178,40 @@ fn run_stage(stage: Stage, name: Str, edit memory: Memory) {
     can_conclude(stage, fact) or identical(memory.beliefs.get(fact), (old memory).beliefs.get(fact))
   }
 
+  claim memory.has_only_learned(old memory)
+  claim every fact: Fact {
+    if memory.is_fresh(fact) and not (old memory).is_fresh(fact) {
+      is_concluded(fact, stage.rules, me, old memory, memory)
+    }
+  }
+
   // This ends because a loop of rules does no arithmetic, so it can only make so many facts.
   loop {
     invariant meaning.after_stage(stage, me, memory.outlook())
       == meaning.after_stage(stage, me, (old memory).outlook())
+    invariant memory.has_only_learned(old memory)
+    invariant every fact: Fact {
+      if memory.is_fresh(fact) and not (old memory).is_fresh(fact) {
+        is_concluded(fact, stage.rules, me, old memory, memory)
+      }
+    }
 
     size_before = memory.beliefs.size
     spec start = memory.outlook()
     for at, rule in stage.rules {
       invariant memory.outlook() == meaning.after_rules(stage.rules[..at], me, start)
       invariant memory.beliefs.size >= size_before
+      invariant memory.has_only_learned(old memory)
+      invariant every fact: Fact {
+        if memory.is_fresh(fact) and not (old memory).is_fresh(fact) {
+          is_concluded(fact, stage.rules, me, old memory, memory)
+        }
+      }
 
-      learn_all(conclusions(rule, name, memory, reason => :concluded(reason)), edit memory)
+      spec before = memory
+      learn_all(conclusions(rule, name, memory), edit memory)
+      proof stays_concluded(stage.rules, me, old memory, old memory, before, memory)
+      prove before.is_between(old memory, memory)
     }
 
     if not stage.is_loop or memory.beliefs.size == size_before { return }
@@ -145,7 +225,10 @@ fn messages(program: Program, name: Str, memory: Memory) -> List<Message> {
   }
 
   claim if succeeds {
-    every message in result { message.direction.from == name }
+    every message in result {
+      message.direction.from == name
+        and any rule in program.rules { is_sent_by(message, rule, Value.of_name(name), memory) }
+    }
   }
 
   var sent = List<Message>()
@@ -163,7 +246,9 @@ fn messages_by(rule: Rule, name: Str, memory: Memory) -> List<Message> {
   spec meant = meaning.sendings_by(rule, name, memory.outlook())
   claim if succeeds { without_routes(result) == meant }
   claim if succeeds {
-    every message in result { message.direction.from == name }
+    every message in result {
+      message.direction.from == name and is_sent_by(message, rule, Value.of_name(name), memory)
+    }
   }
 
   var sent = List<Message>()
@@ -188,42 +273,54 @@ fn deferred(program: Program, name: Str, memory: Memory) -> List<Arrival> {
     facts_in(result) == meaning.left_for_later(program.rules, me, memory.outlook())
   }
 
+  claim if succeeds {
+    every arrival in result {
+      any rule in program.rules { causes.is_drawn_by(arrival, rule, me, memory) }
+    }
+  }
+
   var arrivals = List<Arrival>()
   for at, rule in program.rules {
     invariant facts_in(arrivals)
       == meaning.left_for_later(program.rules[..at], me, memory.outlook())
 
     if rule.conclusion.destination is not :next_round { continue }
-    arrivals.append(conclusions(rule, name, memory, reason => :deferred(reason)))
+    arrivals.append(conclusions(rule, name, memory))
   }
 
   arrivals
 }
 
-fn conclusions(
-  rule: Rule,
-  name: Str,
-  memory: Memory,
-  cause: fn(take Reason) -> Cause,
-) -> List<Arrival> {
+// Returns what a `then` or a `then next` rule concludes.
+fn conclusions(rule: Rule, name: Str, memory: Memory) -> List<Arrival> {
   require not name.is_empty()
+  spec me = Value.of_name(name)
   claim if succeeds {
-    facts_in(result) == meaning.concluded(rule, Value.of_name(name), memory.outlook())
+    facts_in(result) == meaning.concluded(rule, me, memory.outlook())
   }
 
   claim if succeeds {
-    every arrival in result { arrival.fact.kind == rule.conclusion.kind }
+    every arrival in result {
+      arrival.fact.kind == rule.conclusion.kind and causes.is_drawn_by(arrival, rule, me, memory)
+    }
   }
 
   var arrivals = List<Arrival>()
   for finding in take findings(rule, name, memory) {
-    arrivals.push(Arrival { fact: take finding.fact, cause: cause(take finding.reason) })
+    Finding { fact, reason, .. } = take finding
+    cause: Cause = if rule.conclusion.destination is :next_round {
+      :deferred(reason)
+    } else {
+      :concluded(reason)
+    }
+
+    arrivals.push(Arrival { fact, cause })
   }
 
   arrivals
 }
 
-fn findings(rule: Rule, name: Str, memory: Memory) -> List<matching.Finding> {
+fn findings(rule: Rule, name: Str, memory: Memory) -> List<Finding> {
   matching.findings(rule, name, memory) catch e {
     fail RuleFailed { rule: rule.name, message: e.message }
   }

@@ -1,0 +1,105 @@
+// What it takes for a belief's cause to be the true one, for the claims. None of this is built.
+import ./facts { Fact, Value }
+import ./meaning { Drawn, Way }
+import ./memory { Memory }
+import ./node { Arrival }
+import ./radio { Message }
+import ./rules { Rule }
+import ./trails { Reason }
+
+// Says that a rule concludes this from a node's memory, and that `reason` truly tells how.
+pub spec fn is_reason_for(
+  drawn: Drawn,
+  reason: Reason,
+  rule: Rule,
+  me: Value,
+  memory: Memory,
+) -> Bool {
+  reason.rule == rule.name and any way in meaning.ways_used(rule, me, memory.outlook()) {
+    way.drawn(rule) == drawn
+      and follows_a_premise(reason, way, memory)
+      and hides_no_journey(reason, way, rule, memory)
+  }
+}
+
+pub spec fn follows_a_premise(reason: Reason, way: Way, memory: Memory) -> Bool {
+  lead = reason.lead else return way.premises.is_empty()
+  memory.has_step(lead) and any at, premise in way.premises {
+    premise == lead.fact and reason.others == way.premises.without(at)
+  }
+}
+
+// A conclusion that takes a value from a fact that came by radio never seems to have begun here.
+pub spec fn hides_no_journey(reason: Reason, way: Way, rule: Rule, memory: Memory) -> Bool {
+  patterns = meaning.patterns(rule.conditions)
+  patterns.size == way.premises.size and every at, premise in way.premises {
+    if premise.kind != rules.neighbor
+        and memory.beliefs.get(premise) is some(belief)
+        and belief.last_refresh.hops > 0
+        and any variable: Size {
+          meaning.gives(patterns[at], variable, rule.conclusion.values)
+        } {
+      reason.hops() > 0
+    }
+  }
+}
+
+// Says that a rule concludes this fact from a node's memory, just as its cause says.
+pub spec fn is_drawn_by(arrival: Arrival, rule: Rule, me: Value, memory: Memory) -> Bool {
+  opaque
+  (arrival.cause is :deferred(_)) == (rule.conclusion.destination is :next_round)
+    and arrival.cause is :concluded(reason) | :deferred(reason)
+    and any to: Value? {
+      is_reason_for(Drawn { fact: arrival.fact, to }, reason, rule, me, memory)
+    }
+}
+
+// Says that a rule sends this message from a node's memory, just as its reason says.
+pub spec fn is_sent_by(message: Message, rule: Rule, me: Value, memory: Memory) -> Bool {
+  opaque
+  any to: Value {
+    to.written() == message.direction.to.bytes
+      and is_reason_for(Drawn { fact: message.fact, to }, message.reason, rule, me, memory)
+  }
+}
+
+// Says that this belief has the cause of the first of these arrivals that brings its fact.
+pub spec fn has_first_cause(fact: Fact, memory: Memory, arrivals: [Arrival]) -> Bool {
+  arrivals.find_where(arrival => arrival.fact == fact) is some(first)
+    and memory.beliefs.get(fact) is some(belief)
+    and identical(belief.last_refresh.cause, arrivals[first].cause)
+}
+
+// Says that one of these rules concluded this belief, just as its cause says, at some moment while
+// the node's memory went from `start` to `end`.
+pub spec fn is_concluded(fact: Fact, local: [Rule], me: Value, start: Memory, end: Memory) -> Bool {
+  opaque
+  end.beliefs.get(fact) is some(belief) and any moment: Memory {
+    moment.is_between(start, end) and any rule in local {
+      is_drawn_by(Arrival { fact, cause: belief.last_refresh.cause }, rule, me, moment)
+    }
+  }
+}
+
+// A belief that was concluded in part of a turn was concluded in any longer part.
+pub proof fn stays_concluded(
+  local: [Rule],
+  me: Value,
+  earlier: Memory,
+  start: Memory,
+  end: Memory,
+  later: Memory,
+) {
+  require later.has_only_learned(end)
+  require every fact: Fact {
+    if start.beliefs.get(fact) is some(belief) and belief.last_refresh.round != end.round {
+      identical(start.beliefs.get(fact), earlier.beliefs.get(fact))
+    }
+  }
+
+  claim every fact: Fact {
+    if end.is_fresh(fact) and is_concluded(fact, local, me, start, end) {
+      is_concluded(fact, local, me, earlier, later)
+    }
+  }
+}
