@@ -2,7 +2,7 @@
 import ./facts { Fact, Value }
 import ./meaning { Drawn, Way }
 import ./memory { Memory }
-import ./node { Arrival }
+import ./node { Arrival, Node }
 import ./radio { Message }
 import ./rules { Rule }
 import ./trails { Reason }
@@ -102,4 +102,28 @@ pub proof fn stays_concluded(
       is_concluded(fact, local, me, earlier, later)
     }
   }
+}
+
+// Says that each fresh belief that's shown as coming from a neighbor came in one of these messages.
+pub spec fn has_really_heard(node: Node, inbox: [Message]) -> Bool {
+  opaque
+  every fact: Fact {
+    if node.memory.is_fresh(fact)
+        and node.memory.beliefs.get(fact) is some(belief)
+        and belief.last_refresh.cause is :received(sender, reason) {
+      any message in inbox {
+        message.direction.from == sender
+          and message.fact == fact
+          and identical(message.reason, reason)
+      }
+    }
+  }
+}
+
+// Says that a message names this node as its sender, and carries on the route of one of its
+// beliefs.
+pub spec fn is_really_from(message: Message, node: Node) -> Bool {
+  opaque
+  message.direction.from == node.name
+    and (message.reason.lead is not some(lead) or node.memory.has_step(lead))
 }

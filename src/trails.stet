@@ -8,6 +8,21 @@ pub type Step {
   pub readonly cause: Cause,
   pub readonly hops: Int,  // How many messages the trail has so far.
 }
+  claim @hops == senders(@cause).size
+
+// The nodes that sent the messages on a trail, from the earliest on.
+pub spec fn senders(cause: Cause) -> [Text] {
+  match cause {
+    :script | :link => []
+    :concluded(reason) | :deferred(reason) => if reason.lead is some(lead) {
+      senders(lead.cause)
+    } else {
+      []
+    }
+    :received(sender, reason) =>
+      (if reason.lead is some(lead) { senders(lead.cause) } else { [] }) + [sender]
+  }
+}
 
 pub fn Step.new(fact: Fact, round: Round, take cause: Cause) -> Step {
   hops = match cause {
@@ -41,6 +56,12 @@ pub fn Cause.reason(self) -> read Reason? {
 
 // Returns the steps that ended with `last`, from the earliest on.
 pub fn steps_to(last: Frozen<Step>) -> List<Frozen<Step>> {
+  claim result.size > 0 and identical(result[result.size - 1], last)
+  claim result[0].cause.reason()?.lead is none
+  claim every at in 1..result.size {
+    identical(result[at].cause.reason()?.lead, some(result[at - 1]))
+  }
+
   var steps: List<Frozen<Step>> = [last]
   while steps[steps.size - 1].cause.reason() is some(reason) and reason.lead is some(earlier) {
     steps.push(earlier)
@@ -51,8 +72,13 @@ pub fn steps_to(last: Frozen<Step>) -> List<Frozen<Step>> {
 
 // Returns the nodes that a belief came through, ending with the one that holds it.
 pub fn route(last: Frozen<Step>, holder: Str) -> List<Text> {
+  claim result == senders(last.cause) + [holder]
+
   var nodes = List<Text>()
-  for step in steps_to(last) {
+  steps = steps_to(last)
+  for at, step in steps {
+    invariant nodes == if at == 0 { [] } else { senders(steps[at - 1].cause) }
+
     if step.cause is :received(sender, _) { nodes.push(sender) }
   }
 

@@ -1,4 +1,5 @@
 // All the nodes and the radio between them, a round at a time.
+import ./causes
 import ./facts { Fact, Round, Value }
 import ./memory { Memory }
 import ./node { Arrival, Node, RuleFailed, Turn, take_turn }
@@ -7,6 +8,11 @@ import ./rules { Program }
 
 // A node, and the facts that it's going to be told other than by radio.
 pub data Roof { node: Node, every_round: List<Arrival> = [], once: List<Arrival> = [] }
+
+// Nothing that waits on a roof poses as a message, which would add a hop to its route.
+spec fn Roof.has_no_mail(self) -> Bool {
+  every arrival in @every_round + @once + @node.deferred { arrival.cause is not :received(_, _) }
+}
 
 pub type Village {
   pub readonly round: Round = 0,
@@ -20,6 +26,8 @@ pub type Village {
 
   // Each node counts lifetimes by the village's rounds, even if it joined late.
   claim every roof in @roofs { roof.node.memory.round == @round }
+
+  claim every roof in @roofs { roof.has_no_mail() }
 
 // A rule failed at a node, so the round has no result.
 pub data Stopped { round: Round, node: Text, failure: RuleFailed }
@@ -167,6 +175,19 @@ pub fn Village.after_round(self, program: Program, order: [Int]) -> Village {
     }
   }
 
+  // Each hop of a route is a message that really crossed that link.
+  claim if succeeds {
+    every roof in result.roofs {
+      causes.has_really_heard(roof.node, @radio.inbox(roof.node.name))
+    }
+  }
+
+  claim if succeeds {
+    every message in result.radio.in_the_air {
+      any roof in result.roofs { causes.is_really_from(message, roof.node) }
+    }
+  }
+
   // Nothing takes off over a link that isn't working.
   claim if succeeds {
     every message in result.radio.in_the_air { @radio.links.get(message.direction) == :working }
@@ -182,7 +203,9 @@ fn Village.gather(self, take outcomes: List<Outcome>, take radio: Radio) -> Vill
   proved require radio.is_after(@radio, [])
   proved require every at, outcome in outcomes {
     if outcome is :done(turn) {
-      turn.node.name == @roofs[at].node.name and turn.node.memory.round == @round + 1
+      turn.node.name == @roofs[at].node.name
+        and turn.node.memory.round == @round + 1
+        and every arrival in turn.node.deferred { arrival.cause is not :received(_, _) }
     }
   }
 
@@ -292,6 +315,12 @@ fn Roof.outcome(self, program: Program, inbox: [Message]) -> Outcome {
   }
 
   claim if take_turn(program, @node, @arrivals(inbox)) fails failure { result == :failed(failure) }
+
+  claim if result is :done(turn) and @has_no_mail() { causes.has_really_heard(turn.node, inbox) }
+
+  claim if result is :done(turn) {
+    every message in turn.sent { causes.is_really_from(message, turn.node) }
+  }
 
   :done(take_turn(program, @node, @arrivals(inbox)) catch e { return :failed(e) })
 }
