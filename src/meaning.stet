@@ -1,10 +1,10 @@
 // What rules mean, for the claims about the code that runs them. None of this is built.
 import ./expressions { Expression, Operation, Operator, Scope }
-import ./facts { Fact, Round, Value }
+import ./facts { Fact, Value }
 import ./rules { Comparison, Condition, Pattern, Pick, Preference, Rule, Slot, Stage }
 
 // A Scope, as a proof holds it.
-pub spec data Bindings { me: Value, now: Round, variables: List<Value> }
+pub spec data Bindings { me: Value, now: Int, variables: List<Value> }
 
 pub spec fn bindings(scope: Scope) -> Bindings {
   Bindings { me: scope.me, now: scope.now, variables: scope.variables }
@@ -16,7 +16,7 @@ pub spec fn value_of(expression: Expression, known: Bindings) -> Value? {
     :constant(value) => value
     :variable(position) => known.variables.get(position)
     :me => known.me
-    :now => Value.of_number(known.now)
+    :now => number_value(known.now)
     :arithmetic(first, operations) => total_from(try value_of(first, known), operations, 0, known)
   }
 }
@@ -38,6 +38,11 @@ pub spec fn answer_of(left: Value, operator: Operator, right: Value) -> Value? {
     :divide => a / b
   }
 
+  number_value(exact)
+}
+
+// Numbers have 64 bits.
+spec fn number_value(exact: Int) -> Value? {
   if Int.min_value() <= exact <= Int.max_value() { Value.of_number(exact) } else { none }
 }
 
@@ -66,12 +71,7 @@ pub spec fn patterns(conditions: [Condition]) -> [Pattern] {
 }
 
 // All that a node knows, without the routes. Each list is in order, and has no fact twice.
-pub spec data Outlook {
-  now: Round,
-  held: List<Fact>,
-  refreshed: List<Fact>,
-  held_before: List<Fact>,
-}
+pub spec data Outlook { now: Int, held: List<Fact>, refreshed: List<Fact>, held_before: List<Fact> }
 
 // One way in which some conditions hold, with the facts that they matched.
 pub spec data Way { known: Bindings, premises: List<Fact> }
@@ -249,6 +249,14 @@ pub proof fn learning_in_two_parts(start: Outlook, first: [Fact], second: [Fact]
 
   has_one_order(start.learning(first).learning(second).held, start.learning(all).held)
   has_one_order(start.learning(first).learning(second).refreshed, start.learning(all).refreshed)
+}
+
+pub proof fn learning_the_same(start: Outlook, one: [Fact], other: [Fact]) {
+  require every fact: Fact { one.has(fact) == other.has(fact) }
+  claim start.learning(one) == start.learning(other)
+
+  learning_in_two_parts(start, one, [], one)
+  learning_in_two_parts(start, one, [], other)
 }
 
 pub proof fn learning_nothing(start: Outlook) {

@@ -196,3 +196,30 @@ pub fn Memory.learn(edit self, fact: Fact, take cause: Cause) {
   if @is_fresh(fact) { return }
   _ = @beliefs.put(fact, Belief { last_refresh: Frozen.of(Step(fact, @round, cause)) })
 }
+
+// Says that two memories have the same facts with the same dates, whatever their routes.
+pub spec fn Memory.is_like(self, other: Memory) -> Bool {
+  @round == other.round and every fact: Fact {
+    @beliefs.get(fact)?.last_refresh.round == other.beliefs.get(fact)?.last_refresh.round
+  }
+}
+
+pub proof fn next_outlooks_agree(one: Memory, other: Memory) {
+  require one.is_like(other)
+  claim one.next_outlook() == other.next_outlook()
+
+  meaning.has_one_order(facts_in(one.beliefs), facts_in(other.beliefs))
+  meaning.has_one_order(one.next_outlook().held, other.next_outlook().held)
+}
+
+pub proof fn are_alike_again(one: Memory, first: Memory, other: Memory, second: Memory) {
+  require one.is_like(other), first.outlook() == second.outlook()
+  require every fact: Fact { first.is_refreshed_or_aged(one, fact) }
+  require every fact: Fact { second.is_refreshed_or_aged(other, fact) }
+  claim first.is_like(second)
+
+  prove every fact: Fact { first.is_fresh(fact) == first.outlook().refreshed.has(fact) }
+  prove every fact: Fact {
+    second.is_fresh(fact) == second.outlook().refreshed.has(fact)
+  }
+}

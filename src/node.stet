@@ -2,7 +2,7 @@
 import ./causes { has_first_cause, is_concluded, is_sent_by, stays_concluded }
 import ./facts { Fact, Value }
 import ./matching { Finding }
-import ./meaning { Outlook }
+import ./meaning
 import ./memory { Memory }
 import ./radio { Direction, Message, without_routes }
 import ./rules { Program, Rule, Stage }
@@ -22,9 +22,8 @@ pub data RuleFailed { rule: Text, message: Text }
 pub fn take_turn(program: Program, node: Node, arrivals: [Arrival]) -> Turn {
   require not node.name.is_empty()
 
-  // It believes just what follows from what it still holds and what it's handed.
   claim if succeeds {
-    result.node.memory.outlook() == node.outlook_after(program, arrivals)
+    result.is_meant(program, node, facts_in(arrivals + node.deferred))
   }
 
   claim if succeeds {
@@ -112,12 +111,17 @@ pub fn take_turn(program: Program, node: Node, arrivals: [Arrival]) -> Turn {
   }
 }
 
-// What the node knows at the end of its next turn. No route has any part in this.
-pub spec fn Node.outlook_after(self, program: Program, arrivals: [Arrival]) -> Outlook {
-  require not @name.is_empty()
-
-  start = @memory.next_outlook().learning(facts_in(arrivals + @deferred))
-  meaning.after_stages(program.stages, Value.of_name(@name), start)
+// Says that the node believes just what follows from what it still held and what it was handed, and
+// sends or leaves for the next round just what follows from that. No route has any part in this.
+pub spec fn Turn.is_meant(self, program: Program, before: Node, handed: [Fact]) -> Bool {
+  if before.name.is_empty() { return false }
+  me = Value.of_name(before.name)
+  end = meaning.after_stages(program.stages, me, before.memory.next_outlook().learning(handed))
+  @node.name == before.name
+    and @node.memory.outlook() == end
+    and (every fact: Fact { @node.memory.is_refreshed_or_aged(before.memory, fact) })
+    and without_routes(@sent) == meaning.sendings(program.rules, before.name, end)
+    and facts_in(@node.deferred) == meaning.left_for_later(program.rules, me, end)
 }
 
 pub spec fn facts_in(arrivals: [Arrival]) -> [Fact] { arrivals.map(arrival => arrival.fact) }

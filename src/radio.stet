@@ -166,3 +166,60 @@ pub fn Radio.deliver(edit self) -> List<Message> {
 
   arrived
 }
+
+// Says that two radios differ in nothing but the routes of the messages that are in the air.
+pub spec fn Radio.is_like(self, other: Radio) -> Bool {
+  identical(@links, other.links)
+    and without_routes(@in_the_air) == without_routes(other.in_the_air)
+    and every rule: Text { @tally(rule) == other.tally(rule) }
+}
+
+pub proof fn inboxes_are_alike(one: Radio, other: Radio, name: Text) {
+  require one.is_like(other)
+  claim without_routes(one.inbox(name)) == without_routes(other.inbox(name))
+
+  fares_alike(one, one.in_the_air, other, other.in_the_air, name)
+}
+
+pub proof fn stays_alike(
+  one: Radio,
+  sent: [Message],
+  first: Radio,
+  other: Radio,
+  also_sent: [Message],
+  second: Radio,
+) {
+  require one.is_like(other), without_routes(sent) == without_routes(also_sent)
+  require first.is_after(one, sent), second.is_after(other, also_sent)
+  claim first.is_like(second)
+
+  fares_alike(one, sent, other, also_sent, "")
+  prove every rule: Text { first.tally(rule) == second.tally(rule) } by {
+    fares_alike(one, sent, other, also_sent, rule)
+    fares_alike(one, one.in_the_air, other, other.in_the_air, rule)
+  }
+}
+
+// `name` may be that of a node or of a rule.
+proof fn fares_alike(one: Radio, messages: [Message], other: Radio, others: [Message], name: Text) {
+  require identical(one.links, other.links), without_routes(messages) == without_routes(others)
+  claim without_routes(one.over_working_links(messages))
+    == without_routes(other.over_working_links(others))
+  claim without_routes(
+    one.over_working_links(messages).filter(message => message.direction.to == name)
+  )
+    == without_routes(
+      other.over_working_links(others).filter(message => message.direction.to == name)
+    )
+  claim count_of(messages, name) == count_of(others, name)
+  claim every state: LinkState? {
+    one.count_for(messages, name, state) == other.count_for(others, name, state)
+  }
+
+  if messages.size > 0 {
+    last = messages.size - 1
+    prove without_routes(messages)[last] == without_routes(others)[last]
+    prove messages[last].direction == others[last].direction
+    fares_alike(one, messages[..last], other, others[..last], name)
+  }
+}

@@ -1,9 +1,12 @@
 // All the nodes and the radio between them, a round at a time.
+part alike
+
 import ./causes
 import ./facts { Fact, Round, Value }
+import ./meaning
 import ./memory { Memory }
-import ./node { Arrival, Node, RuleFailed, Turn, take_turn }
-import ./radio { Direction, LinkState, Message, Radio }
+import ./node { Arrival, Node, RuleFailed, Turn, facts_in, take_turn }
+import ./radio { Direction, LinkState, Message, Radio, without_routes }
 import ./rules { Program }
 
 // A node, and the facts that it's going to be told other than by radio.
@@ -322,6 +325,14 @@ fn Roof.outcome(self, program: Program, inbox: [Message]) -> Outcome {
     every message in turn.sent { causes.is_really_from(message, turn.node) }
   }
 
+  // No route has any part in what the node believes, sends or leaves for the next round.
+  claim if result is :done(turn) { turn.is_meant(program, @node, @handed(inbox)) }
+
+  proof meaning.learning_the_same(
+    @node.memory.next_outlook(),
+    facts_in(@arrivals(inbox) + @node.deferred),
+    @handed(inbox),
+  )
   :done(take_turn(program, @node, @arrivals(inbox)) catch e { return :failed(e) })
 }
 
@@ -330,11 +341,21 @@ fn Roof.outcome(self, program: Program, inbox: [Message]) -> Outcome {
 fn Roof.arrivals(self, inbox: [Message]) -> List<Arrival> {
   claim is_permutation(result, @every_round + @once + inbox.map(message => arrival_of(message)))
 
+  claim every arrival in result {
+    (@every_round + @once).has(arrival)
+      or any message in inbox { identical(arrival, arrival_of(message)) }
+  }
+
   received = inbox.sorted_by(message => message.reason.hops()).map(message => {
     Arrival { fact: message.fact, cause: :received(message.direction.from, message.reason) }
   })
 
   @every_round + @once + received
+}
+
+// All the facts that the node learns as a round begins.
+spec fn Roof.handed(self, inbox: [Message]) -> [Fact] {
+  facts_in(@every_round + @once + @node.deferred) + inbox.map(message => message.fact)
 }
 
 spec fn arrival_of(message: Message) -> Arrival {
