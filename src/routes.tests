@@ -204,3 +204,35 @@ test "of several matches with the same conclusion, the first gives the route" {
   script_text = "link school mill\nrun 1\ngive mill offer({own}, 20)\nwatch speed\nrun 1"
   expect output(rules_text, script_text).ends_with("round 2: mill gains speed(20){way}\n")
 }
+
+test "of several causes in one round, the script comes first, then messages, `then next` and `then`" {
+  rules_text = """
+    fact news lasts 1  fact ready lasts 1  fact soon lasts 1  fact word lasts 1
+    rule think: if ready then news
+    rule remember: if soon then next news
+    rule pass: if word, me = school send word to abbey
+    rule tell: if word send news to mill
+    """
+
+  // Each cause has the round in which it's set off, so that they all reach the mill in round 3.
+  ranked = [
+    (3, "mill news", "(script)  mill"),
+    (2, "barn word", "tell  barn > mill"),
+    (2, "church word", "tell  church > mill"),
+    (1, "school word", "tell  school > abbey > mill"),
+    (2, "mill soon", "remember  mill"),
+    (3, "mill ready", "think  mill"),
+  ]
+
+  best = each(0..6)
+  var script_text = "link school abbey mill\nlink church mill barn\n"
+  for round in 1..=3 {
+    for (due, gift, _) in ranked[best..] {
+      if due == round { script_text += "give {gift}\n" }
+    }
+
+    script_text += "run 1\n"
+  }
+
+  expect output(rules_text, "{script_text}show news at mill").ends_with("  {ranked[best].2}\n")
+}
