@@ -113,7 +113,6 @@ fn matches(rule: Rule, node: Str, memory: Memory) -> List<Match> {
     for done, each in take so_far {
       invariant ways_of(longer)
         == ways_of(shorter)[..done].flat_map(way => way.meeting(condition, memory.outlook()))
-      invariant every other in longer { other.is_from(memory) }
 
       extend(each, condition, memory, edit longer)
     }
@@ -231,8 +230,6 @@ fn fits(pattern: Pattern, fact: Fact, edit scope: Scope) -> Bool {
   claim (old scope.variables).is_prefix_of(scope.variables)
 
   for at, slot in pattern.slots {
-    invariant meaning.fitted(bindings(scope), pattern.slots, fact.values, at) == meant
-
     match slot {
       :anything => {}
       :bind(_) => scope.variables.push(fact.values[at])

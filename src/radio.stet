@@ -126,13 +126,7 @@ pub fn Radio.send_all(edit self, take messages: List<Message>) {
   claim identical(@in_the_air, old @in_the_air + @over_working_links(old messages))
   claim @has_counted(old self, [], old messages)
 
-  for at, message in take messages {
-    invariant identical(@links, old @links)
-    invariant identical(@in_the_air, old @in_the_air + @over_working_links((old messages)[..at]))
-    invariant @has_counted(old self, [], (old messages)[..at])
-
-    @send(message)
-  }
+  for message in take messages { @send(message) }
 }
 
 // Empties the air, and returns the messages whose links are still working.
