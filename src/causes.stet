@@ -81,6 +81,13 @@ pub spec fn is_concluded(fact: Fact, local: [Rule], me: Value, start: Memory, en
   }
 }
 
+// Says that all that has changed from `start` to `end` is that these rules have concluded facts.
+pub spec fn has_only_concluded(local: [Rule], me: Value, start: Memory, end: Memory) -> Bool {
+  end.has_only_learned(start) and every fact: Fact {
+    if end.is_fresh(fact) and not start.is_fresh(fact) { is_concluded(fact, local, me, start, end) }
+  }
+}
+
 // A belief that was concluded in part of a turn was concluded in any longer part.
 pub proof fn stays_concluded(
   local: [Rule],

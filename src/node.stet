@@ -182,35 +182,20 @@ fn run_stage(stage: Stage, name: Str, edit memory: Memory) {
     can_conclude(stage, fact) or identical(memory.beliefs.get(fact), (old memory).beliefs.get(fact))
   }
 
-  claim memory.has_only_learned(old memory)
-  claim every fact: Fact {
-    if memory.is_fresh(fact) and not (old memory).is_fresh(fact) {
-      is_concluded(fact, stage.rules, me, old memory, memory)
-    }
-  }
+  claim causes.has_only_concluded(stage.rules, me, old memory, memory)
 
   // This ends because a loop of rules does no arithmetic, so it can only make so many facts.
   loop {
     invariant meaning.after_stage(stage, me, memory.outlook())
       == meaning.after_stage(stage, me, (old memory).outlook())
-    invariant memory.has_only_learned(old memory)
-    invariant every fact: Fact {
-      if memory.is_fresh(fact) and not (old memory).is_fresh(fact) {
-        is_concluded(fact, stage.rules, me, old memory, memory)
-      }
-    }
+    invariant causes.has_only_concluded(stage.rules, me, old memory, memory)
 
     size_before = memory.beliefs.size
     spec start = memory.outlook()
     for at, rule in stage.rules {
       invariant memory.outlook() == meaning.after_rules(stage.rules[..at], me, start)
       invariant memory.beliefs.size >= size_before
-      invariant memory.has_only_learned(old memory)
-      invariant every fact: Fact {
-        if memory.is_fresh(fact) and not (old memory).is_fresh(fact) {
-          is_concluded(fact, stage.rules, me, old memory, memory)
-        }
-      }
+      invariant causes.has_only_concluded(stage.rules, me, old memory, memory)
 
       spec before = memory
       learn_all(conclusions(rule, name, memory), edit memory)
