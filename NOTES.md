@@ -5,6 +5,10 @@
   The order in README.md chooses within a match, and not between matches. Here the belief takes its
   values and its route from the first match, so if that one is all local, it's shown as having begun at
   the node. Should rule 8 make the match that came by radio win?
+- **A loop of `then` rules uses a fact, and later in that round refreshes it from one that came by radio.**
+  The conclusion keeps the route that the fact had when it was used. So it can be shown as having begun
+  at the node, beside a premise that's now shown as having travelled (the last test in src/routes.tests).
+  That's the way it really came, as rule 7 asks. Should rule 8 give it the newer route?
 
 ## Rules that must always hold
 1. A node reasons only from the facts that it holds.

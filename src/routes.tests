@@ -236,3 +236,22 @@ test "of several causes in one round, the script comes first, then messages, `th
 
   expect output(rules_text, "{script_text}show news at mill").ends_with("  {ranked[best].2}\n")
 }
+
+// NOTES.md has an open question about this.
+test "a loop that uses a fact and then refreshes it keeps the route that it used" {
+  rules_text = """
+    fact price(n) lasts 3  fact bill(n) lasts 1  fact quote(n) lasts 1  fact stock(n) lasts 1
+    rule charge: if price(N) then bill(N)
+    rule agree: if quote(N), bill(_) then price(N)
+    rule tell: if stock(N) send quote(N) to mill
+    """
+  script_text = "link school mill\ngive mill price(1)\ngive school stock(1)\nrun 2\nshow at mill"
+  expect output(rules_text, script_text) == """
+    Beliefs after round 2
+      node  belief    gone in round  from    route
+      mill  bill(1)               3  charge  mill
+            price(1)              5  agree   school > mill
+            quote(1)              3  tell    school > mill
+
+    """
+}
