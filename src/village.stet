@@ -56,8 +56,15 @@ spec fn Village.roof(self, name: Text) -> Roof {
 
 // Says that this is the village `before`, with just the roof of this name changed to `roof`.
 spec fn Village.has_changed(self, before: Village, name: Text, roof: Roof) -> Bool {
-  @round == before.round and @find(name) is not none and every other: Text {
+  @round == before.round and every other: Text {
     identical(@roof(other), if other == name { roof } else { before.roof(other) })
+  }
+}
+
+// Says that this village has the nodes of `before`, those that are `named`, and no others.
+spec fn Village.has_nodes_of(self, before: Village, named: [Text]) -> Bool {
+  every name: Text {
+    (@find(name) is not none) == (before.find(name) is not none or named.has(name))
   }
 }
 
@@ -70,7 +77,7 @@ spec fn Roof.keeping(self, arrival: Arrival) -> Roof {
 }
 
 fn Village.find_or_add(edit self, name: Str) -> Size {
-  claim @find(name) == result
+  claim @find(name) == result and @has_nodes_of(old self, [name])
   claim @round == old @round and identical(@radio, old @radio)
   claim every other: Text { identical(@roof(other), (old self).roof(other)) }
 
@@ -81,7 +88,8 @@ fn Village.find_or_add(edit self, name: Str) -> Size {
 }
 
 pub fn Village.add_node(edit self, name: Str) {
-  claim @has_changed(old self, name, (old self).roof(name)) and identical(@radio, old @radio)
+  claim @has_changed(old self, name, (old self).roof(name))
+  claim @has_nodes_of(old self, [name]) and identical(@radio, old @radio)
 
   _ = @find_or_add(name)
 }
@@ -95,7 +103,7 @@ pub fn Village.set_link(edit self, direction: Direction, state: LinkState) {
   }
 
   claim @has_changed(old self, direction.from, (old self).roof(direction.from).keeping(link))
-  claim @find(direction.to) is not none
+  claim @has_nodes_of(old self, [direction.from, direction.to])
   claim @radio.has_set(old @radio, direction, state)
 
   @radio.set_link(direction, state)
@@ -113,7 +121,7 @@ pub fn Village.give(edit self, name: Str, fact: Fact) {
     once: was.once + [Arrival { fact, cause: :script }],
   })
 
-  claim identical(@radio, old @radio)
+  claim @has_nodes_of(old self, [name]) and identical(@radio, old @radio)
 
   at = @find_or_add(name)
   @roofs[at].once.push(Arrival { fact, cause: :script })
@@ -123,7 +131,7 @@ pub fn Village.give(edit self, name: Str, fact: Fact) {
 pub fn Village.keep(edit self, name: Str, fact: Fact) {
   claim @has_changed(old self, name, (old self).roof(name)
     .keeping(Arrival { fact, cause: :script }))
-  claim identical(@radio, old @radio)
+  claim @has_nodes_of(old self, [name]) and identical(@radio, old @radio)
 
   at = @find_or_add(name)
   _ = @roofs[at].every_round.push_unique(Arrival { fact, cause: :script })
@@ -137,7 +145,7 @@ pub fn Village.stop(edit self, name: Str, fact: Fact) {
     every_round: was.every_round.filter(arrival => arrival.fact != fact),
   })
 
-  claim identical(@radio, old @radio)
+  claim @has_nodes_of(old self, [name]) and identical(@radio, old @radio)
 
   at = @find_or_add(name)
   @roofs[at].every_round.retain(arrival => arrival.fact != fact)
