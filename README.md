@@ -132,27 +132,45 @@ write that one first: `if alarm, awake then ring` follows the alarm, and `if awa
 doesn't, however far the alarm has come.
 
 ## What's proved, and what's tested
-Proved, for any rules and any village, of each round that ends without a crash:
-- Whatever order the nodes are evaluated in, the round ends with the same village or the same error.
-- A node's new state is worked out from only the rules, its own state, what the script and its links
-  tell it, and the messages that it receives.
-- It receives just the messages that were in the air before the round began, that are addressed to
-  it, and whose link is working. No message gets into the air over a link that isn't working.
-- A fact that isn't refreshed stays as it is until its lifetime ends, and is then gone. A fact that's
-  handed to a node at the start of its turn is refreshed. Any other is refreshed only if `then next`
-  left it for this round, or some `then` rule concludes facts of its kind.
-- For each rule, the messages counted as sent add up to those that arrived, were lost, had no link or
-  are in the air.
-- If a match has a fact other than `neighbor` that came by radio and is counted as giving a value, the
-  fact that's chosen to be followed came by radio too. It's always one of that match's own facts.
+Proved, for any rules and any village, of each round that ends without an error or a crash:
+- **Reasoning.** A node believes just what it still held, what it's told or receives, what `then next`
+  left for it, and what its `then` rules conclude from those. It sends, and leaves for the next round,
+  just what follows from those beliefs. That covers `new`, `not`, comparisons, arithmetic, `every`,
+  `pick`, `per` and loops, as src/meaning.stet defines them. The order in which the `then` rules run is
+  taken as given.
+- **Messages.** A node receives just the messages that were in the air before the round began, that are
+  addressed to it, and whose link is working. After the round, the air holds just those that were sent
+  in it over working links.
+- **Traffic.** Each message is counted once as sent, against its rule. It's then counted as arrived, as
+  lost if its link was cut, or as having no link if there was none, or else it's still in the air.
+- **Expiry.** A fact that isn't refreshed stays as it is until its lifetime ends, and is then gone. That's
+  the round that its row in `show` has under "gone in round".
+- **The script's changes.** Telling, keeping or stopping a fact, and adding, cutting or restoring a link,
+  each change only that. A round leaves links and kept facts alone, and a given fact is told once.
+- **Order.** Whatever order the nodes are evaluated in, the round ends with the same village. If it stops,
+  it stops with the same error.
+- **Routes.** Each step that a round adds to a route is real. A hop is a message that has just arrived
+  from that sender, and a conclusion or a message carries on the route of a fact that its rule matched
+  at that node. A route lists the senders of its hops, in order.
+- **Values from the radio.** If the match that gives a conclusion its route takes a value from a fact
+  that came by radio, other than `neighbor`, the conclusion's route has a hop too. That's only about
+  that one match, and the route that the fact had then. NOTES.md has two open questions on this.
+- **Routes change nothing else.** What's believed and sent is defined without them, and two villages that
+  differ only in their routes still have the same beliefs, expiry and traffic a round later.
 
 Only tested:
-- Reading rules and scripts, carrying out a script's commands, and the printed tables.
-- That a rule concludes and sends exactly what it should, and that each round comes to an end.
-- That each message a node sends is passed to the radio, and each one it receives is handed to it as a fact.
-- That the route shown is the one that the belief took. Whole runs of examples/hops.rules are compared
-  with a hand-written model, for beliefs, expiry, routes and traffic, while links are cut at random.
-- Counting the values that a fact gives, the rest of the order in which one is chosen, and that `show`,
-  `watch` and `why` print its route. Made-up rules are compared with a model of that order.
+- Reading rules and scripts, passing a script's commands to the village, and `--shuffle`.
+- Putting the `then` rules in order, and refusing those that depend on themselves in a forbidden way.
+- That each round comes to an end, and that a run stops only for arithmetic that has no answer.
+- Which of several true routes is shown: the order of a belief's causes, which match gives it, and the
+  rest of the order in which one of its facts is chosen.
+- The printing: the layout of the tables, which node a row is listed under, the text of facts and routes,
+  and all of `why`, `watch` and `traffic`.
+
+Those tests compare the program with three models that share none of its code:
+- Made-up protocols that use the whole language are run while links are cut at random. They're compared
+  for refusals, beliefs, expiry and traffic, and each step that `why` prints has to be in the model's log.
+- Whole runs of examples/hops.rules are compared with a hand-written version, routes included.
+- Made-up rules are compared with a model of whose route a conclusion carries on.
 
 A town of 400 nodes takes about 7 seconds for 1,000 rounds of counting hops.
