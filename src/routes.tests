@@ -205,6 +205,25 @@ test "of several matches with the same conclusion, the first gives the route" {
   expect output(rules_text, script_text).ends_with("round 2: mill gains speed(20){way}\n")
 }
 
+test "a match that `pick` drops has no say in which of the winners gives the route" {
+  rules_text = """
+    fact heard(gateway, hops) lasts 1  fact offer(via, gateway, hops) lasts 1  fact online lasts 1
+    rule tell: if heard(G, H) send offer(me, G, H) to mill
+    rule note: if offer(_, G, H) pick lowest H per G then online
+    """
+  loser = each("", "give abbey heard(school, 5)")
+  script_text = """
+    link abbey mill barn
+    link church mill
+    {loser}
+    give barn heard(clinic, 1)
+    give church heard(school, 1)
+    watch online
+    run 2
+    """
+  expect output(rules_text, script_text) == "round 2: mill gains online by barn > mill\n"
+}
+
 test "of several causes in one round, the script comes first, then messages, `then next` and `then`" {
   rules_text = """
     fact news lasts 1  fact ready lasts 1  fact soon lasts 1  fact word lasts 1
