@@ -7,7 +7,8 @@ import ./radio { Message }
 import ./rules { Rule }
 import ./trails { Reason }
 
-// Says that a rule concludes this from a node's memory, and that `reason` truly tells how.
+// Says that a rule concludes this from a node's memory, and that `reason` truly tells of the first
+// way in which it does.
 pub spec fn is_reason_for(
   drawn: Drawn,
   reason: Reason,
@@ -15,8 +16,10 @@ pub spec fn is_reason_for(
   me: Value,
   memory: Memory,
 ) -> Bool {
-  reason.rule == rule.name and any way in meaning.ways_used(rule, me, memory.outlook()) {
+  used = meaning.ways_used(rule, me, memory.outlook())
+  reason.rule == rule.name and any at, way in used {
     way.drawn(rule) == drawn
+      and (every earlier in 0..at { used[earlier].drawn(rule) != drawn })
       and follows_a_premise(reason, way, memory)
       and hides_no_journey(reason, way, rule, memory)
   }

@@ -164,7 +164,16 @@ pub spec fn Way.is_rival_of(self, other: Way, pick: Pick) -> Bool {
   @values(pick.per) == other.values(pick.per)
 }
 
-// The best way in each group. A later one has to beat the best so far, so a tie goes to the first.
+// Says whether a way is the best in its group. A tie goes to the first.
+pub spec fn wins(all: [Way], at: Int, pick: Pick) -> Bool {
+  0 <= at < all.size and every other, rival in all {
+    if rival.is_rival_of(all[at], pick) {
+      if other < at { all[at].beats(rival, pick) } else { not rival.beats(all[at], pick) }
+    }
+  }
+}
+
+// The best way in each group, still in the order of their facts.
 pub spec fn winners(all: [Way], pick: Pick) -> [Way] {
   claim every winner in result { all.has(winner) }
   claim every later in 0..result.size {
@@ -177,10 +186,87 @@ pub spec fn winners(all: [Way], pick: Pick) -> [Way] {
     }
   }
 
-  last = all.last() else return []
-  so_far = winners(all[..all.size - 1], pick)
-  at = so_far.find_where(winner => winner.is_rival_of(last, pick)) else return so_far + [last]
-  if last.beats(so_far[at], pick) { so_far.with_item_at(at, last) } else { so_far }
+  prove every way in all {
+    any at, best in all { best.is_rival_of(way, pick) and wins(all, at, pick) }
+  } by {
+    has_a_winner(all, way, pick)
+  }
+
+  winners_before(all, all.size, pick)
+}
+
+pub spec fn winners_before(all: [Way], end: Int, pick: Pick) -> [Way] {
+  require 0 <= end <= all.size
+  claim every at in 0..end {
+    if wins(all, at, pick) { result.has(all[at]) }
+  }
+
+  claim every winner in result {
+    any at in 0..end { winner == all[at] and wins(all, at, pick) }
+  }
+
+  claim every later in 0..result.size {
+    every earlier in 0..later { not result[earlier].is_rival_of(result[later], pick) }
+  }
+
+  if end == 0 { return [] }
+  winners_before(all, end - 1, pick) + if wins(all, end - 1, pick) { [all[end - 1]] } else { [] }
+}
+
+// Each group that has any way in it has a winner.
+proof fn has_a_winner(all: [Way], way: Way, pick: Pick) {
+  claim (every other in all { not other.is_rival_of(way, pick) })
+    or any at, best in all { best.is_rival_of(way, pick) and wins(all, at, pick) }
+
+  if all.size > 0 {
+    last = all.size - 1
+    has_a_winner(all[..last], way, pick)
+    prove every at in 0..last {
+      if wins(all[..last], at, pick) {
+        wins(all, at, pick) or (all[last].is_rival_of(all[at], pick) and wins(all, last, pick))
+      }
+    } by {
+      meets_the_winner(all, at, pick)
+    }
+  }
+}
+
+// The last way takes the place of its group's winner so far, just if it beats that one.
+pub proof fn meets_the_winner(all: [Way], at: Int, pick: Pick) {
+  spec last = all.size - 1
+
+  require all.size > 0, wins(all[..all.size - 1], at, pick)
+
+  claim wins(
+    all,
+    if all[last].is_rival_of(all[at], pick) and all[last].beats(all[at], pick) { last } else { at },
+    pick,
+  )
+
+  prove every other in all {
+    if all[last].beats(all[at], pick) and not other.beats(all[at], pick) {
+      all[last].beats(other, pick)
+    }
+  } by {
+    beats_any_that_is_no_better(
+      all[last].keys(pick),
+      all[at].keys(pick),
+      other.keys(pick),
+      pick.preferences,
+    )
+  }
+}
+
+proof fn beats_any_that_is_no_better(
+  best: [Value],
+  beaten: [Value],
+  other: [Value],
+  preferences: [Preference],
+) {
+  require other.size == beaten.size,
+    beats(best, beaten, preferences),
+    not beats(other, beaten, preferences)
+  claim beats(best, other, preferences)
 }
 
 // The ways that a rule draws a conclusion from.
