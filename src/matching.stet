@@ -240,7 +240,8 @@ fn fits(pattern: Pattern, fact: Fact, edit scope: Scope) -> Bool {
   true
 }
 
-// A tie goes to the first match. Matches are in the order of their facts, and not of their arrival.
+// A tie goes to the first match. Matches are in the order of their facts, and not of their arrival,
+// and the winners stay in that order.
 fn picked(take candidates: List<Match>, rule_pick: Pick?) -> List<Match> {
   spec all = ways_of(old candidates)
   claim if succeeds {
@@ -254,15 +255,50 @@ fn picked(take candidates: List<Match>, rule_pick: Pick?) -> List<Match> {
   }
 
   pick = rule_pick else return candidates
-  var best = Map<List<Value>, (List<Value>, Match)>()
+  winning = winning_positions(candidates, pick)
+  var winners = List<Match>()
   for at, each in take candidates {
-    spec entries = best.entry_list()
+    invariant ways_of(winners) == meaning.winners_before(all, at, pick)
+    invariant every winner in winners {
+      any other in old candidates { identical(other, winner) }
+    }
 
-    invariant entries.map(entry => entry.value.1.way()) == meaning.winners(all[..at], pick)
-    invariant every entry in entries {
-      entry.key == entry.value.1.way().values(pick.per)
-        and entry.value.0 == entry.value.1.way().keys(pick)
-        and any other in old candidates { identical(other, entry.value.1) }
+    if winning.has(at) { winners.push(each) }
+  }
+
+  winners
+}
+
+// Returns where the best match of each group is.
+fn winning_positions(candidates: [Match], pick: Pick) -> Set<Int> {
+  spec all = ways_of(candidates)
+  claim if succeeds {
+    every at in 0..all.size { result.has(at) == meaning.wins(all, at, pick) }
+  }
+
+  var best = Map<List<Value>, (List<Value>, Int)>()
+  for at, each in candidates {
+    invariant every done in 0..at { best.has(all[done].values(pick.per)) }
+    invariant every group, (keys, leader) in best {
+      meaning.wins(all[..at], leader, pick)
+        and group == all[leader].values(pick.per)
+        and keys == all[leader].keys(pick)
+    }
+
+    prove every leader in 0..at {
+      if meaning.wins(all[..at], leader, pick) {
+        meaning.wins(
+          all[..at + 1],
+          if all[at].is_rival_of(all[leader], pick) and all[at].beats(all[leader], pick) {
+            at
+          } else {
+            leader
+          },
+          pick,
+        )
+      }
+    } by {
+      meaning.meets_the_winner(all[..at + 1], leader, pick)
     }
 
     group = each.values(pick.per)
@@ -273,10 +309,10 @@ fn picked(take candidates: List<Match>, rule_pick: Pick?) -> List<Match> {
       continue
     }
 
-    best[group] = (keys, each)
+    best[group] = (keys, at)
   }
 
-  best.map((_, (_, winner)) => copy winner)
+  Set.of(best.map((_, (_, at)) => at))
 }
 
 fn is_better(keys: [Value], rival: [Value], preferences: [Preference]) -> Bool {
