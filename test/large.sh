@@ -27,3 +27,18 @@ printf 'link gate a b c a\ngive gate uplink\nrun 100001\nshow route\nwhy route a
 "$PROGRAM" rules loop > out
 grep -qF 'gate > a > c > b > a > (99991 more) > b > a > c > b > a' out
 [ "$(grep -c ', by relay with ' out)" -eq 99999 ]
+
+# Watching that takes about a second, and would take minutes if each line went over the whole route.
+printf 'link gate a b c a\ngive gate uplink\nwatch route at a\nrun 100001\n' > loop
+timeout 60 "$PROGRAM" rules loop > out
+tail -n 1 out | grep -qF 'by gate > a > c > b > a > (99991 more) > b > a > c > b > a'
+
+# The same goes for a belief that arrives once, and is then passed from each round to the next.
+cat > rules <<'END'
+fact age(rounds) lasts 1
+rule start: if me = gate, now = 1 send age(0) to a
+rule count: if age(N) then next age(N + 1)
+END
+{ echo 'link gate a'; yes "$(printf 'run 1\nshow at a')" | head -n 200000; } > count
+timeout 60 "$PROGRAM" rules count > out
+tail -n 1 out | grep -q 'age(99998)  *100001  count  gate > a$'
