@@ -10,6 +10,8 @@ import ./trails { Cause, Reason, Step }
 import ./village { Village }
 
 pub fn beliefs(village: Village, selection: Selection) -> Text {
+  claim trails.steps_to never called  // A trail can be as long as the run.
+
   var rows: List<List<Text>> = [["node", "belief", "gone in round", "from", "route"]]
   for roof in village.roofs {
     if selection.has_node(roof.node.name) { rows.append(belief_rows(roof.node, selection)) }
@@ -68,9 +70,12 @@ fn source(cause: Cause) -> Text {
 // A belief that's going round in a loop has a longer route in each round, so only its ends are
 // shown.
 fn route(step: Frozen<Step>, holder: Str) -> Text {
-  nodes = trails.route(step, holder)
-  if nodes.size <= 12 { return nodes.join(" > ") }
-  "{nodes.first_items(5).join(" > ")} > ({nodes.size - 10} more) > {nodes.last_items(5).join(" > ")}"
+  if step.hops < 12 {
+    return (trails.last_senders(step, 11) + [holder]).join(" > ")
+  }
+
+  (first, last) = (trails.first_senders(step), trails.last_senders(step, 4) + [holder])
+  "{first.join(" > ")} > ({step.hops + 1 - first.size - last.size} more) > {last.join(" > ")}"
 }
 
 // Lists each step of the trail of each selected belief.
@@ -117,6 +122,7 @@ fn rule_and_others(reason: Reason) -> Text {
 // Returns a line for each selected belief that a round took away or brought.
 pub fn changes(before: Village, after: Village, selection: Selection) -> List<Text> {
   require before.roofs.size == after.roofs.size
+  claim trails.steps_to never called  // A trail can be as long as the run.
 
   var lines = List<Text>()
   for at, roof in after.roofs {

@@ -1,4 +1,5 @@
 // How a node came to believe a fact. A trail leads back, a step at a time, to where it began.
+import cost
 import ./facts { Fact, Round }
 
 // In this round, a node learned or refreshed this fact.
@@ -9,6 +10,8 @@ pub type Step {
   pub readonly hops: Int,  // How many messages the trail has so far.
 }
   claim @hops == senders(@cause).size
+
+const early_hops = 5
 
 // The nodes that sent the messages on a trail, from the earliest on.
 pub spec fn senders(cause: Cause) -> [Text] {
@@ -84,4 +87,19 @@ pub fn route(last: Frozen<Step>, holder: Str) -> List<Text> {
 
   nodes.push(holder)
   nodes
+}
+
+// These two return the ends of a route, in a time that doesn't depend on the length of its trail.
+pub fn first_senders(last: Frozen<Step>) -> List<Text> {
+  claim result == senders(last.cause).first_items(early_hops)
+  claim cost.steps() <= 100 * early_hops
+
+  copy route(last, "")[..last.hops].first_items(early_hops)
+}
+
+pub fn last_senders(last: Frozen<Step>, count: Size) -> List<Text> {
+  claim result == senders(last.cause).last_items(count)
+  claim cost.steps() <= 100 * count
+
+  copy route(last, "")[..last.hops].last_items(count)
 }
