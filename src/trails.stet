@@ -8,10 +8,22 @@ pub type Step {
   pub readonly round: Round,
   pub readonly cause: Cause,
   pub readonly hops: Int,  // How many messages the trail has so far.
+  last_hop: Frozen<Hop>?,
+  last_early_hop: Frozen<Hop>?,  // This stops moving on once there are `early_hops`.
 }
   claim @hops == senders(@cause).size
+  claim senders_to(@last_hop) == senders(@cause)
+  claim senders_to(@last_early_hop) == senders(@cause).first_items(early_hops)
+
+// A trail gains steps for as long as the run goes on. Its hops are also chained by themselves, so
+// that either end of its route can be read without going over the rest.
+type Hop { sender: Text, earlier: Frozen<Hop>? }
 
 const early_hops = 5
+
+spec fn senders_to(last: Frozen<Hop>?) -> [Text] {
+  if last is some(hop) { senders_to(hop.earlier) + [hop.sender] } else { [] }
+}
 
 // The nodes that sent the messages on a trail, from the earliest on.
 pub spec fn senders(cause: Cause) -> [Text] {
@@ -28,13 +40,18 @@ pub spec fn senders(cause: Cause) -> [Text] {
 }
 
 pub fn Step.new(fact: Fact, round: Round, take cause: Cause) -> Step {
-  hops = match cause {
-    :script | :link => 0
-    :concluded(reason) | :deferred(reason) => reason.hops()
-    :received(_, reason) => reason.hops() + 1
+  var hops = 0, last_hop: Frozen<Hop>? = none, last_early_hop: Frozen<Hop>? = none
+  if cause.reason()?.lead is some(lead) {
+    (hops, last_hop, last_early_hop) = (lead.hops, lead.last_hop, lead.last_early_hop)
   }
 
-  Step { fact, round, cause, hops }
+  if cause is :received(sender, _) {
+    hops += 1
+    last_hop = Frozen.of(Hop { sender, earlier: last_hop })
+    if hops <= early_hops { last_early_hop = last_hop }
+  }
+
+  Step { fact, round, cause, hops, last_hop, last_early_hop }
 }
 
 pub type Cause =
@@ -90,16 +107,27 @@ pub fn route(last: Frozen<Step>, holder: Str) -> List<Text> {
 }
 
 // These two return the ends of a route, in a time that doesn't depend on the length of its trail.
-pub fn first_senders(last: Frozen<Step>) -> List<Text> {
+pub fn first_senders(last: Frozen<Step>) -> List<Str> {
   claim result == senders(last.cause).first_items(early_hops)
   claim cost.steps() <= 100 * early_hops
 
-  copy route(last, "")[..last.hops].first_items(early_hops)
+  last_of(last.last_early_hop, early_hops)
 }
 
-pub fn last_senders(last: Frozen<Step>, count: Size) -> List<Text> {
+pub fn last_senders(last: Frozen<Step>, count: Size) -> List<Str> {
   claim result == senders(last.cause).last_items(count)
   claim cost.steps() <= 100 * count
 
-  copy route(last, "")[..last.hops].last_items(count)
+  last_of(last.last_hop, count)
+}
+
+fn last_of(last: Frozen<Hop>?, count: Size) -> List<Str> {
+  claim result == senders_to(last).last_items(count)
+  claim cost.steps() <= 100 * count
+
+  if count == 0 { return [] }
+  hop = last else return []
+  var found = last_of(hop.earlier, count - 1)
+  found.push(hop.sender)
+  found
 }
