@@ -24,6 +24,13 @@ test "a script is run, even with a byte-order mark and CR LF" with scenarios {
   })
 }
 
+test "a line can end with just a CR" with scenarios {
+  with_tool(() => {
+    write_file("script", "# two roofs\rlink a b\rgive a n(2)\rrun 2\rshow at b\r")
+    expect run_command("rules script") == CommandResult { stdout: shown }
+  })
+}
+
 test "a script with a mistake doesn't run at all" with scenarios {
   with_tool(() => {
     write_file("script", "show\nrun\n")
