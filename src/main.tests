@@ -31,6 +31,45 @@ test "a line can end with just a CR" with scenarios {
   })
 }
 
+table LineEnd | text: Str {
+  lf          | "\n"
+  cr_lf       | "\r\n"
+  cr          | "\r"
+}
+
+data Ending { has_comment: Bool, line_end: LineEnd }
+
+fn file_of(lines: [Str], endings: [Ending]) -> Text {
+  var text = ""
+  for at, line in lines {
+    text += line + if endings[at].has_comment { " # a note" } else { "" }
+    text += endings[at].line_end.text
+  }
+
+  text
+}
+
+test "how its lines end changes nothing that a file says, or where its mistake is" (
+  endings: [Ending; 4],
+) with scenarios {
+  rules: [Str] = [
+    "fact n(n) lasts 1",
+    "rule share:",
+    "if n(N), neighbor(To)",
+    "send n(6 / N) to To",
+  ]
+  with_tool(() => {
+    write_file("rules", file_of(rules, endings))
+    write_file("script", file_of(["link a b", "give a n(2)", "run 2", "show at b"], endings))
+    expect run_command("rules script") == CommandResult { stdout: shown }
+
+    write_file("script", file_of(["link a b", "run 2", "cut a c", "show"], endings))
+    line = if endings[2].has_comment { "cut a c # a note" } else { "cut a c" }
+    stderr = "rooftops: script:3:7: no `link` or `node` above has named `c`\n  {line}\n        ^\n"
+    expect run_command("rules script") == CommandResult { exit_code: 1, stderr }
+  })
+}
+
 test "a script with a mistake doesn't run at all" with scenarios {
   with_tool(() => {
     write_file("script", "show\nrun\n")
