@@ -23,7 +23,9 @@ type Failure = mistake(Text) | read_failed(Text) | write_failed(Text)
 
 fn load<T: Owned>(file: cli.File, parse: fn(Str) -> T fails scan.ParseError) -> T {
   contents = io.read_text(file.path()) catch e { fail Failure.read_failed("{e}") }
-  text = contents.trim_prefix("\u{feff}")  // Some editors begin a file with a byte-order mark.
+
+  // Some editors begin a file with a byte-order mark, or end its lines with CR LF or just CR.
+  text = contents.trim_prefix("\u{feff}").replace("\r\n", "\n").replace("\r", "\n")
   parse(text) catch e { fail Failure.mistake(point_at(file.text(), text, e)) }
 }
 
