@@ -29,6 +29,11 @@ test "a script that asks for nothing gets the beliefs and the traffic" {
     """
 }
 
+test "`unwatch` doesn't ask for anything" {
+  script_text = "link a b\nkeep a uplink\n# watch offer\nrun 2\n"
+  expect output(relay, "{script_text}unwatch") == output(relay, "{script_text}show\ntraffic")
+}
+
 test "`show` chooses facts and nodes, and a change waits for the next round" {
   expect output(relay, "link a b c\nrun 1\ngive b uplink\nshow neighbor, uplink at b\ncut a > b")
     == """
