@@ -34,6 +34,23 @@ test "`unwatch` doesn't ask for anything" {
   expect output(relay, "{script_text}unwatch") == output(relay, "{script_text}show\ntraffic")
 }
 
+table Line | text: Str       | asks: Bool {
+  change   | "give a uplink" | false
+  run      | "run 1"         | false
+  unwatch  | "unwatch"       | false
+  show     | "show"          | true
+  why      | "why"           | true
+  watch    | "watch"         | true
+  traffic  | "traffic"       | true
+}
+
+test "a script gets the closing report just if none of its lines asks for one" {
+  lines = [each(Line.all), each(Line.all)]
+  script_text = "link a b\n{lines.map(line => "{line.text}\n").join("")}"
+  has_closing_report = output(relay, script_text) == output(relay, "{script_text}show\ntraffic")
+  expect has_closing_report == lines.all(line => not line.asks)
+}
+
 test "`show` chooses facts and nodes, and a change waits for the next round" {
   expect output(relay, "link a b c\nrun 1\ngive b uplink\nshow neighbor, uplink at b\ncut a > b")
     == """
