@@ -110,7 +110,7 @@ A script has one command on each line. A change takes effect in the next round t
 | `traffic` | Count each rule's messages so far. `lost` is on a cut link, and `no link` wasn't addressed to a neighbor. |
 
 `show`, `why` and `watch` can choose facts, nodes or both, as in `show route, offer at mill, barn`. A
-script with no such command ends with `show` and `traffic`.
+script with no `show`, `why`, `watch` or `traffic` ends with `show` and `traffic`.
 
 ## Whose route a conclusion carries on
 A matched fact gives the conclusion one value for each different variable that stands alone in it and

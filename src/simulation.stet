@@ -39,7 +39,7 @@ pub fn run<E>(program: Program, commands: [Command], seed: u64?, print: fn(Str) 
 // A script that asks for nothing gets the beliefs and the traffic at its end.
 fn with_a_report(commands: [Command]) -> List<Command> {
   var all = copy commands
-  if commands.all(command => command is :change(_, _) | :run(_)) {
+  if commands.all(command => command is :change(_, _) | :run(_) | :unwatch) {
     all.append([:show(Selection {}), :traffic])
   }
 
