@@ -1,5 +1,7 @@
 # Each gateway floods a dated beacon, and each node passes on only the first copy that it hears.
-# An old beacon is never passed on again, so a lost gateway is soon forgotten.
+# It remembers that beacon for 20 rounds, so a lost gateway is soon forgotten. But in a ring of more
+# than 20 nodes, a brief cut can leave a beacon going round for ever. To stop that, add
+# `now - Date <= 20` to the conditions of `note`, which also limits a route to 20 hops.
 
 fact uplink lasts 1
 fact beacon(gateway, date, via, hops) lasts 1

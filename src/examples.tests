@@ -26,3 +26,20 @@ test "shuffling the nodes changes nothing" (seed: u64) {
   rules_text = each(hops, beacons)
   expect output(rules_text, storm, seed) == output(rules_text, storm)
 }
+
+test "a beacon can go round a ring of 21 for ever, unless its age is limited" {
+  size = each(20, 21)
+  ring = List.filled_by(size, at => "n{at}").join(" ")
+  script_text = """
+    link gate {ring} n0
+    cut n0 > n1
+    give gate uplink
+    run 3
+    restore n0 > n1
+    run 60
+    show route
+    """
+  limited = beacons.replace("Gateway != me\n", "Gateway != me, now - Date <= 20\n")
+  expect output(beacons, script_text).contains("route(gate") == (size == 21)
+  expect not output(limited, script_text).contains("route(gate")
+}
