@@ -1,14 +1,21 @@
 # Notes
 
 ## Open questions about the spec
-- **Two matches give the same belief in one round, and only one of them has a fact that came by radio.**
-  The order in README.md chooses within a match, and not between matches. Here the belief takes its
-  values and its route from the first match, so if that one is all local, it's shown as having begun at
-  the node. Should rule 8 make the match that came by radio win?
+- **A node concludes the same belief in two ways in one round, and only one of them came by radio.**
+  The order in README.md chooses within a match, and not between matches or rules. Here the first
+  match gives the route, and of two `then` rules the first in the file. If that way is all local, the
+  belief is shown as having begun at the node, and it would be held without the radio. Should rule 8
+  make the way that came by radio win? A gateway that hears its own offer back would then be shown as
+  having learned of itself from a neighbor.
 - **A loop of `then` rules uses a fact, and later in that round refreshes it from one that came by radio.**
   The conclusion keeps the route that the fact had when it was used. So it can be shown as having begun
   at the node, beside a premise that's now shown as having travelled (the last test in src/routes.tests).
-  That's the way it really came, as rule 7 asks. Should rule 8 give it the newer route?
+  That's the way it really came, as rule 7 asks, but a rule that never fires is enough to make the
+  loop. Should rule 8 give it the newer route? Where the refresh needed that very conclusion, the
+  route would then go round in a circle.
+- **Should arithmetic in a pattern stop the run when there's no fact to compare it with?** With X at 0
+  and no `cost` held, `cost(6 / X, _)` stops it and `cost(_, 6 / X)` doesn't. A pattern's values are
+  worked out at once as far as its first `_` or new variable, and the rest for each fact that's tried.
 
 ## Rules that must always hold
 1. A node reasons only from the facts that it holds.
@@ -32,9 +39,11 @@
 - A link that's cut and restored with no round in between loses nothing.
 - A belief's route is that of its latest refresh. If it has several causes in one round, the script
   comes first, then the message with the fewest hops (by the sender's name if they tie), then a
-  `then next` conclusion, then a `then` one.
+  `then next` conclusion, then a `then` one. Any tie that's left goes to the rule that's first in the file.
 - If several matches of a rule lead to the same conclusion, its route comes from the match whose facts
-  sort first.
+  sort first, of those that `pick` keeps.
+- In a loop of `then` rules, the first cause that's found is kept, even if a later pass finds one that
+  those two orders would prefer.
 - A conclusion doesn't go when its premises do. It lives out its own lifetime, so an earlier `pick`
   can be held beside a later one, and facts that conclude each other can keep each other alive.
 - Numbers sort before names, and names sort by their ASCII codes. A tie in `pick` goes to the match
@@ -43,6 +52,7 @@
   stop the run with exit code 1, and name the round, the rule and the first such node by name.
 - A name has ASCII letters, digits and `_`, and can't be one of the rule language's words or `at`.
   Parentheses nest fewer than 200 deep.
+- A line of either file can end with LF, CR LF or CR.
 - The whole script is checked before it runs. Naming an unknown node or link, linking a pair twice and
   stopping a fact that isn't kept are mistakes.
 - A node joins when the script first names it. Changes after the first round are echoed in the output.

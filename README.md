@@ -64,8 +64,9 @@ Save this as `first.script`:
       (all)       14        6     8        0           0
 
 The exit code is 1 for a mistake in the rules or the script, 2 for a wrong option or a file that
-can't be read, and 3 if output was lost. `--shuffle SEED` evaluates the nodes in a random order, so
-that you can see that it changes nothing.
+can't be read, and 3 if output was lost. If its reader stops early, as `head` does, it ends quietly
+with 141. `--shuffle SEED` evaluates the nodes in a random order, so that you can see that it changes
+nothing.
 
 ## Rules
 Every node runs the same rules. Names start with a small letter and variables with a capital, and `#`
@@ -136,8 +137,8 @@ Proved, for any rules and any village, of each round that ends without an error 
 - **Reasoning.** A node believes just what it still held, what it's told or receives, what `then next`
   left for it, and what its `then` rules conclude from those. It sends, and leaves for the next round,
   just what follows from those beliefs. That covers `new`, `not`, comparisons, arithmetic, `every`,
-  `pick`, `per` and loops, as src/meaning.stet defines them. The order in which the `then` rules run is
-  taken as given.
+  `pick`, `per` and loops, as src/meaning.stet defines them. The plan for the `then` rules is taken as
+  given: that it has them all, their order, and which of them repeat as a loop.
 - **Messages.** A node receives just the messages that were in the air before the round began, that are
   addressed to it, and whose link is working. After the round, the air holds just those that were sent
   in it over working links.
@@ -151,7 +152,8 @@ Proved, for any rules and any village, of each round that ends without an error 
   it stops with the same error.
 - **Routes.** Each step that a round adds to a route is real. A hop is a message that has just arrived
   from that sender, and a conclusion or a message carries on the route of a fact that its rule matched
-  at that node. A route lists the senders of its hops, in order.
+  at that node, in the first of its matches that gives that conclusion. A route lists the senders of its
+  hops, in order. `show` and `watch` get the senders at its ends without going over the whole of it.
 - **Values from the radio.** If the match that gives a conclusion its route takes a value from a fact
   that came by radio, other than `neighbor`, the conclusion's route has a hop too. That's only about
   that one match, and the route that the fact had then. NOTES.md has two open questions on this.
@@ -160,10 +162,11 @@ Proved, for any rules and any village, of each round that ends without an error 
 
 Only tested:
 - Reading rules and scripts, passing a script's commands to the village, and `--shuffle`.
-- Putting the `then` rules in order, and refusing those that depend on themselves in a forbidden way.
+- Making the plan for the `then` rules, and refusing those that depend on themselves in a forbidden way.
+- The few one-line helpers that the claims share with the code, such as telling a number from a name.
 - That each round comes to an end, and that a run stops only for arithmetic that has no answer.
-- Which of several true routes is shown: the order of a belief's causes, which match gives it, and the
-  rest of the order in which one of its facts is chosen.
+- Which of several true routes is shown: the order of a belief's causes, and the rest of the order in
+  which one of a match's facts is chosen.
 - The printing: the layout of the tables, which node a row is listed under, the text of facts and routes,
   and all of `why`, `watch` and `traffic`.
 
@@ -173,4 +176,6 @@ Those tests compare the program with three models that share none of its code:
 - Whole runs of examples/hops.rules are compared with a hand-written version, routes included.
 - Made-up rules are compared with a model of whose route a conclusion carries on.
 
-A town of 400 nodes takes about 7 seconds for 1,000 rounds of counting hops.
+A town of 400 nodes takes about 7 seconds for 1,000 rounds of counting hops. A rule's matches are
+all held at once, so one that pairs every fact with every other is costly: with 2,000 facts at a node,
+`if a(X), a(Y), X = Y` takes about 800 MB. Use one variable in both facts where you can.

@@ -205,6 +205,19 @@ test "of several matches with the same conclusion, the first gives the route" {
   expect output(rules_text, script_text).ends_with("round 2: mill gains speed(20){way}\n")
 }
 
+// NOTES.md has an open question about this.
+test "of several `then` rules with the same conclusion, the first in the file gives the route" {
+  (first, second, way) = each(("own", "offer", ""), ("offer", "own", " by school > mill"))
+  rules_text = """
+    fact own(mbits) lasts 1  fact offer(mbits) lasts 1  fact speed(mbits) lasts 1
+    rule announce: if me = school send offer(20) to mill
+    rule one: if {first}(S) then speed(S)
+    rule two: if {second}(S) then speed(S)
+    """
+  script_text = "link school mill\nrun 1\ngive mill own(20)\nwatch speed\nrun 1"
+  expect output(rules_text, script_text).ends_with("round 2: mill gains speed(20){way}\n")
+}
+
 test "a match that `pick` drops has no say in which of the winners gives the route" {
   rules_text = """
     fact heard(gateway, hops) lasts 1  fact offer(via, gateway, hops) lasts 1  fact online lasts 1
