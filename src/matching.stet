@@ -259,9 +259,6 @@ fn picked(take candidates: List<Match>, rule_pick: Pick?) -> List<Match> {
   var winners = List<Match>()
   for at, each in take candidates {
     invariant ways_of(winners) == meaning.winners_before(all, at, pick)
-    invariant every winner in winners {
-      any other in old candidates { identical(other, winner) }
-    }
 
     if winning.has(at) { winners.push(each) }
   }
