@@ -102,6 +102,7 @@ pub fn Village.set_link(edit self, direction: Direction, state: LinkState) {
     cause: :link,
   }
 
+  require not direction.to.is_empty()
   claim @has_changed(old self, direction.from, (old self).roof(direction.from).keeping(link))
   claim @has_nodes_of(old self, [direction.from, direction.to])
   claim @radio.has_set(old @radio, direction, state)
