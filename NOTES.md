@@ -1,21 +1,7 @@
 # Notes
 
 ## Open questions about the spec
-- **A node concludes the same belief in two ways in one round, and only one of them came by radio.**
-  The order in README.md chooses within a match, and not between matches or rules. Here the first
-  match gives the route, and of two `then` rules the first in the file. If that way is all local, the
-  belief is shown as having begun at the node, and it would be held without the radio. Should rule 8
-  make the way that came by radio win? A gateway that hears its own offer back would then be shown as
-  having learned of itself from a neighbor.
-- **A loop of `then` rules uses a fact, and later in that round refreshes it from one that came by radio.**
-  The conclusion keeps the route that the fact had when it was used. So it can be shown as having begun
-  at the node, beside a premise that's now shown as having travelled (the last test in src/routes.tests).
-  That's the way it really came, as rule 7 asks, but a rule that never fires is enough to make the
-  loop. Should rule 8 give it the newer route? Where the refresh needed that very conclusion, the
-  route would then go round in a circle.
-- **Should arithmetic in a pattern stop the run when there's no fact to compare it with?** With X at 0
-  and no `cost` held, `cost(6 / X, _)` stops it and `cost(_, 6 / X)` doesn't. A pattern's values are
-  worked out at once as far as its first `_` or new variable, and the rest for each fact that's tried.
+None.
 
 ## Rules that must always hold
 1. A node reasons only from the facts that it holds.
@@ -25,9 +11,14 @@
 5. The order in which the nodes are evaluated within a round never matters.
 6. Every message is counted once, against the rule that sent it.
 7. The route that's shown for a belief is the way that it really came.
-8. A belief that takes a value from a fact that came by radio is never shown as having begun at the
-   node that concluded it.
+8. If the match that gives a belief its route takes a value from a fact that came by radio, the belief
+   is never shown as having begun at the node that concluded it. A conclusion keeps the route that its
+   fact had when it was used, even if that fact is refreshed later in the round.
 9. Which fact's route is followed never changes what a node believes, when it expires, or the traffic.
+10. A node is online in a round exactly when its next hops lead to a gateway, over links that are
+    working in that direction in that round.
+11. Each round in which a node is checked counts once, as online or offline.
+12. `follow` never changes beliefs, their routes, expiry or traffic.
 
 ## Other rules that a user would notice
 - A message arrives in the round after it's sent, and its link has to work in both rounds.
@@ -42,6 +33,7 @@
   `then next` conclusion, then a `then` one. Any tie that's left goes to the rule that's first in the file.
 - If several matches of a rule lead to the same conclusion, its route comes from the match whose facts
   sort first, of those that `pick` keeps.
+- Of two ways to one belief, the first gives the route, even if it's local and the other came by radio.
 - In a loop of `then` rules, the first cause that's found is kept, even if a later pass finds one that
   those two orders would prefer.
 - A conclusion doesn't go when its premises do. It lives out its own lifetime, so an earlier `pick`
@@ -50,7 +42,9 @@
   whose facts sort first.
 - Numbers have 64 bits, and `/` rounds toward zero. Overflow, dividing by zero and arithmetic on a name
   stop the run with exit code 1, and name the round, the rule and the first such node by name.
+- Arithmetic with no answer in a rule's pattern may stop the run even if there's no fact to compare.
 - A name has ASCII letters, digits and `_`, and can't be one of the rule language's words or `at`.
+  A script's commands, such as `follow`, `reach` and `outages`, can be names.
   Parentheses nest fewer than 200 deep.
 - A line of either file can end with LF, CR LF or CR.
 - The whole script is checked before it runs. Naming an unknown node or link, linking a pair twice and
@@ -58,3 +52,8 @@
 - A node joins when the script first names it. Changes after the first round are echoed in the output.
 - `neighbor` facts are only reported if they're asked for by name. A new `watch` replaces the last.
 - `show` and `watch` give just the ends of a route of more than 12 nodes. `why` gives all of it.
+  `reach` and `watch` shorten a path in the same way, and the hop at which it fails counts as a node.
+- `follow` isn't echoed. A bad pattern in it is a mistake, and so is `reach` or `outages` with no
+  `follow` above it, or no `run` since the latest.
+- `reach` and `outages` leave out a node that has had no round yet, even if `at` names it.
+- A `watch` that begins after a node's first check says nothing of its state until that changes.
