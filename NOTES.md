@@ -33,7 +33,6 @@ None.
   `then next` conclusion, then a `then` one. Any tie that's left goes to the rule that's first in the file.
 - If several matches of a rule lead to the same conclusion, its route comes from the match whose facts
   sort first, of those that `pick` keeps.
-- Of two ways to one belief, the first gives the route, even if it's local and the other came by radio.
 - In a loop of `then` rules, the first cause that's found is kept, even if a later pass finds one that
   those two orders would prefer.
 - A conclusion doesn't go when its premises do. It lives out its own lifetime, so an earlier `pick`
@@ -42,7 +41,6 @@ None.
   whose facts sort first.
 - Numbers have 64 bits, and `/` rounds toward zero. Overflow, dividing by zero and arithmetic on a name
   stop the run with exit code 1, and name the round, the rule and the first such node by name.
-- Arithmetic with no answer in a rule's pattern may stop the run even if there's no fact to compare.
 - A name has ASCII letters, digits and `_`, and can't be one of the rule language's words or `at`.
   A script's commands, such as `follow`, `reach` and `outages`, can be names.
   Parentheses nest fewer than 200 deep.

@@ -95,6 +95,9 @@ In each round, the script's changes take effect, old facts expire and messages a
 draws all of its `then` conclusions, and last of all sends. A rule is refused if it uses `not`,
 `pick` or arithmetic to conclude something that it depends on within one round. Use `then next` there.
 
+Arithmetic that has no answer stops the run. In a pattern, it may do so even if there's no fact to
+compare it with, so put a guard first, as in `if share(X), X != 0, cost(6 / X, _)`.
+
 ## Scripts
 A script has one command on each line. A change takes effect in the next round that's run.
 
@@ -132,6 +135,10 @@ No rule can always know which fact you meant. Where no fact gives a value, the f
 write that one first: `if alarm, awake then ring` follows the alarm, and `if awake, alarm then ring`
 doesn't, however far the alarm has come.
 
+Of two ways to one belief, the first gives the route, even if it's local and the other came by radio.
+A conclusion keeps the route that its fact had when it was used, even if a loop of rules refreshes
+that fact later in the round.
+
 ## What's proved, and what's tested
 Proved, for any rules and any village, of each round that ends without an error or a crash:
 - **Reasoning.** A node believes just what it still held, what it's told or receives, what `then next`
@@ -156,7 +163,7 @@ Proved, for any rules and any village, of each round that ends without an error 
   hops, in order. `show` and `watch` get the senders at its ends without going over the whole of it.
 - **Values from the radio.** If the match that gives a conclusion its route takes a value from a fact
   that came by radio, other than `neighbor`, the conclusion's route has a hop too. That's only about
-  that one match, and the route that the fact had then. NOTES.md has two open questions on this.
+  that one match, and the route that the fact had then.
 - **Routes change nothing else.** What's believed and sent is defined without them, and two villages that
   differ only in their routes still have the same beliefs, expiry and traffic a round later.
 

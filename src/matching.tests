@@ -83,3 +83,11 @@ test "`pick` keeps one match in each group" {
     == "out(3) to a out(1) to b out(1) to c"
   expect found("if one(N) pick lowest N then up", held) == ""
 }
+
+test "a pattern's arithmetic may fail with no fact to compare, unless a guard comes first" {
+  expect found("if one(X), two(6 / X, _) then up", "one(0)") fails _
+
+  pattern = each("two(6 / X, _)", "two(_, 6 / X)")
+  expect found("if one(X), {pattern} then up", "one(0), two(3, 3)") fails _
+  expect found("if one(X), X != 0, {pattern} then out(X)", "one(0), one(2), two(3, 3)") == "out(2)"
+}

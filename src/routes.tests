@@ -205,7 +205,6 @@ test "of several matches with the same conclusion, the first gives the route" {
   expect output(rules_text, script_text).ends_with("round 2: mill gains speed(20){way}\n")
 }
 
-// NOTES.md has an open question about this.
 test "of several `then` rules with the same conclusion, the first in the file gives the route" {
   (first, second, way) = each(("own", "offer", ""), ("offer", "own", " by school > mill"))
   rules_text = """
@@ -269,7 +268,6 @@ test "of several causes in one round, the script comes first, then messages, `th
   expect output(rules_text, "{script_text}show news at mill").ends_with("  {ranked[best].2}\n")
 }
 
-// NOTES.md has an open question about this.
 test "a loop that uses a fact and then refreshes it keeps the route that it used" {
   rules_text = """
     fact price(n) lasts 3  fact bill(n) lasts 1  fact quote(n) lasts 1  fact stock(n) lasts 1
