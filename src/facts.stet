@@ -18,6 +18,10 @@ pub fn Value.as_number(self) -> Int? {
   if @name.is_empty() { @number } else { none }
 }
 
+pub fn Value.as_name(self) -> Str? {
+  if @name.is_empty() { none } else { @name }
+}
+
 pub spec fn Value.written(self) -> [u8] {
   if @name.is_empty() { signed_decimal(@number) } else { @name.bytes }
 }

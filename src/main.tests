@@ -78,6 +78,19 @@ test "a script with a mistake doesn't run at all" with scenarios {
   })
 }
 
+test "nor does one with a bad `follow`, or a `reach` that comes too soon" with scenarios {
+  script_text = each(
+    "link a b\nrun 1\nshow\nfollow route(Via, _) to uplink\nreach\n",
+    "link a b\nfollow route(Via, _) to uplink\nrun 1\nreach\nfollow route(Via, Hops) to uplink\nrun 1\n",
+  )
+  with_tool(() => {
+    write_file("rules", "fact uplink lasts 1  fact route(via, hops) lasts 1")
+    write_file("script", script_text)
+    ran = run_command("rules script")
+    expect ran.exit_code == 1 and ran.stdout == "" and ran.stderr.starts_with("rooftops: script:5:")
+  })
+}
+
 test "a rule that fails stops the run, after what it has printed" with scenarios {
   with_tool(() => {
     write_file("script", "link a b\ngive a n(2)\nrun 2\nshow at b\ngive b n(0)\nrun 1\nshow\n")

@@ -1,6 +1,7 @@
 // The tables that a script asks for.
 import unicode
 import ./facts { Fact }
+import ./following { Reach }
 import ./memory { Belief }
 import ./node { Node }
 import ./radio { Tally }
@@ -70,13 +71,18 @@ fn source(cause: Cause) -> Text {
 // A belief that's going round in a loop has a longer route in each round, so only its ends are
 // shown.
 fn route(step: Frozen<Step>, holder: Str) -> Text {
-  if step.hops < 12 {
-    return (trails.last_senders(step, 11) + [holder]).join(" > ")
+  if step.hops < most_shown_whole {
+    return (trails.last_senders(step, most_shown_whole - 1) + [holder]).join(" > ")
   }
 
   (first, last) = (trails.first_senders(step), trails.last_senders(step, 4) + [holder])
-  "{first.join(" > ")} > ({step.hops + 1 - first.size - last.size} more) > {last.join(" > ")}"
+  shortened(first.join(" > "), step.hops + 1 - first.size - last.size, last.join(" > "))
 }
+
+// A route or a path with more nodes than this is shortened.
+const most_shown_whole = 12
+
+fn shortened(start: Str, left_out: Int, end: Str) -> Text { "{start} > ({left_out} more) > {end}" }
 
 // Lists each step of the trail of each selected belief.
 pub fn explanations(village: Village, selection: Selection) -> Text {
@@ -171,6 +177,25 @@ pub fn traffic(village: Village, program: Program) -> Text {
 
 fn traffic_row(label: Str, tally: Tally, in_the_air: Int) -> List<Text> {
   [label, "{tally.sent}", "{tally.arrived}", "{tally.lost}", "{tally.no_link}", "{in_the_air}"]
+}
+
+pub fn reach(latest: Reach, selection: Selection) -> Text {
+  var rows: List<List<Text>> = [["node", "state", "path"]]
+  for at, name in latest.names {
+    if selection.has_node(name) { rows.push([name, latest.state(at).label, path(latest, at)]) }
+  }
+
+  "Reach after round {latest.round}\n{indented_table(rows, [])}"
+}
+
+fn path(latest: Reach, at: Size) -> Text {
+  (last, earlier) = latest.path_end(at)
+  if earlier + last.size <= most_shown_whole {
+    return latest.path_start(at, most_shown_whole).join(" > ")
+  }
+
+  first = latest.path_start(at, last.size)
+  shortened(first.join(" > "), earlier - first.size, last.join(" > "))
 }
 
 fn indented_table(rows: [List<Text>], alignments: [unicode.Align]) -> Text {

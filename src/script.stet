@@ -1,6 +1,7 @@
 // Reads a script, which has a command on each line. All of it is checked before any of it runs.
 import scan { ParseError, Scanner }
-import ./facts { Fact, Kind }
+import ./facts { Fact, Kind, Value }
+import ./following { Follow, Pattern }
 import ./radio { Direction, LinkState }
 import ./rules
 import ./syntax { comma_list, eat_keyword, token_start }
@@ -13,6 +14,8 @@ pub type Command =
   | watch(Selection)
   | unwatch
   | traffic
+  | follow(Follow)
+  | reach(Selection)
 
 pub type Change =
   | add_node(Text)
@@ -31,12 +34,21 @@ pub fn Selection.has_kind(self, kind: Kind) -> Bool {
   if @kinds.is_empty() { kind != rules.neighbor } else { @kinds.has(kind) }
 }
 
+// Whether the commands so far have checked a round that `reach` could report on.
+pub type Checking = not_following | waiting_for_a_run | checked
+
+pub fn Checking.after(self, command: Command) -> Checking {
+  if command is :follow(_) { return :waiting_for_a_run }
+  if command is :run(_) and self == :waiting_for_a_run { :checked } else { self }
+}
+
 // What the lines so far have set up, so that a misspelled name is caught.
 type Parser {
   kinds: Map<Text, Kind>,
   nodes: Set<Text> = Set(),
   links: Set<Direction> = Set(),
   kept: Set<(Text, Fact)> = Set(),
+  checking: Checking = :not_following,
 }
 
 pub fn parse(text: Str, kinds: Map<Text, Kind>) -> List<Command> {
@@ -45,7 +57,9 @@ pub fn parse(text: Str, kinds: Map<Text, Kind>) -> List<Command> {
     var input = syntax.scanner(line)
     if input.skip_to_token() is none { continue }
     {
-      commands.push(parser.command(edit input))
+      command = parser.command(edit input)
+      parser.checking = parser.checking.after(command)
+      commands.push(command)
       if input.skip_to_token() is not none { fail input.error("expected the end of the line") }
     } catch e {
       fail ParseError { ..e, line: index + 1 }
@@ -64,6 +78,8 @@ fn Parser.command(edit self, edit input: Scanner) -> Command {
     "watch" => return :watch(@selection(edit input))
     "unwatch" => return :unwatch
     "traffic" => return :traffic
+    "follow" => return :follow(@follow(edit input))
+    "reach" => return :reach(@checked_nodes(edit input, start))
     "node" => :add_node(@new_or_known_node(edit input))
     "link" => :set_links(@new_links(edit input), :working)
     "cut" => :set_links(@known_link(edit input), :cut)
@@ -73,7 +89,8 @@ fn Parser.command(edit self, edit input: Scanner) -> Command {
     "stop" => @stop(edit input)
     else => fail input.error_at(
       start,
-      "expected node, link, cut, restore, give, keep, stop, run, show, why, watch, unwatch or traffic",
+      "expected node, link, cut, restore, give, keep, stop, run, show, why, watch, unwatch, "
+        + "traffic, follow or reach",
     )
   }
 
@@ -175,4 +192,57 @@ fn Parser.selection(self, edit input: Scanner) -> Selection {
 
   selection.nodes = comma_list(edit input, (edit rest) => @known_node(edit rest))
   selection
+}
+
+// Reads `route(_, Via, _) to uplink`.
+fn Parser.follow(self, edit input: Scanner) -> Follow {
+  start = token_start(edit input)
+  (kind, slots) = syntax.fact(edit input, @kinds, (edit rest) => route_slot(edit rest))
+  hop_at = slots.find(:next_hop)
+    else fail input.error_at(start, "this pattern needs a variable, for the next hop")
+  if slots[hop_at + 1..].has(:next_hop) {
+    fail input.error_at(start, "only the next hop can be a variable, so use `_` for the rest")
+  }
+
+  syntax.expect_keyword(edit input, "to")
+  values = slots.map(slot => if slot is :other(value) { value } else { none })
+  Follow { route: Pattern { kind, values }, hop_at, gateway: @gateway(edit input) }
+}
+
+type RouteSlot = next_hop | other(Value?)
+
+fn route_slot(edit input: Scanner) -> RouteSlot {
+  if not syntax.is_at_variable(edit input) { return :other(value_or_blank(edit input)) }
+  _ = syntax.word(edit input)
+  :next_hop
+}
+
+fn Parser.gateway(self, edit input: Scanner) -> Pattern {
+  (kind, values) = syntax.fact(edit input, @kinds, (edit rest) => {
+    if syntax.is_at_variable(edit rest) {
+      fail rest.error("a gateway's pattern can't have a variable, so use `_`")
+    }
+
+    value_or_blank(edit rest)
+  })
+
+  Pattern { kind, values }
+}
+
+fn value_or_blank(edit input: Scanner) -> Value? {
+  if eat_keyword(edit input, "_") { none } else { syntax.value(edit input) }
+}
+
+// Reads the rest of a command that begins at `start`, and reports on what `follow` has found.
+fn Parser.checked_nodes(self, edit input: Scanner, start: Size) -> Selection {
+  match @checking {
+    :not_following => fail input.error_at(start, "this needs a `follow` above it")
+    :waiting_for_a_run =>
+      fail input.error_at(start, "there's been no `run` since the last `follow`")
+    :checked => {}
+  }
+
+  if input.skip_to_token() is none { return Selection {} }
+  syntax.expect_keyword(edit input, "at")
+  Selection { nodes: comma_list(edit input, (edit rest) => @known_node(edit rest)) }
 }

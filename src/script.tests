@@ -6,7 +6,7 @@ const load = Kind { name: "load", value_count: 1, lifetime: 2 }
 
 // Reads a line that follows a chain of three nodes.
 fn command(line: Str) -> Command {
-  program = rule_parser.parse("fact up lasts 1  fact load(n) lasts 2")
+  program = rule_parser.parse("fact up lasts 1  fact load(n) lasts 2  fact pair(a, b) lasts 1")
   commands = parse("# a chain\n\nlink a b c\n{line}", program.kinds)
   commands[commands.size - 1]
 }
@@ -50,4 +50,41 @@ test "mistakes say where they are" {
   expect mistake("keep b up\nstop a up") == "5:8: `up` isn't being kept at `a`"
   expect mistake("run 0") == "4:5: expected 1 round or more"
   expect mistake("show a") == "4:6: no fact named `a` has been declared"
+}
+
+test "`follow` has two patterns, and only the next hop is a variable" {
+  expect command("follow load(Via) to load(-4)") == :follow(Follow {
+    route: Pattern { kind: load, values: [none] },
+    hop_at: 0,
+    gateway: Pattern { kind: load, values: [Value.of_number(-4)] },
+  })
+
+  for route in ["up", "load(_)", "pair(a, 1)"] {
+    expect mistake("follow {route} to up") == "4:8: this pattern needs a variable, for the next hop"
+  }
+
+  for route in ["pair(Via, Hops)", "pair(Via, Via)"] {
+    expect mistake("follow {route} to up")
+      == "4:8: only the next hop can be a variable, so use `_` for the rest"
+  }
+
+  expect mistake("follow load(Via) to load(Via)")
+    == "4:26: a gateway's pattern can't have a variable, so use `_`"
+  expect mistake("follow load(Via)") == "4:17: expected `to`"
+  expect mistake("follow load(Via) to down") == "4:21: no fact named `down` has been declared"
+  expect mistake("follow pair(Via) to up") == "4:8: `pair` has 2 values, but here it has 1"
+  expect mistake("follow pair(Via, me) to up")
+    == "4:18: expected a value, but `me` is a reserved word"
+  expect mistake("follow load(Via + 1) to up").starts_with("4:17: expected ")
+}
+
+test "`reach` needs a `run` since the latest `follow`" {
+  (word, follow) = ("reach", "follow load(Via) to up")
+  no_run = "there's been no `run` since the last `follow`"
+  expect mistake("run 1\n{word}") == "5:1: this needs a `follow` above it"
+  expect mistake("run 1\n{follow}\n{word}") == "6:1: {no_run}"
+  expect mistake("{follow}\nrun 1\n{follow}\n{word}") == "7:1: {no_run}"
+  expect mistake("{follow}\nrun 1\n{word} a").ends_with(": expected `at`")
+  expect mistake("{follow}\nrun 1\n{word} at d").ends_with("above has named `d`")
+  expect mistake("{follow}\nrun 1\nnode d\n{word} at a, d") == "none"
 }

@@ -1,5 +1,6 @@
 // Carries out a script's commands.
 import random
+import ./following { Follower }
 import ./report
 import ./rules { Program }
 import ./script { Change, Command, Selection }
@@ -8,7 +9,7 @@ import ./village { Village }
 // With a seed, the nodes take their turns in a new random order in each round.
 pub fn run<E>(program: Program, commands: [Command], seed: u64?, print: fn(Str) fails E) {
   var village = Village.new(), shuffler = seed.map(number => random.new(number)), page = Page {}
-  var watched: Selection? = none
+  var watched: Selection? = none, follower: Follower? = none
   for command in with_a_report(commands) {
     match command {
       :change(change, written) => {
@@ -21,6 +22,7 @@ pub fn run<E>(program: Program, commands: [Command], seed: u64?, print: fn(Str) 
         var order = List.filled_by(village.roofs.size, at => at)
         if edit shuffler is some(rng) { rng.shuffle(edit order) }
         after = village.after_round(program, order)
+        if edit follower is some(active) { active.check(after) }
         if watched is some(selection) {
           for line in report.changes(village, after, selection) { print(page.event(line)) }
         }
@@ -32,14 +34,20 @@ pub fn run<E>(program: Program, commands: [Command], seed: u64?, print: fn(Str) 
       :watch(selection) => watched = selection
       :unwatch => watched = none
       :traffic => print(page.section(report.traffic(village, program)))
+      :follow(follow) => follower = Follower.new(follow, village.round)
+      :reach(selection) => print(page.section(report.reach(started(follower).latest, selection)))
     }
   }
+}
+
+fn started(follower: Follower?) -> read Follower {
+  follower else panic("a script that reports on next hops before a `follow` is refused")
 }
 
 // A script that asks for nothing gets the beliefs and the traffic at its end.
 fn with_a_report(commands: [Command]) -> List<Command> {
   var all = copy commands
-  if commands.all(command => command is :change(_, _) | :run(_) | :unwatch) {
+  if commands.all(command => command is :change(_, _) | :run(_) | :unwatch | :follow(_)) {
     all.append([:show(Selection {}), :traffic])
   }
 
