@@ -2,7 +2,7 @@
 import ./facts { Fact, Kind, Round, Value }
 import ./memory { Memory }
 import ./node { Node }
-import ./paths { Move, Outline }
+import ./paths { Move, Outline, State }
 import ./radio { Direction }
 import ./village { Village }
 
@@ -62,7 +62,7 @@ fn Reach.new(follow: Follow, village: Village) -> Reach {
   }
 }
 
-pub fn Reach.state(self, at: Size) -> paths.State { @outlines[at].state }
+pub fn Reach.state(self, at: Size) -> State { @outlines[at].state }
 
 // Returns the names on a node's path as far as this many crossings, and any hop that fails there.
 fn Reach.path_from(self, start: Size, crossings: Size) -> List<Text> {
@@ -86,13 +86,53 @@ pub fn Reach.path_end(self, at: Size) -> (List<Text>, Int) {
   (last, outline.crossings - crossings + rest.size - last.size)
 }
 
-// What has been found since a `follow`.
-pub type Follower { follow: Follow, pub readonly latest: Reach }
+// Says whether a node is offline, though it holds a next hop itself.
+fn Reach.is_misled(self, at: Size) -> Bool {
+  @state(at) != :online and @moves[at] is not :end(:no_route, _)
+}
 
-// `round` is the last one that was run before the `follow`.
-pub fn Follower.new(follow: Follow, round: Round) -> Follower {
-  Follower { follow, latest: Reach { round } }
+// One node's rounds since the `follow`. An outage is an unbroken stretch of rounds offline.
+pub data Uptime {
+  online: Int = 0,
+  offline: Int = 0,
+  misled: Int = 0,
+  outages: Int = 0,
+  longest_outage: Int = 0,
+  current_outage: Int = 0,
+}
+
+fn Uptime.count_round(edit self, state: State, is_misled: Bool) {
+  if state == :online {
+    @online += 1
+    @current_outage = 0
+    return
+  }
+
+  @offline += 1
+  if is_misled { @misled += 1 }
+  if @current_outage == 0 { @outages += 1 }
+  @current_outage += 1
+  @longest_outage = max(@longest_outage, @current_outage)
+}
+
+// What has been found since a `follow`. Of the rounds before the latest, it only keeps the counts.
+pub type Follower {
+  follow: Follow,
+  pub readonly started_after: Round,
+  pub readonly latest: Reach,
+  pub readonly uptimes: Map<Text, Uptime> = Map(),
+}
+
+pub fn Follower.new(follow: Follow, started_after: Round) -> Follower {
+  Follower { follow, started_after, latest: Reach { round: started_after } }
 }
 
 // Checks a village whose round has just ended.
-pub fn Follower.check(edit self, village: Village) { @latest = Reach.new(@follow, village) }
+pub fn Follower.check(edit self, village: Village) {
+  reach = Reach.new(@follow, village)
+  for at, name in reach.names {
+    @uptimes.get_or_insert(name, Uptime {}).count_round(reach.state(at), reach.is_misled(at))
+  }
+
+  @latest = reach
+}

@@ -1,7 +1,7 @@
 // The tables that a script asks for.
 import unicode
 import ./facts { Fact }
-import ./following { Reach }
+import ./following { Follower, Reach, Uptime }
 import ./memory { Belief }
 import ./node { Node }
 import ./radio { Tally }
@@ -196,6 +196,30 @@ fn path(latest: Reach, at: Size) -> Text {
 
   first = latest.path_start(at, last.size)
   shortened(first.join(" > "), earlier - first.size, last.join(" > "))
+}
+
+pub fn outages(follower: Follower, selection: Selection) -> Text {
+  var rows: List<List<Text>> = [["node", "online", "offline", "misled", "outages", "longest"]]
+  var total = Uptime {}
+  for name in follower.latest.names {
+    if not selection.has_node(name) { continue }
+    uptime = follower.uptimes[name]
+    rows.push(outage_row(name, uptime))
+    total.online += uptime.online
+    total.offline += uptime.offline
+    total.misled += uptime.misled
+    total.outages += uptime.outages
+    total.longest_outage = max(total.longest_outage, uptime.longest_outage)
+  }
+
+  rows.push(outage_row("(all)", total))
+  heading = "Outages in rounds {follower.started_after + 1} to {follower.latest.round}"
+  "{heading}\n{indented_table(rows, [:left, :right, :right, :right, :right, :right])}"
+}
+
+fn outage_row(label: Str, uptime: Uptime) -> List<Text> {
+  Uptime { online, offline, misled, outages: count, longest_outage, .. } = uptime
+  [label, "{online}", "{offline}", "{misled}", "{count}", "{longest_outage}"]
 }
 
 fn indented_table(rows: [List<Text>], alignments: [unicode.Align]) -> Text {

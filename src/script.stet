@@ -16,6 +16,7 @@ pub type Command =
   | traffic
   | follow(Follow)
   | reach(Selection)
+  | outages(Selection)
 
 pub type Change =
   | add_node(Text)
@@ -34,7 +35,7 @@ pub fn Selection.has_kind(self, kind: Kind) -> Bool {
   if @kinds.is_empty() { kind != rules.neighbor } else { @kinds.has(kind) }
 }
 
-// Whether the commands so far have checked a round that `reach` could report on.
+// Whether the commands so far have checked a round that `reach` or `outages` could report on.
 pub type Checking = not_following | waiting_for_a_run | checked
 
 pub fn Checking.after(self, command: Command) -> Checking {
@@ -80,6 +81,7 @@ fn Parser.command(edit self, edit input: Scanner) -> Command {
     "traffic" => return :traffic
     "follow" => return :follow(@follow(edit input))
     "reach" => return :reach(@checked_nodes(edit input, start))
+    "outages" => return :outages(@checked_nodes(edit input, start))
     "node" => :add_node(@new_or_known_node(edit input))
     "link" => :set_links(@new_links(edit input), :working)
     "cut" => :set_links(@known_link(edit input), :cut)
@@ -90,7 +92,7 @@ fn Parser.command(edit self, edit input: Scanner) -> Command {
     else => fail input.error_at(
       start,
       "expected node, link, cut, restore, give, keep, stop, run, show, why, watch, unwatch, "
-        + "traffic, follow or reach",
+        + "traffic, follow, reach or outages",
     )
   }
 

@@ -78,8 +78,8 @@ test "`follow` has two patterns, and only the next hop is a variable" {
   expect mistake("follow load(Via + 1) to up").starts_with("4:17: expected ")
 }
 
-test "`reach` needs a `run` since the latest `follow`" {
-  (word, follow) = ("reach", "follow load(Via) to up")
+test "`reach` and `outages` need a `run` since the latest `follow`" {
+  (word, follow) = (each("reach", "outages"), "follow load(Via) to up")
   no_run = "there's been no `run` since the last `follow`"
   expect mistake("run 1\n{word}") == "5:1: this needs a `follow` above it"
   expect mistake("run 1\n{follow}\n{word}") == "6:1: {no_run}"

@@ -36,6 +36,7 @@ pub fn run<E>(program: Program, commands: [Command], seed: u64?, print: fn(Str) 
       :traffic => print(page.section(report.traffic(village, program)))
       :follow(follow) => follower = Follower.new(follow, village.round)
       :reach(selection) => print(page.section(report.reach(started(follower).latest, selection)))
+      :outages(selection) => print(page.section(report.outages(started(follower), selection)))
     }
   }
 }
