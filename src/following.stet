@@ -99,9 +99,12 @@ pub data Uptime {
   outages: Int = 0,
   longest_outage: Int = 0,
   current_outage: Int = 0,
+  state: State? = none,
+  has_changed: Bool = false,  // The latest round was its first, or had a new state.
 }
 
 fn Uptime.count_round(edit self, state: State, is_misled: Bool) {
+  @has_changed = replace(edit @state, state) != state
   if state == :online {
     @online += 1
     @current_outage = 0

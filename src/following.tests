@@ -266,3 +266,52 @@ test "the commands' words can be names" {
 
     """
 }
+
+test "`watch` reports a node's first check, and each change of its state" {
+  script_text = """
+    link school church mill
+    keep school uplink
+    watch route at mill
+    follow route(Via, _) to uplink
+    run 3
+    cut school church
+    run 7
+    """
+  expect output(offers, script_text, 5) == """
+    round 1: mill is offline (no route): mill
+    round 3: mill gains route(church, 2) by school > church > mill
+    round 3: mill is online: mill > church > school
+    before round 4: cut school church
+    round 4: mill is offline (cut): mill > church > school
+    round 6: mill is offline (no route): mill > church
+    round 9: mill loses route(church, 2)
+
+    """
+}
+
+test "`watch` gives states after gains and losses, and not for a new path or a new `watch`" {
+  script_text = """
+    link a b c
+    keep a modem
+    keep c modem
+    give b route(a)
+    follow route(Via) to uplink
+    run 1
+    watch route
+    give b route(c)
+    run 1
+    follow route(Via) to uplink
+    give c route(b)
+    run 1
+    """
+  expect output(by_hand, script_text) == """
+    before round 2: give b route(c)
+    round 2: b gains route(c)
+    before round 3: give c route(b)
+    round 3: c gains route(b)
+    round 3: a is online: a
+    round 3: b is online: b > c
+    round 3: c is online: c
+
+    """
+}

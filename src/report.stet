@@ -188,6 +188,20 @@ pub fn reach(latest: Reach, selection: Selection) -> Text {
   "Reach after round {latest.round}\n{indented_table(rows, [])}"
 }
 
+// Returns a line for each selected node that has just had its first check, or changed its state.
+pub fn state_changes(follower: Follower, selection: Selection) -> List<Text> {
+  var lines = List<Text>()
+  latest = follower.latest
+  for at, name in latest.names {
+    if not follower.uptimes[name].has_changed or not selection.has_node(name) { continue }
+    state = latest.state(at)
+    status = if state == :online { "online" } else { "offline ({state.label})" }
+    lines.push("round {latest.round}: {name} is {status}: {path(latest, at)}")
+  }
+
+  lines
+}
+
 fn path(latest: Reach, at: Size) -> Text {
   (last, earlier) = latest.path_end(at)
   if earlier + last.size <= most_shown_whole {

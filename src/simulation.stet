@@ -24,7 +24,9 @@ pub fn run<E>(program: Program, commands: [Command], seed: u64?, print: fn(Str) 
         after = village.after_round(program, order)
         if edit follower is some(active) { active.check(after) }
         if watched is some(selection) {
-          for line in report.changes(village, after, selection) { print(page.event(line)) }
+          var lines = report.changes(village, after, selection)
+          if follower is some(active) { lines.append(report.state_changes(active, selection)) }
+          for line in lines { print(page.event(line)) }
         }
 
         village = after
