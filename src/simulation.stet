@@ -3,7 +3,7 @@ import random
 import ./following { Follower }
 import ./report
 import ./rules { Program }
-import ./script { Change, Command, Selection }
+import ./script { Change, Checking, Command, Selection }
 import ./village { Village }
 
 // With a seed, the nodes take their turns in a new random order in each round.
@@ -47,11 +47,15 @@ fn started(follower: Follower?) -> read Follower {
   follower else panic("a script that reports on next hops before a `follow` is refused")
 }
 
-// A script that asks for nothing gets the beliefs and the traffic at its end.
+// A script that asks for nothing gets the beliefs and the traffic at its end, and then
+// whatever its last `follow` has found.
 fn with_a_report(commands: [Command]) -> List<Command> {
   var all = copy commands
   if commands.all(command => command is :change(_, _) | :run(_) | :unwatch | :follow(_)) {
     all.append([:show(Selection {}), :traffic])
+    var checking = Checking.not_following
+    for command in commands { checking = checking.after(command) }
+    if checking == :checked { all.append([:reach(Selection {}), :outages(Selection {})]) }
   }
 
   all

@@ -51,6 +51,24 @@ test "a script gets the closing report just if none of its lines asks for one" {
   expect has_closing_report == lines.all(line => not line.asks)
 }
 
+test "the closing report ends with `reach` and `outages`, where they'd be allowed" {
+  follow = "follow neighbor(N) to uplink\n"
+  (lines, ending) = each(
+    ("{follow}run 2\nnode c\n", "reach\noutages"),
+    ("run 2\n{follow}", ""),
+    ("{follow}run 2\n{follow}", ""),
+    ("{follow}run 2\n{follow}run 1\n", "reach\noutages"),
+  )
+  script_text = "link a b\n{lines}"
+  expect output(relay, script_text) == output(relay, "{script_text}show\ntraffic\n{ending}")
+}
+
+test "`reach` or `outages` replaces the closing report" {
+  (command, heading) = each(("reach", "Reach "), ("outages", "Outages "))
+  printed = output(relay, "link a b\nfollow neighbor(N) to uplink\nrun 1\n{command}")
+  expect printed.starts_with(heading) and not printed.contains("\n\n")
+}
+
 test "`show` chooses facts and nodes, and a change waits for the next round" {
   expect output(relay, "link a b c\nrun 1\ngive b uplink\nshow neighbor, uplink at b\ncut a > b")
     == """
