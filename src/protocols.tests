@@ -56,6 +56,16 @@ test "the order of the nodes changes nothing that's printed" (
   expect output(rules_text, script_text, seed) == output(rules_text, script_text)
 }
 
+test "following changes no belief, route, expiry or traffic" (
+  left_out: List<Part>,
+  events: Events,
+) {
+  rules_text = declarations + rule_lines(left_out.first_items(3)).join("")
+  script_text = script_of(events, "show\nwhy\ntraffic")
+  expect output(rules_text, "follow heard(From) to seed\n{script_text}")
+    == output(rules_text, script_text)
+}
+
 // Returns each gain and loss, without its route.
 fn changes(lines: [Text], events: [Event]) -> List<Text> {
   printed = output(declarations + lines.join(""), "watch\n{script_of(events, "")}")
