@@ -42,3 +42,22 @@ END
 { echo 'link gate a'; yes "$(printf 'run 1\nshow at a')" | head -n 200000; } > count
 timeout 60 "$PROGRAM" rules count > out
 tail -n 1 out | grep -q 'age(99998)  *100001  count  gate > a$'
+
+# On a chain of 2,000 roofs, every node changes its state in every round.
+echo 'fact uplink lasts 1  fact route(via) lasts 1000' > rules
+chain() {
+  echo link $(seq -f 'n%06g' "$1")
+  seq 2 "$1" | awk '{ printf "give n%06d route(n%06d)\n", $1, $1 - 1 }'
+  printf 'keep n000001 uplink\nfollow route(Via) to uplink\nwatch uplink\n'
+  for _ in $(seq "$2"); do printf 'cut n000001 n000002\nrun 1\nrestore n000001 n000002\nrun 1\n'; done
+  printf 'reach\noutages\n'
+}
+chain 2000 100 > flicker
+timeout 60 "$PROGRAM" rules flicker > out
+grep -q '^round 199: n002000 is offline (cut): n002000 > .* > (1990 more) > .* > n000001$' out
+[ "$(tail -n 1 out | tr -s ' ')" = ' (all) 200100 199900 199900 199900 1' ]
+
+# With 100,000 it takes seconds, and would take minutes if each check or line walked its whole path.
+chain 100000 2 > flicker
+timeout 60 "$PROGRAM" rules flicker > out
+grep -q '^  n100000  online  n100000 > .* > (99990 more) > .* > n000001$' out
