@@ -1,10 +1,14 @@
 // Checks, after each round, which nodes really reach a gateway. It only ever reads the village.
+part reaching
+
 import ./facts { Fact, Kind, Round, Value }
+import ./meaning
 import ./memory { Memory }
 import ./node { Node }
 import ./paths { Move, Outline, State }
 import ./radio { Direction }
 import ./village { Village }
+import ./trails { Step }
 
 // What `follow route(_, Via, _) to uplink` says. `hop_at` is the place of its variable.
 pub data Follow { route: Pattern, hop_at: Size, gateway: Pattern }
@@ -13,6 +17,8 @@ pub data Follow { route: Pattern, hop_at: Size, gateway: Pattern }
 pub data Pattern { kind: Kind, values: List<Value?> }
 
 fn Pattern.has_values_of(self, fact: Fact) -> Bool {
+  claim result == @agrees_with(fact)
+
   for at, wanted in @values {
     if wanted is some(value) and value != fact.values[at] { return false }
   }
@@ -20,19 +26,46 @@ fn Pattern.has_values_of(self, fact: Fact) -> Bool {
   true
 }
 
+// Returns the last step of each belief that fits, in the order of their facts.
+fn Pattern.matches(self, memory: Memory) -> List<Frozen<Step>> {
+  claim every step in result { memory.has_step(step) and @is_held_as(step.fact, memory) }
+  claim every fact: Fact {
+    if @is_held_as(fact, memory) {
+      any step in result { step.fact == fact }
+    }
+  }
+
+  claim meaning.is_in_order(result.map(step => step.fact))
+
+  var steps = memory.starting_with(Fact { kind: @kind })
+  prove meaning.is_in_order(steps.map(step => step.fact))
+  steps.retain(step => @has_values_of(step.fact))
+  steps
+}
+
 fn Follow.is_gateway(self, memory: Memory) -> Bool {
-  memory.starting_with(Fact { kind: @gateway.kind }).any(step => @gateway.has_values_of(step.fact))
+  claim result == @gateway.is_held(memory)
+
+  not @gateway.matches(memory).is_empty()
 }
 
 // Of the beliefs that were refreshed last, this takes the one that sorts first.
 fn Follow.next_hop(self, memory: Memory) -> Value? {
-  var routes = memory.starting_with(Fact { kind: @route.kind })
-  routes.retain(step => @route.has_values_of(step.fact))
-  latest = try routes.max_by(step => step.round)
-  latest.fact.values[@hop_at]
+  claim (result is not none) == @route.is_held(memory)
+  claim result is none or any fact: Fact { @follows(fact, memory) }
+  claim every fact: Fact {
+    if @follows(fact, memory) { result == fact.values.get(@hop_at) }
+  }
+
+  routes = @route.matches(memory)
+  latest = try routes.find_max_by(step => step.round)
+  prove @follows(routes[latest].fact, memory)
+  routes[latest].fact.values[@hop_at]
 }
 
 fn Follow.move_at(self, node: Node, village: Village) -> Move {
+  claim @is_move_at(result, node, village)
+
   if @is_gateway(node.memory) { return :end(:online, none) }
   hop = @next_hop(node.memory) else return :end(:no_route, none)
   name = hop.as_name() else return :end(:no_link, hop)
@@ -51,9 +84,28 @@ pub type Reach {
   outlines: List<Outline> = [],
 }
 
+spec fn Reach.is_true_of(self, village: Village, follow: Follow) -> Bool {
+  @round == village.round
+    and @names.size == @outlines.size == village.roofs.size
+    and every at, roof in village.roofs {
+      @names[at] == roof.node.name
+        and (@outlines[at].state == :online) == follow.is_online(village, at)
+    }
+}
+
 fn Reach.new(follow: Follow, village: Village) -> Reach {
+  claim result.is_true_of(village, follow)
+
   moves = village.roofs.map(roof => follow.move_at(roof.node, village))
   outlines = paths.outlines(moves)
+  prove every hops: Int {
+    every at in 0..moves.size {
+      paths.arrives(moves, at, hops) == follow.reaches(village, at, hops)
+    }
+  } by {
+    moves_arrive_just_if_it_reaches(follow, village, moves, hops)
+  }
+
   Reach {
     round: village.round,
     names: village.roofs.map(roof => copy roof.node.name),
@@ -103,6 +155,15 @@ pub data Uptime {
   has_changed: Bool = false,  // The latest round was its first, or had a new state.
 }
 
+spec fn Uptime.has_one_more_round(self, before: Uptime?, is_online: Bool) -> Bool {
+  was = before else Uptime {}
+  if is_online {
+    @online == was.online + 1 and @offline == was.offline
+  } else {
+    @online == was.online and @offline == was.offline + 1
+  }
+}
+
 fn Uptime.count_round(edit self, state: State, is_misled: Bool) {
   @has_changed = replace(edit @state, state) != state
   if state == :online {
@@ -127,13 +188,42 @@ pub type Follower {
 }
 
 pub fn Follower.new(follow: Follow, started_after: Round) -> Follower {
+  claim result.uptimes.is_empty()
+
   Follower { follow, started_after, latest: Reach { round: started_after } }
 }
 
 // Checks a village whose round has just ended.
 pub fn Follower.check(edit self, village: Village) {
+  claim @follow == old @follow and @latest.is_true_of(village, @follow)
+
+  // The round counts once for each node, as online just if its next hops lead to a gateway.
+  claim every at, roof in village.roofs {
+    @uptimes.get(roof.node.name) is some(uptime)
+      and uptime.has_one_more_round(
+        (old @uptimes).get(roof.node.name),
+        @follow.is_online(village, at),
+      )
+  }
+
+  claim every name: Text {
+    @latest.names.has(name) or @uptimes.get(name) == (old @uptimes).get(name)
+  }
+
   reach = Reach.new(@follow, village)
   for at, name in reach.names {
+    invariant every done in 0..at {
+      @uptimes.get(reach.names[done]) is some(uptime)
+        and uptime.has_one_more_round(
+          (old @uptimes).get(reach.names[done]),
+          reach.state(done) == :online,
+        )
+    }
+
+    invariant every later in at..reach.names.size {
+      @uptimes.get(reach.names[later]) == (old @uptimes).get(reach.names[later])
+    }
+
     @uptimes.get_or_insert(name, Uptime {}).count_round(reach.state(at), reach.is_misled(at))
   }
 
