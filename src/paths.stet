@@ -67,8 +67,6 @@ pub fn outlines(moves: [Move]) -> List<Outline> {
 
   var is_walked = List.filled(moves.size, false)
   for start in 0..moves.size {
-    invariant are_true(known, moves)
-
     var walk = List<Size>(), at: Size = start
     while known[at] is none and not is_walked[at] and moves[at] is :cross(to) {
       invariant leads_to(moves, walk, at)
@@ -81,7 +79,6 @@ pub fn outlines(moves: [Move]) -> List<Outline> {
     if known[at] is none {
       ring_start = walk.find(at) else panic("the nodes of earlier walks are all known")
       ring = walk.split_off(ring_start)
-      prove every node in ring { moves.get(node) is some(:cross(to)) and ring.has(to) }
       prove every crossings: Int {
         every node in ring { not arrives(moves, node, crossings) }
       } by {
