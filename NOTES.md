@@ -51,7 +51,6 @@ None.
 - `neighbor` facts are only reported if they're asked for by name. A new `watch` replaces the last.
 - `show` and `watch` give just the ends of a route of more than 12 nodes. `why` gives all of it.
   `reach` and `watch` shorten a path in the same way, and the hop at which it fails counts as a node.
-- `follow` isn't echoed. A bad pattern in it is a mistake, and so is `reach` or `outages` with no
-  `follow` above it, or no `run` since the latest.
+- `follow` isn't echoed. A bad pattern in it is a mistake, and so is a `reach` or `outages` that comes too soon.
 - `reach` and `outages` leave out a node that has had no round yet, even if `at` names it.
 - A `watch` that begins after a node's first check says nothing of its state until that changes.

@@ -3,7 +3,8 @@
 Try out a mesh network's rules before you climb onto a roof. Every fact lives at one node and
 expires unless it's refreshed, and a conclusion that's addressed to a neighbor becomes a message.
 `rooftops` runs the rules in rounds while a script cuts and restores links. It shows what each node
-believes, the route by which each belief arrived, and the traffic that each rule caused.
+believes, the route by which each belief arrived, and the traffic that each rule caused. It can
+also follow the next hops, to show which roofs really reach a gateway.
 
     stet release -o out/rooftops
     out/rooftops examples/hops.rules examples/storm.script
@@ -112,9 +113,51 @@ A script has one command on each line. A change takes effect in the next round t
 | `why` | List each step by which a belief arrived. |
 | `watch`, `unwatch` | Report beliefs as they come and go, or stop. |
 | `traffic` | Count each rule's messages so far. `lost` is on a cut link, and `no link` wasn't addressed to a neighbor. |
+| `follow route(_, Via, _) to uplink` | Check where each node's next hops lead, at the end of every later round. |
+| `reach` | List each node's state and path in the last round that was run. |
+| `outages` | Count each node's rounds online and offline since the `follow`. |
 
-`show`, `why` and `watch` can choose facts, nodes or both, as in `show route, offer at mill, barn`. A
-script with no `show`, `why`, `watch` or `traffic` ends with `show` and `traffic`.
+`show`, `why` and `watch` can choose facts, nodes or both, as in `show route, offer at mill, barn`.
+`reach` and `outages` can choose nodes, and need a `run` since the latest `follow`. A script with no
+`show`, `why`, `watch`, `traffic`, `reach` or `outages` ends with `show` and `traffic`, and then with
+`reach` and `outages` if they'd be allowed.
+
+## Which roofs really reach a gateway
+A roof can believe in a route that leads nowhere. `follow` finds out, and changes nothing in the run.
+Its two patterns each name a declared fact or `neighbor`, with values or `_`. The first also has a
+variable in exactly one place, which is the next hop. A node that holds a fact that fits the second is
+a gateway. A new `follow` replaces the last, and restarts the counts.
+
+A node's path starts with itself. At each node on it, in this order:
+
+1. At a gateway, it ends as `online`.
+2. If no belief fits the first pattern, it ends as `no route`. Otherwise the next hop is added to the
+   path. Of several beliefs, the latest refreshed is used, and then the one that sorts first.
+3. If that hop isn't a neighbor, it ends as `no link`.
+4. If the link is cut in the direction of travel in that round, it ends as `cut`.
+5. If the hop was already on the path, it ends as `loop`.
+
+In `outages`, a node is `offline` in any state but `online`, and `misled` if it's offline while it
+holds a next hop itself. An outage is an unbroken stretch offline, including the first and an unfinished
+one. `(all)` adds up the rows that are shown, but takes the greatest `longest`. A node is listed and
+counted from its first round.
+
+Any `watch` also reports each of its nodes when a `follow` first checks it, and whenever its state
+changes, after that round's gains and losses. A new path alone isn't reported.
+
+examples/outages.script compares the two example protocols in the same storm:
+
+    out/rooftops examples/hops.rules examples/outages.script
+    out/rooftops examples/beacons.rules examples/outages.script
+
+| Protocol | The mill in round 18 | `(all)` online | offline | misled | outages | longest |
+|-|-|-:|-:|-:|-:|-:|
+| hops.rules | `loop`: mill > church > bakery > mill | 143 | 121 | 91 | 10 | 23 |
+| beacons.rules | `no route`: mill | 143 | 121 | 17 | 10 | 23 |
+
+Neither can help while the only gateway is cut off, and the clinic's uplink comes just as a beacon is
+due, so they're offline for as long. But roofs that count hops spend three quarters of that time trusting
+a dead route, and with beacons it's a seventh.
 
 ## Whose route a conclusion carries on
 A matched fact gives the conclusion one value for each different variable that stands alone in it and
@@ -166,6 +209,11 @@ Proved, for any rules and any village, of each round that ends without an error 
   that one match, and the route that the fact had then.
 - **Routes change nothing else.** What's believed and sent is defined without them, and two villages that
   differ only in their routes still have the same beliefs, expiry and traffic a round later.
+- **Reach.** A check finds a node online exactly when its next hops lead to a gateway, over links that
+  are working in that direction. That includes which beliefs fit the patterns, and which of several is
+  followed. A check can only read the village, which the compiler enforces.
+- **Counts.** A `follow` starts with no counts. Each check adds one round for each node, to `online` if
+  it's online and otherwise to `offline`.
 
 Only tested:
 - Reading rules and scripts, passing a script's commands to the village, and `--shuffle`.
@@ -174,14 +222,21 @@ Only tested:
 - That each round comes to an end, and that a run stops only for arithmetic that has no answer.
 - Which of several true routes is shown: the order of a belief's causes, and the rest of the order in
   which one of a match's facts is chosen.
+- That each round after a `follow` gets one check. Which of the four other states an offline node has,
+  the nodes on a path, and the counts under `misled`, `outages` and `longest`.
 - The printing: the layout of the tables, which node a row is listed under, the text of facts and routes,
-  and all of `why`, `watch` and `traffic`.
+  and all of `why`, `watch`, `traffic`, `reach` and `outages`.
 
-Those tests compare the program with three models that share none of its code:
+Those tests compare the program with four models that share none of its code:
 - Made-up protocols that use the whole language are run while links are cut at random. They're compared
   for refusals, beliefs, expiry and traffic, and each step that `why` prints has to be in the model's log.
 - Whole runs of examples/hops.rules are compared with a hand-written version, routes included.
 - Made-up rules are compared with a model of whose route a conclusion carries on.
+- Random routes, gateways, cuts and new nodes are compared with a model of `reach`, `outages` and the
+  states in `watch`.
+
+On a chain of 2,000 nodes with no rules, `follow` adds about 0.4 seconds to the 3 that 1,000 rounds take.
+Its memory doesn't grow with the rounds.
 
 A town of 400 nodes takes about 7 seconds for 1,000 rounds of counting hops. A rule's matches are
 all held at once, so one that pairs every fact with every other is costly: with 2,000 facts at a node,

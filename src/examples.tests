@@ -4,6 +4,7 @@ import ./helpers { output }
 const hops: Str = embed "../examples/hops.rules"
 const beacons: Str = embed "../examples/beacons.rules"
 const storm: Str = embed "../examples/storm.script"
+const outages: Str = embed "../examples/outages.script"
 
 test "after the storm, hop counts chase each other round the loop" {
   printed = output(hops, storm)
@@ -20,6 +21,15 @@ test "after the storm, beacons are forgotten until the clinic has an uplink" {
     before round 29: keep clinic uplink
     round 31: mill gains route(clinic, barn, 2) by clinic > barn > mill
     """)
+}
+
+test "both protocols are offline for as long, but counting hops misleads for longer" {
+  (rules_text, mill, all) = each(
+    (hops, "loop    mill > church > bakery > mill", "143      121      91       10       23"),
+    (beacons, "no route  mill", "143      121      17       10       23"),
+  )
+  printed = output(rules_text, outages)
+  expect printed.contains("  mill    {mill}\n") and printed.ends_with("  (all)      {all}\n")
 }
 
 test "shuffling the nodes changes nothing" (seed: u64) {
