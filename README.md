@@ -235,7 +235,7 @@ Those tests compare the program with four models that share none of its code:
 - Random routes, gateways, cuts and new nodes are compared with a model of `reach`, `outages` and the
   states in `watch`.
 
-On a chain of 2,000 nodes with no rules, `follow` adds about 0.4 seconds to the 3 that 1,000 rounds take.
+On a chain of 2,000 nodes with no rules, `follow` adds about a fifth to the 3 seconds that 1,000 rounds take.
 Its memory doesn't grow with the rounds.
 
 A town of 400 nodes takes about 7 seconds for 1,000 rounds of counting hops. A rule's matches are

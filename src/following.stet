@@ -7,8 +7,8 @@ import ./memory { Memory }
 import ./node { Node }
 import ./paths { Move, Outline, State }
 import ./radio { Direction }
-import ./village { Village }
 import ./trails { Step }
+import ./village { Village }
 
 // What `follow route(_, Via, _) to uplink` says. `hop_at` is the place of its variable.
 pub data Follow { route: Pattern, hop_at: Size, gateway: Pattern }
