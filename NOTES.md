@@ -1,12 +1,16 @@
 # Notes
 
 ## Open questions about the spec
-None.
+- What becomes of a message on a slow link that's cut, and restored before the message is due? The
+  ticket for `delay` doesn't say. As messages cross only working links, it's lost, and `traffic` counts it
+  as lost from the first round of the cut. The other reading is to look at the link only in the rounds of
+  sending and arrival, which would let a message outlast a cut.
 
 ## Rules that must always hold
 1. A node reasons only from the facts that it holds.
 2. A message crosses only a working link, and reaches only the node that it's addressed to.
-3. A message arrives in a later round than the one in which it was sent.
+3. A message arrives in a later round than the one in which it was sent. One that arrives does so once,
+   after exactly the delay that its direction had when it was sent.
 4. A fact that isn't refreshed disappears exactly when its lifetime ends: never sooner, never later.
 5. The order in which the nodes are evaluated within a round never matters.
 6. Every message is counted once, against the rule that sent it.
@@ -21,7 +25,9 @@ None.
 12. `follow` never changes beliefs, their routes, expiry or traffic.
 
 ## Other rules that a user would notice
-- A message arrives in the round after it's sent, and its link has to work in both rounds.
+- A message's direction has to work in every round from the one in which it's sent to the one in which
+  it arrives. It's lost in the first of them in which that direction is cut.
+- A delay is from 1 to 1,000 rounds, so `delay a b 0` is a mistake.
 - The round of a fact's last refresh is the first round of its lifetime.
 - A node isn't told of a cut. It only finds out when the facts from that neighbor expire.
 - A rule sends the same fact to the same node at most once in a round, however many matches it has.
@@ -30,7 +36,8 @@ None.
 - A link that's cut and restored with no round in between loses nothing.
 - A belief's route is that of its latest refresh. If it has several causes in one round, the script
   comes first, then the message with the fewest hops (by the sender's name if they tie), then a
-  `then next` conclusion, then a `then` one. Any tie that's left goes to the rule that's first in the file.
+  `then next` conclusion, then a `then` one. Any tie that's left goes to the rule that's first in the file,
+  and then to the message that was sent last.
 - If several matches of a rule lead to the same conclusion, its route comes from the match whose facts
   sort first, of those that `pick` keeps.
 - In a loop of `then` rules, the first cause that's found is kept, even if a later pass finds one that
@@ -42,7 +49,7 @@ None.
 - Numbers have 64 bits, and `/` rounds toward zero. Overflow, dividing by zero and arithmetic on a name
   stop the run with exit code 1, and name the round, the rule and the first such node by name.
 - A name has ASCII letters, digits and `_`, and can't be one of the rule language's words or `at`.
-  A script's commands, such as `follow`, `reach` and `outages`, can be names.
+  A script's commands, such as `delay`, `follow`, `reach` and `outages`, can be names.
   Parentheses nest fewer than 200 deep.
 - A line of either file can end with LF, CR LF or CR.
 - The whole script is checked before it runs. Naming an unknown node or link, linking a pair twice and
