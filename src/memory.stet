@@ -12,7 +12,7 @@ pub fn Belief.expiry(self) -> i128 { i128(@last_refresh.round) + @last_refresh.f
 pub type Memory {
   pub readonly round: Round,
   pub readonly beliefs: SortedMap<Fact, Belief> = SortedMap.new(),
-  previous: SortedMap<Fact, Belief> = SortedMap.new(),  // As they were when the last round ended.
+  pub readonly previous: SortedMap<Fact, Belief> = SortedMap.new(),  // Those of the round before.
 }
   claim @beliefs.is_valid() and @previous.is_valid()
 

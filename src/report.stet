@@ -125,20 +125,19 @@ fn rule_and_others(reason: Reason) -> Text {
   "{reason.rule} with {reason.others.map(fact => fact.text()).join(", ")}"
 }
 
-// Returns a line for each selected belief that a round took away or brought.
-pub fn changes(before: Village, after: Village, selection: Selection) -> List<Text> {
-  require before.roofs.size == after.roofs.size
+// Returns a line for each selected belief that the last round took away or brought.
+pub fn changes(village: Village, selection: Selection) -> List<Text> {
   claim trails.steps_to never called  // A trail can be as long as the run.
 
   var lines = List<Text>()
-  for at, roof in after.roofs {
+  for roof in village.roofs {
     name = roof.node.name
     if not selection.has_node(name) { continue }
-    had = before.roofs[at].node.memory.beliefs
+    had = roof.node.memory.previous
     has = roof.node.memory.beliefs
     for (fact, _) in had.pairs() {
       if selection.has_kind(fact.kind) and not has.has(fact) {
-        lines.push("round {after.round}: {name} loses {fact}")
+        lines.push("round {village.round}: {name} loses {fact}")
       }
     }
 
@@ -150,7 +149,7 @@ pub fn changes(before: Village, after: Village, selection: Selection) -> List<Te
         " by {route(belief.last_refresh, name)}"
       }
 
-      lines.push("round {after.round}: {name} gains {fact}{way}")
+      lines.push("round {village.round}: {name} gains {fact}{way}")
     }
   }
 

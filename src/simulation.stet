@@ -21,15 +21,13 @@ pub fn run<E>(program: Program, commands: [Command], seed: u64?, print: fn(Str) 
       :run(rounds) => for _ in 0..rounds {
         var order = List.filled_by(village.roofs.size, at => at)
         if edit shuffler is some(rng) { rng.shuffle(edit order) }
-        after = village.after_round(program, order)
-        if edit follower is some(active) { active.check(after) }
+        village = village.after_round(program, order)
+        if edit follower is some(active) { active.check(village) }
         if watched is some(selection) {
-          var lines = report.changes(village, after, selection)
+          var lines = report.changes(village, selection)
           if follower is some(active) { lines.append(report.state_changes(active, selection)) }
           for line in lines { print(page.event(line)) }
         }
-
-        village = after
       }
       :show(selection) => print(page.section(report.beliefs(village, selection)))
       :why(selection) => print(page.section(report.explanations(village, selection)))

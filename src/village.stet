@@ -153,30 +153,31 @@ pub fn Village.stop(edit self, name: Str, fact: Fact) {
 }
 
 // Returns the village a round later. `order` says in which order the roofs take their turns.
-pub fn Village.after_round(self, program: Program, order: [Int]) -> Village {
+pub fn Village.after_round(take self, program: Program, order: [Int]) -> Village {
   require is_order_of(order, @roofs.size)
+  spec before = old self
   claim if succeeds {
-    result.round == @round + 1 and result.roofs.size == @roofs.size
+    result.round == before.round + 1 and result.roofs.size == before.roofs.size
   }
 
   claim if succeeds {
     any outcomes: List<Outcome> {
-      @has_outcomes(program, outcomes) and result.is_after(self, outcomes)
+      before.has_outcomes(program, outcomes) and result.is_after(before, outcomes)
     }
   }
 
   // Each node's new state comes from its own roof, and from just those messages for it that were
   // in the air before this round began.
   claim if succeeds {
-    every at, roof in @roofs {
-      roof.outcome(program, @radio.inbox(roof.node.name)) is :done(turn)
+    every at, roof in before.roofs {
+      roof.outcome(program, before.radio.inbox(roof.node.name)) is :done(turn)
         and identical(result.roofs[at].node, turn.node)
     }
   }
 
   // Unless it's refreshed, a belief goes in just the round that `show` gives for it.
   claim if succeeds {
-    every at, roof in @roofs {
+    every at, roof in before.roofs {
       every fact: Fact {
         after = result.roofs[at].node.memory
         if roof.node.memory.beliefs.get(fact) is some(belief) and not after.is_fresh(fact) {
@@ -190,7 +191,7 @@ pub fn Village.after_round(self, program: Program, order: [Int]) -> Village {
   // Each hop of a route is a message that really crossed that link.
   claim if succeeds {
     every roof in result.roofs {
-      causes.has_really_heard(roof.node, @radio.inbox(roof.node.name))
+      causes.has_really_heard(roof.node, before.radio.inbox(roof.node.name))
     }
   }
 
@@ -202,17 +203,22 @@ pub fn Village.after_round(self, program: Program, order: [Int]) -> Village {
 
   // Nothing takes off over a link that isn't working.
   claim if succeeds {
-    every message in result.radio.in_the_air { @radio.links.get(message.direction) == :working }
+    every message in result.radio.in_the_air {
+      before.radio.links.get(message.direction) == :working
+    }
   }
 
-  (radio, mail) = delivery(@radio)
-  @gather(take_turns(program, @roofs, mail, order), radio)
+  mail = delivery(edit @radio)
+  outcomes = take_turns(program, @roofs, mail, order)
+  @gather(outcomes, proof_only(before))
 }
 
 // This goes by name, so that not even the first failure depends on the order of the turns.
-fn Village.gather(self, take outcomes: List<Outcome>, take radio: Radio) -> Village {
+// `before` is this village as it was before its mail was delivered.
+fn Village.gather(take self, take outcomes: List<Outcome>, before: ProofOnly<Village>) -> Village {
   require outcomes.size == @roofs.size
-  proved require radio.is_after(@radio, [])
+  proved require @round == before.round, identical(@roofs, before.roofs)
+  proved require @radio.is_after(before.radio, [])
   proved require every at, outcome in outcomes {
     if outcome is :done(turn) {
       turn.node.name == @roofs[at].node.name
@@ -221,17 +227,17 @@ fn Village.gather(self, take outcomes: List<Outcome>, take radio: Radio) -> Vill
     }
   }
 
-  claim if succeeds { result.is_after(self, old outcomes) }
+  claim if succeeds { result.is_after(before, old outcomes) }
 
   var roofs = List<Roof>()
   for at, outcome in take outcomes {
     invariant roofs.size == at
     invariant every done in 0..at { roofs[done].is_after(@roofs[done], (old outcomes)[done]) }
-    invariant radio.is_after(@radio, sent_in((old outcomes)[..at]))
+    invariant @radio.is_after(before.radio, sent_in((old outcomes)[..at]))
 
     match take outcome {
       :done(turn) => {
-        radio.send_all(take turn.sent)
+        @radio.send_all(take turn.sent)
         roofs.push(Roof { node: take turn.node, every_round: @roofs[at].every_round })
       }
       :failed(failure) => fail Stopped { round: @round + 1, node: @roofs[at].node.name, failure }
@@ -239,17 +245,15 @@ fn Village.gather(self, take outcomes: List<Outcome>, take radio: Radio) -> Vill
     }
   }
 
-  Village { round: @round + 1, roofs, radio }
+  Village { round: @round + 1, roofs, radio: take @radio }
 }
 
-// Returns the radio with nothing in the air, and each node's messages.
-fn delivery(before: Radio) -> (Radio, Map<Text, List<Message>>) {
-  claim result.0.is_after(before, [])
-  claim every name: Text { identical(result.1.get(name) else [], before.inbox(name)) }
+// Takes each node's messages out of the air.
+fn delivery(edit radio: Radio) -> Map<Text, List<Message>> {
+  claim radio.is_after(old radio, [])
+  claim every name: Text { identical(result.get(name) else [], (old radio).inbox(name)) }
 
-  var radio = copy before
-  mail = radio.deliver().group_by(message => copy message.direction.to)
-  (radio, mail)
+  radio.deliver().group_by(message => copy message.direction.to)
 }
 
 spec fn Village.has_outcomes(self, program: Program, outcomes: [Outcome]) -> Bool {
