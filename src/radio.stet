@@ -8,6 +8,11 @@ pub data Direction { from: Text, to: Text }
 
 pub type LinkState = working | cut
 
+// How many rounds after it's sent a message arrives.
+pub type Delay = Int where 1 <= it <= longest_delay
+
+pub const longest_delay = 1000
+
 pub data Message { direction: Direction, fact: Fact, reason: Reason }
 
 pub spec fn without_routes(messages: [Message]) -> [Sending] {
@@ -29,18 +34,33 @@ pub data Tally {
   no_link: Int = 0,  // It wasn't addressed to a neighbor.
 }
 
+pub fn Tally.in_the_air(self) -> Int { @sent - @arrived - @lost - @no_link }
+
 pub type Radio {
   pub readonly links: Map<Direction, LinkState> = Map(),
-  pub readonly in_the_air: List<Message> = [],
+  delays: Map<Direction, Delay> = Map(),
+
+  // The messages that are due in the next round, those that are due in the one after, and so on.
+  // Each round's are in the order in which they were sent.
+  in_the_air: List<List<Message>> = [],
+
+  // Only a round that follows a cut has to go over all that's in the air.
+  has_new_cut: Bool = false,
   pub readonly tallies: Map<Text, Tally> = Map(),
 }
   // Each message that a rule has sent is counted in exactly one way.
   claim every rule: Text {
-    is_balanced(tally_in(@tallies, rule), count_of(@in_the_air, rule))
+    is_balanced(tally_in(@tallies, rule), @in_the_air.sum(due => count_of(due, rule)))
   }
 
+  claim @in_the_air.size <= longest_delay
+
   // So a message that doesn't arrive once it's in the air was on a link, and that link was cut.
-  claim every message in @in_the_air { @links.has(message.direction) }
+  claim every due in @in_the_air {
+    every message in due {
+      @links.get(message.direction) is some(state) and (state == :working or @has_new_cut)
+    }
+  }
 
 spec fn is_balanced(tally: Tally, in_the_air: Int) -> Bool {
   tally.sent == tally.arrived + tally.lost + tally.no_link + in_the_air
@@ -59,29 +79,58 @@ pub spec fn Radio.over_working_links(self, messages: [Message]) -> [Message] {
   messages.filter(message => @links.get(message.direction) == :working)
 }
 
-// Says that this is the radio `before`, once the messages that were `due` have had their chance to
-// arrive and the others have been `sent`.
-pub spec fn Radio.has_counted(self, before: Radio, due: [Message], sent: [Message]) -> Bool {
-  every rule: Text {
-    (was, now) = (before.tally(rule), @tally(rule))
-    now.sent == was.sent + count_of(sent, rule)
-      and now.arrived == was.arrived + before.count_for(due, rule, :working)
-      and now.lost
-        == was.lost + before.count_for(due, rule, :cut) + before.count_for(sent, rule, :cut)
-      and now.no_link == was.no_link + before.count_for(sent, rule, none)
-  }
+// The messages that are going to arrive this many rounds from now, unless their links are cut.
+pub spec fn Radio.due_in(self, rounds: Int) -> [Message] { @in_the_air.get(rounds - 1) else [] }
+
+// Those of these messages that would set out with this delay, if they were sent now.
+spec fn Radio.setting_out(self, messages: [Message], delay: Int) -> [Message] {
+  @over_working_links(messages).filter(message => (@delays.get(message.direction) else 1) == delay)
+}
+
+// How many of a rule's messages are on their way over links that have just been cut.
+spec fn Radio.count_cut_off(self, rule: Text) -> Int {
+  @in_the_air.sum(due => @count_for(due, rule, :cut))
+}
+
+// Says that this is the radio `before`, once these messages have been sent.
+spec fn Radio.has_sent(self, before: Radio, sent: [Message]) -> Bool {
+  identical(@links, before.links)
+    and identical(@delays, before.delays)
+    and (every rounds: Delay {
+      identical(@due_in(rounds), before.due_in(rounds) + before.setting_out(sent, rounds))
+    })
+    and every rule: Text {
+      (was, now) = (before.tally(rule), @tally(rule))
+      now.sent == was.sent + count_of(sent, rule)
+        and now.arrived == was.arrived
+        and now.lost == was.lost + before.count_for(sent, rule, :cut)
+        and now.no_link == was.no_link + before.count_for(sent, rule, none)
+    }
 }
 
 // Says that this is the radio `before` at the end of a round in which these messages were sent.
+// Whatever was on its way over a working link is a round closer.
 pub spec fn Radio.is_after(self, before: Radio, sent: [Message]) -> Bool {
   identical(@links, before.links)
-    and identical(@in_the_air, before.over_working_links(sent))
-    and @has_counted(before, before.in_the_air, sent)
+    and identical(@delays, before.delays)
+    and (every rounds: Delay {
+      identical(
+        @due_in(rounds),
+        before.over_working_links(before.due_in(rounds + 1)) + before.setting_out(sent, rounds),
+      )
+    })
+    and every rule: Text {
+      (was, now) = (before.tally(rule), @tally(rule))
+      now.sent == was.sent + count_of(sent, rule)
+        and now.arrived == was.arrived + before.count_for(before.due_in(1), rule, :working)
+        and now.lost == was.lost + before.count_cut_off(rule) + before.count_for(sent, rule, :cut)
+        and now.no_link == was.no_link + before.count_for(sent, rule, none)
+    }
 }
 
 // The messages that a node is going to receive at the start of the next round.
 pub spec fn Radio.inbox(self, name: Text) -> [Message] {
-  @over_working_links(@in_the_air).filter(message => message.direction.to == name)
+  @over_working_links(@due_in(1)).filter(message => message.direction.to == name)
 }
 
 pub fn Radio.new() -> Radio { Radio {} }
@@ -95,6 +144,7 @@ pub fn Radio.set_link(edit self, direction: Direction, state: LinkState) {
   claim @has_set(old self, direction, state)
 
   @links[direction] = state
+  if state == :cut { @has_new_cut = true }
 }
 
 pub spec fn Radio.has_set(self, before: Radio, direction: Direction, state: LinkState) -> Bool {
@@ -102,69 +152,94 @@ pub spec fn Radio.has_set(self, before: Radio, direction: Direction, state: Link
     and (every other: Direction {
       other == direction or @links.get(other) == before.links.get(other)
     })
+    and identical(@delays, before.delays)
+    and identical(@in_the_air, before.in_the_air)
+    and identical(@tallies, before.tallies)
+}
+
+// Sets the delay of the messages that are sent in one direction from now on.
+pub fn Radio.set_delay(edit self, direction: Direction, delay: Delay) {
+  claim @has_set_delay(old self, direction, delay)
+
+  @delays[direction] = delay
+}
+
+pub spec fn Radio.has_set_delay(self, before: Radio, direction: Direction, delay: Delay) -> Bool {
+  @delays.get(direction) == delay
+    and (every other: Direction {
+      other == direction or @delays.get(other) == before.delays.get(other)
+    })
+    and identical(@links, before.links)
     and identical(@in_the_air, before.in_the_air)
     and identical(@tallies, before.tallies)
 }
 
 // Puts a message in the air if its link is working, and otherwise loses it.
 fn Radio.send(edit self, take message: Message) {
-  claim identical(@links, old @links)
-  claim identical(@in_the_air, old @in_the_air + @over_working_links([old message]))
-  claim @has_counted(old self, [], [old message])
+  claim @has_sent(old self, [old message])
 
   edit tally = @tallies.get_or_insert(message.reason.rule, Tally {})
   tally.sent += 1
   match @links.get(message.direction) {
-    some(:working) => @in_the_air.push(message)
+    some(:working) => {
+      delay = @delays.get(message.direction) else 1
+      @in_the_air.grow_to(delay, [])
+      @in_the_air[delay - 1].push(message)
+    }
     some(:cut) => tally.lost += 1
     none => tally.no_link += 1
   }
 }
 
 pub fn Radio.send_all(edit self, take messages: List<Message>) {
-  claim identical(@links, old @links)
-  claim identical(@in_the_air, old @in_the_air + @over_working_links(old messages))
-  claim @has_counted(old self, [], old messages)
+  claim @has_sent(old self, old messages)
 
   for message in take messages { @send(message) }
 }
 
-// Empties the air, and returns the messages whose links are still working.
+// Begins a round. It loses all that's on a cut link, and returns the other messages that are due.
 pub fn Radio.deliver(edit self) -> List<Message> {
-  claim identical(@links, old @links) and @in_the_air.is_empty()
-  claim identical(result, @over_working_links(old @in_the_air))
-  claim @has_counted(old self, old @in_the_air, [])
+  claim @is_after(old self, [])
+  claim identical(result, @over_working_links((old self).due_in(1)))
 
-  due = replace(edit @in_the_air, [])
-  var arrived = List<Message>()
-  for at, message in due {
-    invariant identical(@links, old @links) and @in_the_air.is_empty()
-    invariant identical(arrived, (old self).over_working_links(due[..at]))
-    invariant every rule: Text {
-      (was, now) = ((old self).tally(rule), tally_in(@tallies, rule))
-      now.sent == was.sent
-        and now.no_link == was.no_link
-        and now.arrived == was.arrived + (old self).count_for(due[..at], rule, :working)
-        and now.lost == was.lost + (old self).count_for(due[..at], rule, :cut)
-        and is_balanced(now, count_of(due, rule) - count_of(due[..at], rule))
-    }
-
-    edit tally = @tallies.get_or_insert(message.reason.rule, Tally {})
-    if @links.get(message.direction) == :working {
-      tally.arrived += 1
-      arrived.push(message)
-    } else {
-      tally.lost += 1
-    }
+  if @has_new_cut { @lose_cut_off() }
+  if @in_the_air.is_empty() { return [] }
+  arrived = @in_the_air.remove(0)
+  for message in arrived {
+    @tallies.get_or_insert(message.reason.rule, Tally {}).arrived += 1
   }
 
   arrived
 }
 
+// Loses the messages that are on cut links, however far they still have to go.
+fn Radio.lose_cut_off(edit self) {
+  for edit due in @in_the_air { lose_from(edit due, @links, edit @tallies) }
+  @has_new_cut = false
+}
+
+fn lose_from(
+  edit due: List<Message>,
+  links: Map<Direction, LinkState>,
+  edit tallies: Map<Text, Tally>,
+) {
+  due.retain(message => {
+    is_working = links.get(message.direction) == :working
+    if not is_working {
+      tallies.get_or_insert(message.reason.rule, Tally {}).lost += 1
+    }
+
+    is_working
+  })
+}
+
 // Says that two radios differ in nothing but the routes of the messages that are in the air.
 pub spec fn Radio.is_like(self, other: Radio) -> Bool {
   identical(@links, other.links)
-    and without_routes(@in_the_air) == without_routes(other.in_the_air)
+    and identical(@delays, other.delays)
+    and (every rounds: Delay {
+      without_routes(@due_in(rounds)) == without_routes(other.due_in(rounds))
+    })
     and every rule: Text { @tally(rule) == other.tally(rule) }
 }
 
@@ -172,7 +247,7 @@ pub proof fn inboxes_are_alike(one: Radio, other: Radio, name: Text) {
   require one.is_like(other)
   claim without_routes(one.inbox(name)) == without_routes(other.inbox(name))
 
-  fares_alike(one, one.in_the_air, other, other.in_the_air, name)
+  fares_alike(one, one.due_in(1), other, other.due_in(1), name)
 }
 
 pub proof fn stays_alike(
@@ -190,7 +265,7 @@ pub proof fn stays_alike(
   fares_alike(one, sent, other, also_sent, "")
   prove every rule: Text { first.tally(rule) == second.tally(rule) } by {
     fares_alike(one, sent, other, also_sent, rule)
-    fares_alike(one, one.in_the_air, other, other.in_the_air, rule)
+    fares_alike(one, one.due_in(1), other, other.due_in(1), rule)
   }
 }
 

@@ -162,20 +162,26 @@ pub fn traffic(village: Village, program: Program) -> Text {
   for rule in program.rules {
     if rule.conclusion.destination is not :neighbor(_) { continue }
     tally = village.radio.tally(rule.name)
-    in_the_air = village.radio.in_the_air.count(message => message.reason.rule == rule.name)
-    rows.push(traffic_row(rule.name, tally, in_the_air))
+    rows.push(traffic_row(rule.name, tally))
     total.sent += tally.sent
     total.arrived += tally.arrived
     total.lost += tally.lost
     total.no_link += tally.no_link
   }
 
-  rows.push(traffic_row("(all)", total, village.radio.in_the_air.size))
+  rows.push(traffic_row("(all)", total))
   "Messages up to round {village.round}\n{indented_table(rows, [:left, :right, :right, :right, :right, :right])}"
 }
 
-fn traffic_row(label: Str, tally: Tally, in_the_air: Int) -> List<Text> {
-  [label, "{tally.sent}", "{tally.arrived}", "{tally.lost}", "{tally.no_link}", "{in_the_air}"]
+fn traffic_row(label: Str, tally: Tally) -> List<Text> {
+  [
+    label,
+    "{tally.sent}",
+    "{tally.arrived}",
+    "{tally.lost}",
+    "{tally.no_link}",
+    "{tally.in_the_air()}",
+  ]
 }
 
 pub fn reach(latest: Reach, selection: Selection) -> Text {

@@ -6,7 +6,7 @@ import ./facts { Fact, Round, Value }
 import ./meaning
 import ./memory { Memory }
 import ./node { Arrival, Node, RuleFailed, Turn, facts_in, take_turn }
-import ./radio { Direction, LinkState, Message, Radio, without_routes }
+import ./radio { Delay, Direction, LinkState, Message, Radio, without_routes }
 import ./rules { Program }
 
 // A node, and the facts that it's going to be told other than by radio.
@@ -195,16 +195,22 @@ pub fn Village.after_round(take self, program: Program, order: [Int]) -> Village
     }
   }
 
+  // Each message in the air was already on its way, or else a node has really just sent it.
   claim if succeeds {
-    every message in result.radio.in_the_air {
-      any roof in result.roofs { causes.is_really_from(message, roof.node) }
+    every rounds: Delay {
+      every message in result.radio.due_in(rounds) {
+        (any earlier in before.radio.due_in(rounds + 1) { identical(earlier, message) })
+          or any roof in result.roofs { causes.is_really_from(message, roof.node) }
+      }
     }
   }
 
-  // Nothing takes off over a link that isn't working.
+  // Nothing takes off or stays in the air over a link that isn't working.
   claim if succeeds {
-    every message in result.radio.in_the_air {
-      before.radio.links.get(message.direction) == :working
+    every rounds: Delay {
+      every message in result.radio.due_in(rounds) {
+        before.radio.links.get(message.direction) == :working
+      }
     }
   }
 
