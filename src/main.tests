@@ -91,6 +91,18 @@ test "nor does one with a bad `follow`, or a `reach` that comes too soon" with s
   })
 }
 
+test "nor does one with a bad `delay`" with scenarios {
+  script_text = each(
+    "link a b c\nrun 1\nshow\ndelay a c 2\nrun 1\n",
+    "link a b\nrun 1\nshow\ndelay a b 1001\nrun 1\n",
+  )
+  with_tool(() => {
+    write_file("script", script_text)
+    ran = run_command("rules script")
+    expect ran.exit_code == 1 and ran.stdout == "" and ran.stderr.starts_with("rooftops: script:4:")
+  })
+}
+
 test "a rule that fails stops the run, after what it has printed" with scenarios {
   with_tool(() => {
     write_file("script", "link a b\ngive a n(2)\nrun 2\nshow at b\ngive b n(0)\nrun 1\nshow\n")

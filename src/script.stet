@@ -2,7 +2,7 @@
 import scan { ParseError, Scanner }
 import ./facts { Fact, Kind, Value }
 import ./following { Follow, Pattern }
-import ./radio { Direction, LinkState }
+import ./radio { Delay, Direction, LinkState }
 import ./rules
 import ./syntax { comma_list, eat_keyword, token_start }
 
@@ -21,6 +21,7 @@ pub type Command =
 pub type Change =
   | add_node(Text)
   | set_links(List<Direction>, LinkState)
+  | set_delays(List<Direction>, Delay)
   | give(node: Text, Fact)
   | keep(node: Text, Fact)
   | stop(node: Text, Fact)
@@ -86,12 +87,13 @@ fn Parser.command(edit self, edit input: Scanner) -> Command {
     "link" => :set_links(@new_links(edit input), :working)
     "cut" => :set_links(@known_link(edit input), :cut)
     "restore" => :set_links(@known_link(edit input), :working)
+    "delay" => :set_delays(@known_link(edit input), delay(edit input))
     "give" => :give(@known_node(edit input), @fact(edit input))
     "keep" => @keep(edit input)
     "stop" => @stop(edit input)
     else => fail input.error_at(
       start,
-      "expected node, link, cut, restore, give, keep, stop, run, show, why, watch, unwatch, "
+      "expected node, link, cut, restore, delay, give, keep, stop, run, show, why, watch, unwatch, "
         + "traffic, follow, reach or outages",
     )
   }
@@ -154,6 +156,12 @@ fn Parser.known_link(self, edit input: Scanner) -> List<Direction> {
 
 fn both_ways(a: Str, b: Str) -> List<Direction> {
   [Direction { from: a, to: b }, Direction { from: b, to: a }]
+}
+
+fn delay(edit input: Scanner) -> Delay {
+  start = token_start(edit input)
+  Delay.of(syntax.count_of_rounds(edit input))
+    else fail input.error_at(start, "a delay can be at most {radio.longest_delay} rounds")
 }
 
 fn Parser.fact(self, edit input: Scanner) -> Fact {

@@ -26,6 +26,23 @@ test "links are made in chains, and cut in one direction or both" {
     == :change(:set_links([way("a", "b"), way("b", "a")], :working), "restore a b")
 }
 
+test "a delay is for one direction of a link or both, and is from 1 to 1,000 rounds" {
+  expect command("delay b > a 1 # near")
+    == :change(:set_delays([way("b", "a")], 1), "delay b > a 1")
+  expect command("delay a b 1000")
+    == :change(:set_delays([way("a", "b"), way("b", "a")], 1000), "delay a b 1000")
+  expect mistake("delay a b 1001") == "4:11: a delay can be at most 1000 rounds"
+  expect mistake("delay a b 0") == "4:11: expected 1 round or more"
+  expect mistake("delay a b -1") == "4:11: expected 1 round or more"
+  expect mistake("delay a b 99999999999999999999") == "4:11: this number doesn't fit in 64 bits"
+  expect mistake("delay a b") == "4:10: expected a whole number"
+  expect mistake("delay a b c 2") == "4:11: expected a whole number"
+  expect mistake("delay a b 2.5") == "4:12: expected the end of the line"
+  expect mistake("delay a b 1,000") == "4:12: expected the end of the line"
+  expect mistake("delay a c 2") == "4:7: there's no link between `a` and `c`"
+  expect mistake("delay a d 2") == "4:9: no `link` or `node` above has named `d`"
+}
+
 test "facts, rounds and reports" {
   fact = Fact { kind: load, values: [Value.of_number(-4)] }
   expect command("give a load(-4)") == :change(:give("a", fact), "give a load(-4)")

@@ -65,6 +65,9 @@ fn apply(edit village: Village, change: Change) {
     :set_links(directions, state) => for direction in directions {
       village.set_link(direction, state)
     }
+    :set_delays(directions, delay) => for direction in directions {
+      village.set_delay(direction, delay)
+    }
     :give(name, fact) => village.give(name, fact)
     :keep(name, fact) => village.keep(name, fact)
     :stop(name, fact) => village.stop(name, fact)

@@ -36,6 +36,7 @@ test "`unwatch` doesn't ask for anything" {
 
 table Line | text: Str       | asks: Bool {
   change   | "give a uplink" | false
+  delay    | "delay a b 2"   | false
   run      | "run 1"         | false
   unwatch  | "unwatch"       | false
   show     | "show"          | true

@@ -114,6 +114,14 @@ pub fn Village.set_link(edit self, direction: Direction, state: LinkState) {
   _ = @roofs[at].every_round.push_unique(Arrival { fact, cause: :link })
 }
 
+// No node is told of a delay.
+pub fn Village.set_delay(edit self, direction: Direction, delay: Delay) {
+  claim @round == old @round and identical(@roofs, old @roofs)
+  claim @radio.has_set_delay(old @radio, direction, delay)
+
+  @radio.set_delay(direction, delay)
+}
+
 // Tells a node a fact in the next round.
 pub fn Village.give(edit self, name: Str, fact: Fact) {
   spec was = (old self).roof(name)
