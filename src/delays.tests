@@ -191,3 +191,63 @@ test "a message doesn't outlast a cut, even if the link is restored before it's 
 
     """
 }
+
+test "of two copies that tie in every other way, the one sent last gives the route" {
+  rules_text = """
+    fact smoke lasts 1
+    fact alarm lasts 1
+    fact news lasts 2
+    rule raise: if smoke send alarm to c
+    rule pass: if alarm send news to d
+    """
+  script_text = """
+    link a c d
+    link b c
+    delay c d 2
+    give a smoke
+    run 1
+    give b smoke
+    run 1
+    delay c d 1
+    run 2
+    show news at d
+    traffic
+    """
+  expect output(rules_text, script_text) == """
+    before round 2: give b smoke
+    before round 3: delay c d 1
+
+    Beliefs after round 4
+      node  belief  gone in round  from  route
+      d     news                6  pass  b > c > d
+
+    Messages up to round 4
+      rule   sent  arrived  lost  no link  in the air
+      raise     2        2     0        0           0
+      pass      2        2     0        0           0
+      (all)     4        4     0        0           0
+
+    """
+}
+
+// Returns the rule and the route that `show` gives for the news at m, if it's sent in round 1 and
+// again in round 2.
+fn source_of_news(first: Str, second: Str) -> Text {
+  rules_text = """
+    fact smoke lasts 1  fact flood lasts 1  fact spark lasts 1  fact news lasts 1
+    rule warn: if smoke send news to m
+    rule alert: if flood send news to m
+    rule kindle: if spark send smoke to a
+    """
+  script_text = "link c a m b\n{first}\nrun 1\n{second}\nrun 2\nshow news at m"
+  printed = output(rules_text, script_text).lines()
+  printed[printed.size - 1].words().list()[3..].join(" ")
+}
+
+test "hops, the sender's name and the order of the rules all count before when it was sent" {
+  expect source_of_news("delay b m 2\ngive b smoke\ngive c spark", "") == "warn b > m"
+  expect source_of_news("delay a m 2\ngive a flood", "give b smoke") == "alert a > m"
+  expect source_of_news("delay b m 2\ngive b smoke", "give a flood") == "alert a > m"
+  expect source_of_news("delay a m 2\ngive a smoke", "delay a m 1\ngive a flood") == "warn a > m"
+  expect source_of_news("delay a m 2\ngive a flood", "delay a m 1\ngive a smoke") == "warn a > m"
+}

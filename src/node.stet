@@ -224,13 +224,15 @@ fn messages(program: Program, name: Str, memory: Memory) -> List<Message> {
   for at, rule in program.rules {
     invariant without_routes(sent) == meaning.sendings(program.rules[..at], name, memory.outlook())
 
-    if rule.conclusion.destination is :neighbor(_) { sent.append(messages_by(rule, name, memory)) }
+    if rule.conclusion.destination is :neighbor(_) {
+      sent.append(messages_by(rule, at, name, memory))
+    }
   }
 
   sent
 }
 
-fn messages_by(rule: Rule, name: Str, memory: Memory) -> List<Message> {
+fn messages_by(rule: Rule, rule_at: Size, name: Str, memory: Memory) -> List<Message> {
   require not name.is_empty()
   spec meant = meaning.sendings_by(rule, name, memory.outlook())
   claim if succeeds { without_routes(result) == meant }
@@ -249,6 +251,7 @@ fn messages_by(rule: Rule, name: Str, memory: Memory) -> List<Message> {
       direction: Direction { from: name, to: to.text() },
       fact: finding.fact,
       reason: finding.reason,
+      rule_at,
     })
   }
 

@@ -13,7 +13,12 @@ pub type Delay = Int where 1 <= it <= longest_delay
 
 pub const longest_delay = 1000
 
-pub data Message { direction: Direction, fact: Fact, reason: Reason }
+pub data Message {
+  direction: Direction,
+  fact: Fact,
+  reason: Reason,
+  rule_at: Size,  // How many rules are above its own in the file.
+}
 
 pub spec fn without_routes(messages: [Message]) -> [Sending] {
   messages.map(message => {

@@ -5,7 +5,7 @@ const b_to_a = Direction { from: "b", to: "a" }
 
 fn hello(direction: Direction, rule: Str = "greet") -> Message {
   fact = Fact { kind: Kind { name: "hello", value_count: 0, lifetime: 1 } }
-  Message { direction, fact, reason: Reason { rule, lead: none } }
+  Message { direction, fact, reason: Reason { rule, lead: none }, rule_at: 0 }
 }
 
 test "a message arrives only if its link works when it's sent and when it's due" {

@@ -364,7 +364,8 @@ fn Roof.outcome(self, program: Program, inbox: [Message]) -> Outcome {
 }
 
 // Returns all that the node is handed at the start of a round. A belief keeps its first cause, so
-// the script comes first, and then the copy with the shortest route.
+// the script comes first, and then the copy with the shortest route. Ties go by the sender's name,
+// then by the order of the rules, and then to the copy that was sent last.
 fn Roof.arrivals(self, inbox: [Message]) -> List<Arrival> {
   claim is_permutation(result, @every_round + @once + inbox.map(message => arrival_of(message)))
 
@@ -373,7 +374,9 @@ fn Roof.arrivals(self, inbox: [Message]) -> List<Arrival> {
       or any message in inbox { identical(arrival, arrival_of(message)) }
   }
 
-  received = inbox.sorted_by(message => message.reason.hops()).map(message => {
+  var messages = inbox.reversed()
+  messages.sort_by(message => (message.reason.hops(), message.direction.from[..], message.rule_at))
+  received = messages.map(message => {
     Arrival { fact: message.fact, cause: :received(message.direction.from, message.reason) }
   })
 
