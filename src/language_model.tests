@@ -66,6 +66,7 @@ type Model {
   rules: List<Rule>,
   round: Int = 0,
   is_working: Map<(Text, Text), Bool> = Map(),
+  delays: Map<(Text, Text), Int> = Map(),
   kept: List<(Text, Fact)> = [],
   log: Map<Text, List<Learning>> = Map(),  // Some of it is for the next round.
   messages: List<Message> = [],
@@ -184,7 +185,8 @@ fn Model.run_rule(edit self, rule: Rule, node: Text) {
           none => :no_link
         }
 
-        learning = Learning { round: @round + 1, node: to, fact, by }
+        delay = @delays.get((node, to)) else 1
+        learning = Learning { round: @round + delay, node: to, fact, by }
         @messages.push(Message { rule: rule.name, learning, from: node, fate })
       }
     }
@@ -212,9 +214,12 @@ fn Model.play(edit self) {
   for at in 0..@messages.size {
     message = @messages[at]
     if message.fate != :in_the_air { continue }
-    is_heard = @is_working[(message.from, message.learning.node)]
-    if is_heard { @learn(message.learning) }
-    @messages[at].fate = if is_heard { :arrived } else { :lost }
+    if not @is_working[(message.from, message.learning.node)] {
+      @messages[at].fate = :lost
+    } else if message.learning.round == @round {
+      @learn(message.learning)
+      @messages[at].fate = :arrived
+    }
   }
 
   for node in places { @take_turn(node) }
@@ -238,6 +243,14 @@ fn Model.draw_change(edit self, edit rng: Rng) -> Text {
     is_working = @is_working.get((node, other)) else return @link(node, other)
     @is_working[(node, other)] = not is_working
     return "{if is_working { "cut" } else { "restore" }} {node} > {other}\n"
+  }
+
+  if @is_working.has((node, other)) and rng.chance(0.4) {
+    delay = rng.between(1, 4)
+    @delays[(node, other)] = delay
+    if rng.chance(0.5) { return "delay {node} > {other} {delay}\n" }
+    @delays[(other, node)] = delay
+    return "delay {node} {other} {delay}\n"
   }
 
   if rng.chance(0.7) {

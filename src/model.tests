@@ -6,16 +6,18 @@ const hops_rules: Str = embed "../examples/hops.rules"
 const offer_lifetime = 3
 
 type Place = a | b | c | d
+type Rounds = Int where 1 <= it <= 6
 
 type Event =
   | cut(Place, Place)
   | restore(Place, Place)
+  | delay(Place, Place, Rounds)
   | toggle_uplink(Place)
   | one_round
   | four_rounds
 
 // `path` runs from the gateway to the node that the offer is for.
-type Offer { rule: Text, path: List<Place>, sent: Int }
+type Offer { rule: Text, path: List<Place>, sent: Int, due: Int }
 
 fn Offer.to(self) -> Place { @path[@path.size - 1] }
 fn Offer.via(self) -> Place { @path[@path.size - 2] }
@@ -30,22 +32,27 @@ type Model {
   uplinks: Set<Place> = Set(),
   cut: Set<(Place, Place)> = Set(),
   outages: Set<(Int, Place, Place)> = Set(),
+  delays: Map<(Place, Place), Int> = Map(),
   offers: List<Offer> = [],
 }
 
 fn Model.is_lost(self, offer: Offer) -> Bool {
-  [offer.sent, offer.sent + 1].any(round => @outages.has((round, offer.via(), offer.to())))
+  for round in offer.sent..=offer.due {
+    if @outages.has((round, offer.via(), offer.to())) { return true }
+  }
+
+  false
 }
 
-fn Model.has_arrived(self, offer: Offer) -> Bool { offer.sent < @round and not @is_lost(offer) }
+fn Model.has_arrived(self, offer: Offer) -> Bool { offer.due <= @round and not @is_lost(offer) }
 
 // The latest copy of each offer that's held, in the order in which they're shown.
 fn Model.held(self, place: Place) -> List<Offer> {
-  var live = @offers.reversed().filter(offer => {
-    offer.to() == place and @has_arrived(offer) and @round < offer.sent + 1 + offer_lifetime
+  var live = @offers.filter(offer => {
+    offer.to() == place and @has_arrived(offer) and @round < offer.due + offer_lifetime
   })
 
-  live.sort_by(offer => offer.values())
+  live.sort_by(offer => (offer.values(), -offer.due, -offer.sent))
   live.dedup_by(offer => offer.values())
   live
 }
@@ -60,12 +67,13 @@ fn Model.play(edit self) {
   for (from, to) in copy @cut { _ = @outages.add((@round, from, to)) }
   for from in Place.all {
     for to in Place.all.filter(other => are_linked(from, other)) {
+      due = @round + (@delays.get((from, to)) else 1)
       if @uplinks.has(from) {
-        @offers.push(Offer { rule: "announce", path: [from, to], sent: @round })
+        @offers.push(Offer { rule: "announce", path: [from, to], sent: @round, due })
       }
 
       if @best(from) is some(best) and best.hops() < 8 and to != best.via() {
-        @offers.push(Offer { rule: "relay", path: best.path + [to], sent: @round })
+        @offers.push(Offer { rule: "relay", path: best.path + [to], sent: @round, due })
       }
     }
   }
@@ -80,7 +88,7 @@ fn Model.report(self) -> Text {
   var text = "Beliefs after round {@round} node belief gone in round from route"
   for place in Place.all {
     var rows =
-      @held(place).map(offer => row("offer", offer, offer.sent + 1 + offer_lifetime, offer.rule))
+      @held(place).map(offer => row("offer", offer, offer.due + offer_lifetime, offer.rule))
     if @best(place) is some(best) { rows.push(row("route", best, @round + 1, "choose")) }
     if @uplinks.has(place) { rows.push("uplink {@round + 1} (script) {place}") }
     text += " {place} {if rows.is_empty() { "(nothing)" } else { rows.join(" ") }}"
@@ -91,7 +99,7 @@ fn Model.report(self) -> Text {
     sent = @offers.filter(offer => rule == offer.rule or rule == "(all)")
     arrived = sent.count(offer => @has_arrived(offer))
     lost = sent.count(offer => @is_lost(offer))
-    in_the_air = sent.count(offer => offer.sent == @round and not @is_lost(offer))
+    in_the_air = sent.count(offer => offer.due > @round and not @is_lost(offer))
     text += " {rule} {sent.size} {arrived} {lost} 0 {in_the_air}"
   }
 
@@ -115,6 +123,10 @@ fn compare(events: [Event], seed: u64) {
       :restore(from, to) => if are_linked(from, to) {
         _ = model.cut.swap_remove((from, to))
         script += "restore {from} > {to}\n"
+      }
+      :delay(from, to, rounds) => if are_linked(from, to) {
+        model.delays[(from, to)] = rounds
+        script += "delay {from} > {to} {rounds}\n"
       }
       :toggle_uplink(place) => if model.uplinks.swap_remove(place) {
         script += "stop {place} uplink\n"

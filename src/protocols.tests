@@ -32,6 +32,8 @@ table Event  | line: Str {
   restore_ab | "restore a b"
   cut_bc     | "cut b > c"
   restore_bc | "restore b > c"
+  slow_ab    | "delay a b 3"
+  quick_ab   | "delay a > b 1"
   wait       | "run 2"
 }
 
