@@ -61,3 +61,14 @@ grep -q '^round 199: n002000 is offline (cut): n002000 > .* > (1990 more) > .* >
 chain 100000 2 > flicker
 timeout 60 "$PROGRAM" rules flicker > out
 grep -q '^  n100000  online  n100000 > .* > (99990 more) > .* > n000001$' out
+
+# With the longest delay, a chain of 101 roofs has 200,000 messages in the air. That takes seconds,
+# and would take minutes if each round copied them.
+echo 'fact hello lasts 1  rule greet: if neighbor(N) send hello to N' > rules
+{
+  echo link $(seq -f 'n%g' 101)
+  seq 100 | awk '{ printf "delay n%d n%d 1000\n", $1, $1 + 1 }'
+  printf 'run 3000\ncut n1 > n2\nrun 1\nrestore n1 > n2\nrun 1999\ntraffic\n'
+} > valley
+timeout 60 "$PROGRAM" rules valley > out
+[ "$(tail -n 1 out | tr -s ' ')" = ' (all) 1000000 798999 1001 0 200000' ]
