@@ -133,6 +133,16 @@ pub spec fn Radio.is_after(self, before: Radio, sent: [Message]) -> Bool {
     }
 }
 
+pub proof fn adds_only_what_was_sent(before: Radio, sent: [Message], after: Radio) {
+  require after.is_after(before, sent)
+  claim every rounds: Delay {
+    every message in after.due_in(rounds) {
+      (any earlier in before.due_in(rounds + 1) { identical(earlier, message) })
+        or any new in sent { identical(new, message) }
+    }
+  }
+}
+
 // The messages that a node is going to receive at the start of the next round.
 pub spec fn Radio.inbox(self, name: Text) -> [Message] {
   @over_working_links(@due_in(1)).filter(message => message.direction.to == name)
@@ -207,19 +217,63 @@ pub fn Radio.deliver(edit self) -> List<Message> {
   claim @is_after(old self, [])
   claim identical(result, @over_working_links((old self).due_in(1)))
 
-  if @has_new_cut { @lose_cut_off() }
+  @lose_cut_off()
   if @in_the_air.is_empty() { return [] }
   arrived = @in_the_air.remove(0)
-  for message in arrived {
-    @tallies.get_or_insert(message.reason.rule, Tally {}).arrived += 1
+  count_arrivals(arrived, edit @tallies)
+  arrived
+}
+
+fn count_arrivals(arrived: [Message], edit tallies: Map<Text, Tally>) {
+  claim every rule: Text {
+    tally_in(tallies, rule).has_gained(tally_in(old tallies, rule), count_of(arrived, rule), 0)
   }
 
-  arrived
+  for message in arrived {
+    tallies.get_or_insert(message.reason.rule, Tally {}).arrived += 1
+  }
+}
+
+spec fn Tally.has_gained(self, before: Tally, arrived: Int, lost: Int) -> Bool {
+  @sent == before.sent
+    and @arrived == before.arrived + arrived
+    and @lost == before.lost + lost
+    and @no_link == before.no_link
 }
 
 // Loses the messages that are on cut links, however far they still have to go.
 fn Radio.lose_cut_off(edit self) {
-  for edit due in @in_the_air { lose_from(edit due, @links, edit @tallies) }
+  spec before = old self
+  claim identical(@links, before.links) and identical(@delays, before.delays)
+  claim @in_the_air.size == before.in_the_air.size
+  claim every at, due in @in_the_air {
+    identical(due, before.over_working_links(before.in_the_air[at]))
+  }
+
+  claim every rule: Text {
+    @tally(rule).has_gained(before.tally(rule), 0, before.count_cut_off(rule))
+  }
+
+  if not @has_new_cut { return }
+  for at in 0..@in_the_air.size {
+    invariant identical(@links, before.links) and identical(@delays, before.delays)
+    invariant @in_the_air.size == before.in_the_air.size
+    invariant every index, due in before.in_the_air {
+      identical(@in_the_air[index], if index < at { before.over_working_links(due) } else { due })
+    }
+
+    invariant every rule: Text {
+      lost = before.in_the_air[..at].sum(due => before.count_for(due, rule, :cut))
+      tally_in(@tallies, rule).has_gained(before.tally(rule), 0, lost)
+    }
+
+    invariant every rule: Text {
+      is_balanced(tally_in(@tallies, rule), @in_the_air.sum(due => count_of(due, rule)))
+    }
+
+    lose_from(edit @in_the_air[at], @links, edit @tallies)
+  }
+
   @has_new_cut = false
 }
 
@@ -228,14 +282,23 @@ fn lose_from(
   links: Map<Direction, LinkState>,
   edit tallies: Map<Text, Tally>,
 ) {
-  due.retain(message => {
-    is_working = links.get(message.direction) == :working
-    if not is_working {
-      tallies.get_or_insert(message.reason.rule, Tally {}).lost += 1
-    }
+  claim identical(due, (old due).filter(message => links.get(message.direction) != :cut))
+  claim every rule: Text {
+    lost = (old due).count(
+      message => message.reason.rule == rule and links.get(message.direction) == :cut
+    )
+    tally_in(tallies, rule).has_gained(tally_in(old tallies, rule), 0, lost)
+      and count_of(due, rule) == count_of(old due, rule) - lost
+  }
 
-    is_working
-  })
+  messages = replace(edit due, [])
+  for message in take messages {
+    if links.get(message.direction) == :cut {
+      tallies.get_or_insert(message.reason.rule, Tally {}).lost += 1
+    } else {
+      due.push(message)
+    }
+  }
 }
 
 // Says that two radios differ in nothing but the routes of the messages that are in the air.
@@ -267,10 +330,48 @@ pub proof fn stays_alike(
   require first.is_after(one, sent), second.is_after(other, also_sent)
   claim first.is_like(second)
 
-  fares_alike(one, sent, other, also_sent, "")
+  prove every rounds: Delay {
+    without_routes(first.due_in(rounds)) == without_routes(second.due_in(rounds))
+  } by {
+    fares_alike(one, one.due_in(rounds + 1), other, other.due_in(rounds + 1), "")
+    sets_out_alike(one, sent, other, also_sent, rounds)
+  }
+
   prove every rule: Text { first.tally(rule) == second.tally(rule) } by {
     fares_alike(one, sent, other, also_sent, rule)
     fares_alike(one, one.due_in(1), other, other.due_in(1), rule)
+    loses_alike(one, other, rule, longest_delay)
+  }
+}
+
+proof fn loses_alike(one: Radio, other: Radio, rule: Text, rounds: Size) {
+  require one.is_like(other), rounds <= longest_delay
+  claim one.in_the_air.first_items(rounds).sum(due => one.count_for(due, rule, :cut))
+    == other.in_the_air.first_items(rounds).sum(due => other.count_for(due, rule, :cut))
+
+  if rounds > 0 {
+    fares_alike(one, one.due_in(rounds), other, other.due_in(rounds), rule)
+    loses_alike(one, other, rule, rounds - 1)
+  }
+}
+
+proof fn sets_out_alike(
+  one: Radio,
+  messages: [Message],
+  other: Radio,
+  others: [Message],
+  delay: Delay,
+) {
+  require identical(one.links, other.links), identical(one.delays, other.delays)
+  require without_routes(messages) == without_routes(others)
+  claim without_routes(one.setting_out(messages, delay))
+    == without_routes(other.setting_out(others, delay))
+
+  if messages.size > 0 {
+    last = messages.size - 1
+    prove without_routes(messages)[last] == without_routes(others)[last]
+    prove messages[last].direction == others[last].direction
+    sets_out_alike(one, messages[..last], other, others[..last], delay)
   }
 }
 

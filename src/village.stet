@@ -224,7 +224,14 @@ pub fn Village.after_round(take self, program: Program, order: [Int]) -> Village
 
   mail = delivery(edit @radio)
   outcomes = take_turns(program, @roofs, mail, order)
-  @gather(outcomes, proof_only(before))
+  spec sent = sent_in(outcomes)
+  next = @gather(outcomes, proof_only(before))
+  prove every message in sent {
+    any roof in next.roofs { causes.is_really_from(message, roof.node) }
+  }
+
+  proof radio.adds_only_what_was_sent(before.radio, sent, next.radio)
+  next
 }
 
 // This goes by name, so that not even the first failure depends on the order of the turns.
