@@ -1,4 +1,6 @@
 // The links between nodes, the messages that are crossing them, and the count of those messages.
+part journeys
+
 import ./facts { Fact }
 import ./meaning { Sending }
 import ./trails { Reason }
