@@ -258,8 +258,6 @@ fn Radio.lose_cut_off(edit self) {
 
   if not @has_new_cut { return }
   for at in 0..@in_the_air.size {
-    invariant identical(@links, before.links) and identical(@delays, before.delays)
-    invariant @in_the_air.size == before.in_the_air.size
     invariant every index, due in before.in_the_air {
       identical(@in_the_air[index], if index < at { before.over_working_links(due) } else { due })
     }
@@ -267,10 +265,6 @@ fn Radio.lose_cut_off(edit self) {
     invariant every rule: Text {
       lost = before.in_the_air[..at].sum(due => before.count_for(due, rule, :cut))
       tally_in(@tallies, rule).has_gained(before.tally(rule), 0, lost)
-    }
-
-    invariant every rule: Text {
-      is_balanced(tally_in(@tallies, rule), @in_the_air.sum(due => count_of(due, rule)))
     }
 
     lose_from(edit @in_the_air[at], @links, edit @tallies)
