@@ -161,6 +161,7 @@ pub fn Village.stop(edit self, name: Str, fact: Fact) {
 }
 
 // Returns the village a round later. `order` says in which order the roofs take their turns.
+// allow(slow-guard): checking `order` costs little beside the turns that it lists.
 pub fn Village.after_round(take self, program: Program, order: [Int]) -> Village {
   require is_order_of(order, @roofs.size)
   spec before = old self
