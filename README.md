@@ -90,7 +90,7 @@ A rule is `rule NAME:`, then `if` and `pick` if it needs them, and then one conc
 | `pick highest Signal, lowest Hops per Gateway` | Use only the best match, or with `per`, the best for each gateway. |
 | `then route(Via, Hops)` | Hold this fact, from this round on. |
 | `then next route(Via, Hops)` | Hold it from the next round on. |
-| `send offer(me, 1) to N` | Send it to a neighbor, who gets it in the next round. |
+| `send offer(me, 1) to N` | Send it to a neighbor, who gets it in the next round, or later if the link is slow. |
 
 In each round, the script's changes take effect, old facts expire and messages arrive. Each node then
 draws all of its `then` conclusions, and last of all sends. A rule is refused if it uses `not`,
@@ -106,6 +106,7 @@ A script has one command on each line. A change takes effect in the next round t
 |-|-|
 | `link a b c` | Link a with b, and b with c. `node d` adds a node with no links. |
 | `cut a b`, `restore a b` | Cut or restore a link. `cut a > b` and `restore a > b` are for one direction. |
+| `delay a b 3` | Make a link take 3 rounds, or any number from 1 to 1,000. `delay a > b 3` is for one direction. |
 | `give a FACT` | Tell a node a fact once. |
 | `keep a FACT`, `stop a FACT` | Tell it in every round, or stop doing so and let it expire. |
 | `run 5` | Run five rounds. |
@@ -121,6 +122,19 @@ A script has one command on each line. A change takes effect in the next round t
 `reach` and `outages` can choose nodes, and need a `run` since the latest `follow`. A script with no
 `show`, `why`, `watch`, `traffic`, `reach` or `outages` ends with `show` and `traffic`, and then with
 `reach` and `outages` if they'd be allowed.
+
+## Slow links
+Every link starts with a delay of 1. After `delay church mill 3`, a message that's sent in round 5
+arrives in round 8. Until then, `traffic` counts it as `in the air`. Its fact's lifetime starts when it
+arrives, and `why` gives that round. A slow link is still one hop, and `follow` treats it like any other.
+
+- A delay stays until another replaces it, also through `cut` and `restore`. It doesn't restore a link.
+- A message keeps the delay that it set out with, so a later one can overtake it.
+- A round in which a direction is cut loses every message that's on its way there, even if the link is
+  restored before they're due.
+- If several messages bring a node the same fact in one round, the one with the fewest hops gives the
+  route. Ties go by the sender's name, then to the rule that's first in the file, and then to the one
+  that was sent last.
 
 ## Which roofs really reach a gateway
 A roof can believe in a route that leads nowhere. `follow` finds out, and changes nothing in the run.
@@ -190,14 +204,19 @@ Proved, for any rules and any village, of each round that ends without an error 
   `pick`, `per` and loops, as src/meaning.stet defines them. The plan for the `then` rules is taken as
   given: that it has them all, their order, and which of them repeat as a loop.
 - **Messages.** A node receives just the messages that were in the air before the round began, that are
-  addressed to it, and whose link is working. After the round, the air holds just those that were sent
-  in it over working links.
+  due in it and addressed to that node, and whose link is working. After the round, the air holds just
+  those on working links that aren't due yet, each a round closer, and those that were sent in it over
+  working links, each with its direction's delay.
+- **Delays.** Over any series of such rounds, however links and delays change between them, a message
+  arrives just if its direction works in every round from its sending to its arrival. It does so once,
+  after exactly the delay that its direction had when it was sent.
 - **Traffic.** Each message is counted once as sent, against its rule. It's then counted as arrived, as
   lost if its link was cut, or as having no link if there was none, or else it's still in the air.
 - **Expiry.** A fact that isn't refreshed stays as it is until its lifetime ends, and is then gone. That's
   the round that its row in `show` has under "gone in round".
-- **The script's changes.** Telling, keeping or stopping a fact, and adding, cutting or restoring a link,
-  each change only that. A round leaves links and kept facts alone, and a given fact is told once.
+- **The script's changes.** Telling, keeping or stopping a fact, adding, cutting or restoring a link, and
+  setting a delay each change only that. A round leaves links, delays and kept facts alone, and a given
+  fact is told once.
 - **Order.** Whatever order the nodes are evaluated in, the round ends with the same village. If it stops,
   it stops with the same error.
 - **Routes.** Each step that a round adds to a route is real. A hop is a message that has just arrived
@@ -228,8 +247,9 @@ Only tested:
   and all of `why`, `watch`, `traffic`, `reach` and `outages`.
 
 Those tests compare the program with four models that share none of its code:
-- Made-up protocols that use the whole language are run while links are cut at random. They're compared
-  for refusals, beliefs, expiry and traffic, and each step that `why` prints has to be in the model's log.
+- Made-up protocols that use the whole language are run while links are cut and slowed at random. They're
+  compared for refusals, beliefs, expiry and traffic, and each step that `why` prints has to be in the
+  model's log.
 - Whole runs of examples/hops.rules are compared with a hand-written version, routes included.
 - Made-up rules are compared with a model of whose route a conclusion carries on.
 - Random routes, gateways, cuts and new nodes are compared with a model of `reach`, `outages` and the
@@ -237,6 +257,10 @@ Those tests compare the program with four models that share none of its code:
 
 On a chain of 2,000 nodes with no rules, `follow` adds about a fifth to the 3 seconds that 1,000 rounds take.
 Its memory doesn't grow with the rounds.
+
+A message that's waiting in the air takes about 700 bytes, and no time except in the round after a `cut`.
+With a delay of 1,000 on every link of a busy town of 400 nodes, 1.5 million of them take 1 GB, and add
+under a tenth of a second to such a round.
 
 A town of 400 nodes takes about 7 seconds for 1,000 rounds of counting hops. A rule's matches are
 all held at once, so one that pairs every fact with every other is costly: with 2,000 facts at a node,
