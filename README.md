@@ -260,7 +260,7 @@ Its memory doesn't grow with the rounds.
 
 A message that's waiting in the air takes about 700 bytes, and no time except in the round after a `cut`.
 With a delay of 1,000 on every link of a busy town of 400 nodes, 1.5 million of them take 1 GB, and add
-under a tenth of a second to such a round.
+about a tenth of a second to such a round.
 
 A town of 400 nodes takes about 7 seconds for 1,000 rounds of counting hops. A rule's matches are
 all held at once, so one that pairs every fact with every other is costly: with 2,000 facts at a node,
