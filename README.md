@@ -201,15 +201,13 @@ Proved, for any rules and any village, of each round that ends without an error 
 - **Reasoning.** A node believes just what it still held, what it's told or receives, what `then next`
   left for it, and what its `then` rules conclude from those. It sends, and leaves for the next round,
   just what follows from those beliefs. That covers `new`, `not`, comparisons, arithmetic, `every`,
-  `pick`, `per` and loops, as src/meaning.stet defines them. The plan for the `then` rules is taken as
-  given: that it has them all, their order, and which of them repeat as a loop.
-- **Messages.** A node receives just the messages that were in the air before the round began, that are
-  due in it and addressed to that node, and whose link is working. After the round, the air holds just
-  those on working links that aren't due yet, each a round closer, and those that were sent in it over
-  working links, each with its direction's delay.
-- **Delays.** Over any series of such rounds, however links and delays change between them, a message
-  arrives just if its direction works in every round from its sending to its arrival. It does so once,
-  after exactly the delay that its direction had when it was sent.
+  `pick`, `per` and loops, as src/meaning.stet defines them. It's only tested that no `then` rule is left
+  out, that each runs after those that it depends on, and that those in a loop are repeated.
+- **Messages.** A node receives exactly the messages that are addressed to it, are due in this round
+  and are on a working link. None arrives in the round in which it was sent.
+- **Delays.** A message arrives if its direction works in every round from its sending until it's due,
+  and otherwise never. It arrives once, after exactly the delay that its direction had when it was sent,
+  even if that delay has changed since.
 - **Traffic.** Each message is counted once as sent, against its rule. It's then counted as arrived, as
   lost if its link was cut, or as having no link if there was none, or else it's still in the air.
 - **Expiry.** A fact that isn't refreshed stays as it is until its lifetime ends, and is then gone. That's
@@ -221,26 +219,25 @@ Proved, for any rules and any village, of each round that ends without an error 
   it stops with the same error.
 - **Routes.** Each step that a round adds to a route is real. A hop is a message that has just arrived
   from that sender, and a conclusion or a message carries on the route of a fact that its rule matched
-  at that node, in the first of its matches that gives that conclusion. A route lists the senders of its
-  hops, in order. `show` and `watch` get the senders at its ends without going over the whole of it.
+  at that node. Of the matches that `pick` keeps, the first that gives that conclusion is used. A route
+  records the senders of its hops, in order. Printing a route, and shortening a long one, are only tested.
 - **Values from the radio.** If the match that gives a conclusion its route takes a value from a fact
-  that came by radio, other than `neighbor`, the conclusion's route has a hop too. That's only about
-  that one match, and the route that the fact had then.
+  that had come by radio when it was used, the conclusion's route crosses a link too.
 - **Routes change nothing else.** What's believed and sent is defined without them, and two villages that
   differ only in their routes still have the same beliefs, expiry and traffic a round later.
-- **Reach.** A check finds a node online exactly when its next hops lead to a gateway, over links that
+- **Reach.** `follow` finds a node online exactly when its next hops lead to a gateway, over links that
   are working in that direction. That includes which beliefs fit the patterns, and which of several is
-  followed. A check can only read the village, which the compiler enforces.
+  followed. Its check can only read the village, which the compiler enforces.
 - **Counts.** A `follow` starts with no counts. Each check adds one round for each node, to `online` if
   it's online and otherwise to `offline`.
 
 Only tested:
 - Reading rules and scripts, passing a script's commands to the village, and `--shuffle`.
-- Making the plan for the `then` rules, and refusing those that depend on themselves in a forbidden way.
+- Refusing a `then` rule that depends on itself in a forbidden way.
 - The few one-line helpers that the claims share with the code, such as telling a number from a name.
-- That each round comes to an end, and that a run stops only for arithmetic that has no answer.
-- Which of several true routes is shown: the order of a belief's causes, and the rest of the order in
-  which one of a match's facts is chosen.
+- That each round comes to an end, that arithmetic with no answer stops the run, and that nothing else does.
+- Which of several true routes is shown: which cause wins when a belief has several in one round, such as
+  two messages that tie, and which of a match's facts is followed, apart from "Values from the radio".
 - That each round after a `follow` gets one check. Which of the four other states an offline node has,
   the nodes on a path, and the counts under `misled`, `outages` and `longest`.
 - The printing: the layout of the tables, which node a row is listed under, the text of facts and routes,
