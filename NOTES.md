@@ -1,14 +1,13 @@
 # Notes
 
 ## Open questions about the spec
-- What becomes of a message on a slow link that's cut, and restored before the message is due? The
-  ticket for `delay` doesn't say. As messages cross only working links, it's lost, and `traffic` counts it
-  as lost from the first round of the cut. The other reading is to look at the link only in the rounds of
-  sending and arrival, which would let a message outlast a cut.
+None.
 
 ## Rules that must always hold
 1. A node reasons only from the facts that it holds.
-2. A message crosses only a working link, and reaches only the node that it's addressed to.
+2. A message crosses only a working link, and reaches only the node that it's addressed to. One on a
+   slow link is lost if its direction is cut for any round on its way, even if it's restored before the
+   message is due. It counts as lost from the first round of the cut.
 3. A message arrives in a later round than the one in which it was sent. One that arrives does so once,
    after exactly the delay that its direction had when it was sent.
 4. A fact that isn't refreshed disappears exactly when its lifetime ends: never sooner, never later.
@@ -25,8 +24,7 @@
 12. `follow` never changes beliefs, their routes, expiry or traffic.
 
 ## Other rules that a user would notice
-- A message's direction has to work in every round from the one in which it's sent to the one in which
-  it arrives. It's lost in the first of them in which that direction is cut.
+- A message is on its way from the round in which it's sent to the one in which it arrives, including both.
 - A delay is from 1 to 1,000 rounds, so `delay a b 0` is a mistake.
 - The round of a fact's last refresh is the first round of its lifetime.
 - A node isn't told of a cut. It only finds out when the facts from that neighbor expire.
