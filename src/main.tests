@@ -131,6 +131,58 @@ test "a mistake is shown in its line" with scenarios {
   })
 }
 
+fn run_with_pick(pick: Str) -> CommandResult {
+  write_file(
+    "rules",
+    """
+      fact offer(gateway, via, hops) lasts 3
+      fact route(gateway, via, hops) lasts 1
+      rule choose:
+        if offer(Gateway, Via, Hops)
+        pick {pick}
+        then route(Gateway, Via, Hops)
+      """,
+  )
+  write_file(
+    "script",
+    """
+      node mill
+      keep mill offer(clinic, barn, 2)
+      keep mill offer(school, bakery, 3)
+      keep mill offer(school, church, 1)
+      run 1
+      show route
+      """,
+  )
+  run_command("rules script")
+}
+
+test "rules with a fixed name in a `pick` don't run at all" with scenarios {
+  (pick, name, column) =
+    each(("lowest hops", "hops", 15), ("lowest Hops per gateway", "gateway", 24))
+  stderr = """
+    rooftops: rules:5:{column}: `{name}` is a fixed name, so `pick` can't tell matches apart by it. A variable starts with a capital
+        pick {pick}
+      {" ".repeat(column - 1)}^
+
+    """
+  with_tool(() => {
+    expect run_with_pick(pick) == CommandResult { exit_code: 1, stderr }
+  })
+}
+
+test "a `pick` can have numbers, `me` and `now`" with scenarios {
+  stdout = """
+    Beliefs after round 1
+      node  belief                    gone in round  from    route
+      mill  route(school, church, 1)              2  choose  mill
+
+    """
+  with_tool(() => {
+    expect run_with_pick("highest 1, lowest Hops + now per me") == CommandResult { stdout }
+  })
+}
+
 test "a file that can't be read" with scenarios {
   with_tool(() => {
     expect run_command("rules x")
