@@ -26,7 +26,7 @@ fn sources(kind: Kind, rules: [Rule]) -> Set<Kind> {
 
 // "A rule is refused if it uses `not`, `pick` or arithmetic to conclude something that it depends
 // on within one round."
-fn is_refused(rule: Rule, rules: [Rule]) -> Bool {
+fn is_circular(rule: Rule, rules: [Rule]) -> Bool {
   looping = kinds_read(rule).filter(kind => sources(kind, rules).has(rule.conclusion.kind))
   if rule.ending != :here or looping.is_empty() { return false }
   rule.conditions.any(condition => condition is :lacks(pattern) and looping.has(pattern.kind))
@@ -34,13 +34,26 @@ fn is_refused(rule: Rule, rules: [Rule]) -> Bool {
     or rule.conclusion.terms.any(term => term is :one_more(_))
 }
 
+// "A fixed name anywhere after `lowest`, `highest` or `per`" is a mistake.
+fn picks_by_a_name(rule: Rule) -> Bool {
+  terms = rule.preferences.map(preference => copy preference.term) + rule.per
+  terms.any(term => term is :constant(value) and not value.name.is_empty())
+}
+
+// Returns some words of the message, if these rules are refused.
+fn refusal(rules: [Rule]) -> Text? {
+  if rules.any(picks_by_a_name) { return "A variable starts with a capital" }
+  if rules.any(rule => is_circular(rule, rules)) { return "depends on this rule in the same round" }
+  none
+}
+
 test "just those protocols are refused that the model refuses" (seed: u64) {
   var rng = random.new(seed), rules = List<Rule>()
   for at in 0..10 {
     rules.push(made_up.draw_rule(edit rng, "r{at}"))
-    if rules.any(rule => is_refused(rule, rules)) {
+    if refusal(rules) is some(words) {
       expect rule_parser.parse(made_up.rules_text(rules)) fails problem
-        and problem.message.contains("depends on this rule in the same round")
+        and problem.message.contains(words)
       _ = rules.pop()
     } else {
       expect rule_parser.parse(made_up.rules_text(rules)) succeeds
@@ -271,7 +284,7 @@ fn draw_start(edit rng: Rng) -> (Model, Text) {
   var rules = List<Rule>()
   for at in 0..rng.between(3, 10) {
     rules.push(made_up.draw_rule(edit rng, "r{at}"))
-    if rules.any(rule => is_refused(rule, rules)) { _ = rules.pop() }
+    if refusal(rules) is not none { _ = rules.pop() }
   }
 
   var model = Model { rules }

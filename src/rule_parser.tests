@@ -76,3 +76,50 @@ test "mistakes in `not` and `pick`" {
   expect mistake("rule a: if not route(X, _) then up").starts_with("22: `X` has no value here")
   expect mistake("rule a: if route(_, H) pick H then up") == "29: expected `lowest` or `highest`"
 }
+
+table Operand | text: Str | is_fixed_name: Bool {
+  variable    | "Hops"    | false
+  number      | "-2"      | false
+  me          | "me"      | false
+  now         | "now"     | false
+  label       | "hops"    | true
+  like_me     | "meadow"  | true
+  like_now    | "nowHere" | true
+}
+
+// What comes between one operand and the next.
+type Joint = plus | times | next_key | per
+data Piece { joint: Joint, opens_parenthesis: Bool, operand: Operand }
+type Pieces = List<Piece> where 1 <= it.size <= 8
+
+test "a `pick` is refused just if it has a fixed name, and at the first" (pieces: Pieces) {
+  var text = "rule a: if route(mill, Hops), me != barn pick lowest "
+  var closing = "", is_in_per = false, expected = "none"
+  for at, piece in pieces {
+    if at > 0 {
+      if piece.joint is :next_key | :per { text += replace(edit closing, "") }
+      text += match piece.joint {
+        :plus => " + "
+        :times => " * "
+        :next_key | :per if is_in_per => ", "
+        :next_key => ", highest "
+        :per => " per "
+      }
+
+      if piece.joint == :per { is_in_per = true }
+    }
+
+    if piece.opens_parenthesis {
+      text += "("
+      closing += ")"
+    }
+
+    if piece.operand.is_fixed_name and expected == "none" {
+      expected = "{text.size + 1}: `{piece.operand.text}` is a fixed name"
+    }
+
+    text += piece.operand.text
+  }
+
+  expect mistake("{text}{closing} send route(school, Hops) to church").cut(',').0 == expected
+}
