@@ -22,6 +22,7 @@ None.
     working in that direction in that round.
 11. Each round in which a node is checked counts once, as online or offline.
 12. `follow` never changes beliefs, their routes, expiry or traffic.
+13. Rules with a fixed name in a `pick` are refused before any round is run.
 
 ## Other rules that a user would notice
 - A message is on its way from the round in which it's sent to the one in which it arrives, including both.

@@ -96,6 +96,9 @@ In each round, the script's changes take effect, old facts expire and messages a
 draws all of its `then` conclusions, and last of all sends. A rule is refused if it uses `not`,
 `pick` or arithmetic to conclude something that it depends on within one round. Use `then next` there.
 
+A fixed name anywhere after `lowest`, `highest` or `per` is a mistake, since `pick lowest hops` would make
+every match tie. Numbers, `me` and `now` are allowed there.
+
 Arithmetic that has no answer stops the run. In a pattern, it may do so even if there's no fact to
 compare it with, so put a guard first, as in `if share(X), X != 0, cost(6 / X, _)`.
 

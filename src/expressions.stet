@@ -78,30 +78,32 @@ fn Operator.apply(self, left: Value, right: Value) -> Value {
     else fail BadArithmetic { message: "{a} {@symbol} {b} doesn't fit in 64 bits" })
 }
 
+type Context { variables: [Text], is_in_pick: Bool }
+
 // `variables` has the names of those that have a value at this point in the rule.
-pub fn parse(edit input: Scanner, variables: [Text]) -> Expression {
-  parse_sum(edit input, variables) catch TooDeep(_) {
+pub fn parse(edit input: Scanner, variables: [Text], is_in_pick: Bool = false) -> Expression {
+  parse_sum(edit input, Context { variables, is_in_pick }) catch TooDeep(_) {
     fail input.error("these parentheses are nested too deeply")
   }
 }
 
-fn parse_sum(edit input: Scanner, variables: [Text]) -> Expression {
+fn parse_sum(edit input: Scanner, context: Context) -> Expression {
   max_depth 200  // Without a limit, a file could overflow the stack.
 
-  first = parse_product(edit input, variables)
+  first = parse_product(edit input, context)
   var operations = List<Operation>()
   while eat_operator(edit input, [:add, :subtract]) is some(operator) {
-    operations.push(Operation { operator, operand: parse_product(edit input, variables) })
+    operations.push(Operation { operator, operand: parse_product(edit input, context) })
   }
 
   if operations.is_empty() { first } else { :arithmetic(first, operations) }
 }
 
-fn parse_product(edit input: Scanner, variables: [Text]) -> Expression {
-  first = parse_operand(edit input, variables)
+fn parse_product(edit input: Scanner, context: Context) -> Expression {
+  first = parse_operand(edit input, context)
   var operations = List<Operation>()
   while eat_operator(edit input, [:multiply, :divide]) is some(operator) {
-    operations.push(Operation { operator, operand: parse_operand(edit input, variables) })
+    operations.push(Operation { operator, operand: parse_operand(edit input, context) })
   }
 
   if operations.is_empty() { first } else { :arithmetic(first, operations) }
@@ -115,21 +117,32 @@ fn eat_operator(edit input: Scanner, operators: [Operator]) -> Operator? {
   none
 }
 
-fn parse_operand(edit input: Scanner, variables: [Text]) -> Expression {
+fn parse_operand(edit input: Scanner, context: Context) -> Expression {
   if input.eat_token("(") {
-    inner = parse_sum(edit input, variables)
+    inner = parse_sum(edit input, context)
     input.expect_token(")")
     return inner
   }
 
   if syntax.eat_keyword(edit input, "me") { return :me }
   if syntax.eat_keyword(edit input, "now") { return :now }
-  if not syntax.is_at_variable(edit input) { return :constant(syntax.value(edit input)) }
 
-  start = input.offset()
+  start = syntax.token_start(edit input)
+  if not syntax.is_at_variable(edit input) {
+    value = syntax.value(edit input)
+    if context.is_in_pick and value.as_name() is not none {
+      fail input.error_at(
+        start,
+        "`{value}` is a fixed name, so `pick` can't tell matches apart by it. A variable starts with a capital",
+      )
+    }
+
+    return :constant(value)
+  }
+
   name = syntax.word(edit input)
   :variable(
-    variables.find(name) else fail input.error_at(
+    context.variables.find(name) else fail input.error_at(
       start,
       "`{name}` has no value here. An earlier condition has to match it in a fact",
     )

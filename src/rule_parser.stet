@@ -156,13 +156,16 @@ fn parse_pick(edit input: Scanner, variables: [Text]) -> Pick {
       fail rest.error("expected `lowest` or `highest`")
     }
 
-    Preference { is_highest, key: expressions.parse(edit rest, variables) }
+    Preference { is_highest, key: expressions.parse(edit rest, variables, is_in_pick: true) }
   })
 
   if not eat_keyword(edit input, "per") { return Pick { preferences, per: [] } }
   Pick {
     preferences,
-    per: comma_list(edit input, (edit rest) => expressions.parse(edit rest, variables)),
+    per: comma_list(
+      edit input,
+      (edit rest) => expressions.parse(edit rest, variables, is_in_pick: true),
+    ),
   }
 }
 
