@@ -53,3 +53,35 @@ test "a beacon can go round a ring of 21 for ever, unless its age is limited" {
   expect output(beacons, script_text).contains("route(gate") == (size == 21)
   expect not output(limited, script_text).contains("route(gate")
 }
+
+test "a long lifetime for `seen` stops a beacon from going round a ring with a slow link" {
+  script_text = """
+    link school church mill bakery church
+    delay church mill 25
+    keep school uplink
+    run 8
+    cut school church
+    run 1998
+    show
+    traffic
+    """
+  expect output(beacons.replace("lasts 20", "lasts 2000"), script_text) == """
+    before round 9: cut school church
+
+    Beliefs after round 2006
+      node    belief           gone in round  from      route
+      bakery  seen(school, 5)           2007  note      school > church > bakery
+      church  seen(school, 1)           2029  note      school > church > bakery > mill > church
+              seen(school, 5)           2033  note      school > church > bakery > mill > church
+      mill    seen(school, 1)           2027  note      school > church > mill
+              seen(school, 5)           2031  note      school > church > mill
+      school  uplink                    2007  (script)  school
+
+    Messages up to round 2006
+      rule      sent  arrived  lost  no link  in the air
+      announce   502        2   500        0           0
+      relay        8        8     0        0           0
+      (all)      510       10   500        0           0
+
+    """
+}

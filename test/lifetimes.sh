@@ -1,0 +1,27 @@
+#!/bin/sh
+# Times the built program on facts that are held for a long time.
+set -eu
+
+# The beacon example, on a grid of 20 by 20 where each roof comes to remember 500 beacons.
+cat > rules <<'END'
+fact uplink lasts 1
+fact beacon(gateway, date, via, hops) lasts 1
+fact seen(gateway, date) lasts 2000
+fact offer(gateway, via, hops) lasts 5
+fact route(gateway, via, hops) lasts 1
+rule announce every 4: if uplink, neighbor(N) send beacon(me, now, me, 1) to N
+rule note: if beacon(Gateway, Date, _, _), Gateway != me then seen(Gateway, Date)
+rule accept: if new seen(Gateway, Date), beacon(Gateway, Date, Via, Hops) then offer(Gateway, Via, Hops)
+rule relay:
+  if new seen(Gateway, Date), beacon(Gateway, Date, Via, Hops), neighbor(N), N != Via
+  pick lowest Hops per Gateway, N
+  send beacon(Gateway, Date, me, Hops + 1) to N
+rule choose: if not uplink, offer(Gateway, Via, Hops) pick lowest Hops then route(Gateway, Via, Hops)
+END
+for i in $(seq 20); do
+  echo link $(seq -f "r${i}_%g" 20)
+  echo link $(seq -f "r%g_$i" 20)
+done > town
+printf 'keep r1_1 uplink\nrun 2000\nshow route at r20_20\n' >> town
+timeout 90 "$PROGRAM" rules town > out
+grep -qF 'r20_20  route(r1_1, r19_20, 38)' out
