@@ -25,3 +25,26 @@ done > town
 printf 'keep r1_1 uplink\nrun 2000\nshow route at r20_20\n' >> town
 timeout 90 "$PROGRAM" rules town > out
 grep -qF 'r20_20  route(r1_1, r19_20, 38)' out
+
+# A fact that's merely held costs no time. Here each roof logs one in each of 200,000 rounds, and holds
+# up to 150,000. That takes about a second, and would take minutes if anything went over them all in
+# each round. The arguments are the conditions for `noted`, and a line for the script.
+with_a_long_log() {
+  echo "with: $*"
+  cat > rules <<END
+fact log(roof, date) lasts 150000  fact noted(date) lasts 1
+rule write: then log(me, now)
+rule read: if $1 then noted(now)
+END
+  printf 'link mill barn\n%s\nrun 200000\nshow noted at mill\n' "${2-}" > script
+  timeout 30 "$PROGRAM" rules script --shuffle 1 > out
+  tail -n 1 out | grep -qF 'mill  noted(200000)'
+}
+
+with_a_long_log 'neighbor(_)'
+with_a_long_log 'new log(Roof, Date)'
+with_a_long_log 'new log(me, Date)'
+with_a_long_log 'log(me, now - 149999), not log(me, now - 150000)'
+with_a_long_log 'neighbor(_)' 'follow neighbor(N) to noted(_)'
+with_a_long_log 'neighbor(_)' 'watch log at mill'
+[ "$(grep -c ' gains ' out) $(grep -c ' loses ' out)" = '200000 50000' ]
