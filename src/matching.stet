@@ -167,7 +167,7 @@ fn add_fits(
   claim every each in longer { each.is_from(memory) }
 
   start = known_start(pattern, partial.scope)
-  candidates = memory.starting_with(start)
+  candidates = memory.starting_with(start, has_to_be_new)
   spec fitting = candidates.map(step => step.fact)
   prove partial.way().with_each(pattern, held, left_out)
       == partial.way().with_each(pattern, fitting, left_out) by {
@@ -188,7 +188,6 @@ fn add_fits(
 
     inner.variables.truncate(partial.scope.variables.size)
     if not fits(pattern, step.fact, edit inner) { continue }
-    if has_to_be_new and memory.was_held_last_round(step.fact) { continue }
     longer.push(Match { scope: inner, premises: partial.premises + [step] })
   }
 }

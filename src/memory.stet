@@ -9,12 +9,36 @@ pub data Belief { last_refresh: Frozen<Step> }
 // The first round in which the belief won't be held, unless it's refreshed.
 pub fn Belief.expiry(self) -> i128 { i128(@last_refresh.round) + @last_refresh.fact.kind.lifetime }
 
+pub type Beliefs = SortedMap<Fact, Belief>
+
+// A round takes time for the facts that come and go in it, and none for those that are merely held.
 pub type Memory {
   pub readonly round: Round,
-  pub readonly beliefs: SortedMap<Fact, Belief> = SortedMap.new(),
-  pub readonly previous: SortedMap<Fact, Belief> = SortedMap.new(),  // Those of the round before.
+  pub readonly beliefs: Beliefs = SortedMap.new(),
+  pub readonly gained: Beliefs = SortedMap.new(),
+  pub readonly lost: Set<Fact> = Set(),
+  held_before: ProofOnly<List<Fact>> = proof_only([]),
+  checks: Checks = Map(),
 }
-  claim @beliefs.is_valid() and @previous.is_valid()
+  claim @beliefs.is_valid() and @gained.is_valid()
+
+  // A fact that expires and is learned again in the same round was never missed, so it's neither
+  // gained nor lost.
+  claim every fact: Fact {
+    identical(@gained.get(fact), if @held_before.has(fact) { none } else { @beliefs.get(fact) })
+  }
+
+  claim every fact: Fact {
+    if @gained.get(fact) is some(belief) { belief.last_refresh.round == @round }
+  }
+
+  claim every fact: Fact {
+    @lost.has(fact) == (@held_before.has(fact) and not @beliefs.has(fact))
+  }
+
+  claim every fact: Fact {
+    if @beliefs.get(fact) is some(belief) { has_check(@checks, fact, @round, belief.expiry()) }
+  }
 
   claim every fact: Fact {
     if @beliefs.get(fact) is some(belief) { belief.last_refresh.fact == fact }
@@ -27,6 +51,16 @@ pub type Memory {
     }
   }
 
+// For each round, the facts that may expire in it. A refresh leaves a fact where it is, and it's
+// moved on when that round comes.
+type Checks = Map<i128, List<Fact>>
+
+spec fn has_check(checks: Checks, fact: Fact, now: Round, expiry: i128) -> Bool {
+  any round: i128 {
+    now < round <= expiry and checks.get(round) is some(due) and due.has(fact)
+  }
+}
+
 pub fn Memory.new(round: Round = 0) -> Memory { Memory { round } }
 
 pub spec fn Memory.outlook(self) -> Outlook {
@@ -36,7 +70,7 @@ pub spec fn Memory.outlook(self) -> Outlook {
     now: @round,
     held: facts_in(@beliefs),
     refreshed: facts_in(@beliefs).filter(fact => @is_fresh(fact)),
-    held_before: facts_in(@previous),
+    held_before: @held_before,
   }
 }
 
@@ -53,7 +87,7 @@ pub spec fn Memory.next_outlook(self) -> Outlook {
   }
 }
 
-spec fn facts_in(beliefs: SortedMap<Fact, Belief>) -> [Fact] {
+spec fn facts_in(beliefs: Beliefs) -> [Fact] {
   claim if beliefs.is_valid() {
     meaning.is_in_order(result) and every fact: Fact { result.has(fact) == beliefs.has(fact) }
   }
@@ -82,10 +116,37 @@ pub fn Memory.begin_round(edit self) {
     }
   }
 
-  round = @round + 1
-  @previous = @beliefs
-  @beliefs.retain((fact, belief) => round - belief.last_refresh.round < fact.kind.lifetime)
-  @round = round
+  @round += 1
+  @held_before = proof_only(facts_in(@beliefs))
+  @gained.clear()
+  @lost = expired(edit @checks, @beliefs, @round)
+  forget(@lost, edit @beliefs, @round)
+}
+
+// Returns the facts whose lifetimes have just ended, and puts off the rest of this round's checks.
+fn expired(edit checks: Checks, beliefs: Beliefs, round: Round) -> Set<Fact> {
+  var ended = Set<Fact>()
+  for fact in take (checks.swap_remove(round) else []) {
+    // One that lasts a single round has had no time to be refreshed.
+    if fact.kind.lifetime > 1 and beliefs.get(fact) is some(belief) and belief.expiry() > round {
+      checks.get_or_insert(belief.expiry(), []).push(fact)
+    } else {
+      _ = ended.add(fact)
+    }
+  }
+
+  ended
+}
+
+// Looking up one belief takes about as long as going past this many.
+const lookup_cost = 32
+
+fn forget(ended: Set<Fact>, edit beliefs: Beliefs, round: Round) {
+  if ended.size > beliefs.size / lookup_cost {
+    beliefs.retain((_, belief) => belief.expiry() > round)
+  } else {
+    for fact in ended { _ = beliefs.remove(fact) }
+  }
 }
 
 // Says that a fact was either refreshed in this round, or else has only grown older since `before`:
@@ -126,26 +187,20 @@ pub fn Memory.is_fresh(self, fact: Fact) -> Bool {
   @beliefs.get(fact) is some(belief) and belief.last_refresh.round == @round
 }
 
-// A fact that expires and is learned again in the same round was never missed, so it isn't new.
-pub fn Memory.was_held_last_round(self, fact: Fact) -> Bool {
-  claim result == @outlook().held_before.has(fact)
-
-  @previous.has(fact)
-}
-
 // Returns the last step of each belief that has this kind and these first values, in order.
-pub fn Memory.starting_with(self, start: Fact) -> List<Frozen<Step>> {
-  spec held = facts_in(@beliefs)
+pub fn Memory.starting_with(self, start: Fact, has_to_be_new: Bool = false) -> List<Frozen<Step>> {
+  spec held = facts_in(if has_to_be_new { @gained } else { @beliefs })
   claim result.map(step => step.fact) == held.filter(fact => fact.starts_with(start))
   claim every step in result { @has_step(step) }
 
   // Beliefs are sorted, so these lie together.
   var steps = List<Frozen<Step>>()
-  candidates = @beliefs.iter().at_least(start)
-  spec all = @beliefs.entries()
+  source = if has_to_be_new { @gained } else { @beliefs }
+  candidates = source.iter().at_least(start)
+  spec all = source.entries()
   spec skipped = sorted.count_below(all, start)
   proof {
-    @beliefs.is_ascending_when_valid()
+    source.is_ascending_when_valid()
     sorted.ranges_split_at_key(all, sorted.WrappedKey { key: start })
   }
 
@@ -194,7 +249,10 @@ pub fn Memory.learn(edit self, fact: Fact, take cause: Cause) {
   }
 
   if @is_fresh(fact) { return }
-  _ = @beliefs.put(fact, Belief { last_refresh: Frozen.of(Step(fact, @round, cause)) })
+  belief = Belief { last_refresh: Frozen.of(Step(fact, @round, cause)) }
+  if @beliefs.put(fact, belief) is not none { return }
+  @checks.get_or_insert(belief.expiry(), []).push(fact)
+  if not @lost.swap_remove(fact) { _ = @gained.put(fact, belief) }
 }
 
 // Says that two memories have the same facts with the same dates, whatever their routes.

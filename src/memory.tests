@@ -1,4 +1,5 @@
-import ./facts { Kind, Lifetime }
+import random
+import ./facts { Kind, Lifetime, Value }
 
 fn ping(lifetime: Lifetime) -> Fact {
   Fact { kind: Kind { name: "ping", value_count: 0, lifetime } }
@@ -42,4 +43,26 @@ test "a belief keeps the first cause of its latest round" {
   memory.learn(ping(3), :link)
   memory.learn(ping(3), :script)
   expect memory.beliefs.get(ping(3)) is some(belief) and belief.last_refresh.cause is :link
+}
+
+test "what's held, gained and lost matches a table of dates, whether few expire or most" (
+  seed: u64,
+) {
+  var rng = random.new(seed), memory = Memory.new(), gone_in = Map<Fact, Int>()
+  for round in 1..=50 {
+    had = Set.of(gone_in.keys())
+    memory.begin_round()
+    gone_in.retain((_, gone) => round < gone)
+    for _ in 0..rng.below(12) {
+      kind = Kind { name: "log", value_count: 1, lifetime: [1, 2, 30][rng.below(3)] }
+      fact = Fact { kind, values: [Value.of_number(rng.below(4 * kind.lifetime))] }
+      memory.learn(fact, :script)
+      gone_in[fact] = round + kind.lifetime
+    }
+
+    has = Set.of(gone_in.keys())
+    expect memory.beliefs.keys() == has.keys().sorted()
+    expect Set.of(memory.gained.keys()) == has.difference(had)
+    expect memory.lost == had.difference(has)
+  }
 }

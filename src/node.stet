@@ -19,19 +19,20 @@ pub data Turn { node: Node, sent: List<Message> }
 pub data RuleFailed { rule: Text, message: Text }
 
 // Returns the node as it is at the end of the next round, and what it sends in that round.
-pub fn take_turn(program: Program, node: Node, arrivals: [Arrival]) -> Turn {
+pub fn take_turn(program: Program, take node: Node, arrivals: [Arrival]) -> Turn {
   require not node.name.is_empty()
+  spec was = old node
 
   claim if succeeds {
-    result.is_meant(program, node, facts_in(arrivals + node.deferred))
+    result.is_meant(program, was, facts_in(arrivals + was.deferred))
   }
 
   claim if succeeds {
-    result.node.name == node.name and result.node.memory.round == node.memory.round + 1
+    result.node.name == was.name and result.node.memory.round == was.memory.round + 1
   }
 
   claim if succeeds {
-    every fact: Fact { result.node.memory.is_refreshed_or_aged(node.memory, fact) }
+    every fact: Fact { result.node.memory.is_refreshed_or_aged(was.memory, fact) }
   }
 
   claim if succeeds {
@@ -39,14 +40,14 @@ pub fn take_turn(program: Program, node: Node, arrivals: [Arrival]) -> Turn {
   }
 
   claim if succeeds {
-    every message in result.sent { message.direction.from == node.name }
+    every message in result.sent { message.direction.from == was.name }
   }
 
   // A fact is only refreshed if it arrives, or if there's a rule that can conclude it.
   claim if succeeds {
     every fact: Fact {
       if result.node.memory.is_fresh(fact) {
-        (any arrival in arrivals + node.deferred { arrival.fact == fact })
+        (any arrival in arrivals + was.deferred { arrival.fact == fact })
           or any stage in program.stages { can_conclude(stage, fact) }
       }
     }
@@ -54,14 +55,14 @@ pub fn take_turn(program: Program, node: Node, arrivals: [Arrival]) -> Turn {
 
   // Each fresh belief has the cause that it was first handed with, or else a rule concluded it
   // here.
-  spec me = Value.of_name(node.name)
+  spec me = Value.of_name(was.name)
   claim if succeeds {
     every fact: Fact {
-      if facts_in(arrivals + node.deferred).has(fact) {
-        has_first_cause(fact, result.node.memory, arrivals + node.deferred)
+      if facts_in(arrivals + was.deferred).has(fact) {
+        has_first_cause(fact, result.node.memory, arrivals + was.deferred)
       } else {
         not result.node.memory.is_fresh(fact) or any stage in program.stages {
-          is_concluded(fact, stage.rules, me, node.memory, result.node.memory)
+          is_concluded(fact, stage.rules, me, was.memory, result.node.memory)
         }
       }
     }
@@ -77,7 +78,7 @@ pub fn take_turn(program: Program, node: Node, arrivals: [Arrival]) -> Turn {
       }
   }
 
-  var memory = copy node.memory
+  var memory = take node.memory
   memory.begin_round()
   learn_all(arrivals + node.deferred, edit memory)
   spec start = memory
@@ -86,21 +87,21 @@ pub fn take_turn(program: Program, node: Node, arrivals: [Arrival]) -> Turn {
     invariant memory.has_only_learned(start)
     invariant every fact: Fact {
       if memory.is_fresh(fact) and not start.is_fresh(fact) {
-        any done in program.stages { is_concluded(fact, done.rules, me, node.memory, memory) }
+        any done in program.stages { is_concluded(fact, done.rules, me, was.memory, memory) }
       }
     }
 
     spec before = memory
     run_stage(stage, node.name, edit memory)
-    proof stays_concluded(stage.rules, me, node.memory, before, memory, memory)
+    proof stays_concluded(stage.rules, me, was.memory, before, memory, memory)
     prove every done in program.stages {
       every fact: Fact {
-        if before.is_fresh(fact) and is_concluded(fact, done.rules, me, node.memory, before) {
-          is_concluded(fact, done.rules, me, node.memory, memory)
+        if before.is_fresh(fact) and is_concluded(fact, done.rules, me, was.memory, before) {
+          is_concluded(fact, done.rules, me, was.memory, memory)
         }
       }
     } by {
-      stays_concluded(done.rules, me, node.memory, node.memory, before, memory)
+      stays_concluded(done.rules, me, was.memory, was.memory, before, memory)
     }
   }
 

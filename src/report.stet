@@ -133,16 +133,15 @@ pub fn changes(village: Village, selection: Selection) -> List<Text> {
   for roof in village.roofs {
     name = roof.node.name
     if not selection.has_node(name) { continue }
-    had = roof.node.memory.previous
-    has = roof.node.memory.beliefs
-    for (fact, _) in had.pairs() {
-      if selection.has_kind(fact.kind) and not has.has(fact) {
-        lines.push("round {village.round}: {name} loses {fact}")
-      }
+    for fact in roof.node.memory.lost
+        .filter(each => selection.has_kind(each.kind))
+        .keys()
+        .sorted() {
+      lines.push("round {village.round}: {name} loses {fact}")
     }
 
-    for (fact, belief) in has.pairs() {
-      if not selection.has_kind(fact.kind) or had.has(fact) { continue }
+    for (fact, belief) in roof.node.memory.gained.pairs() {
+      if not selection.has_kind(fact.kind) { continue }
       way = if belief.last_refresh.hops == 0 {
         ""
       } else {

@@ -223,10 +223,12 @@ pub fn Village.after_round(take self, program: Program, order: [Int]) -> Village
     }
   }
 
-  mail = delivery(edit @radio)
-  outcomes = take_turns(program, @roofs, mail, order)
+  var (round, roofs, air) = (@round, take @roofs, take @radio)
+  mail = delivery(edit air)
+  sites = roofs.map(roof => Site { name: roof.node.name, every_round: roof.every_round })
+  outcomes = take_turns(program, take roofs, mail, order)
   spec sent = sent_in(outcomes)
-  next = @gather(outcomes, proof_only(before))
+  next = gather(round + 1, sites, outcomes, air, proof_only(before))
   prove every message in sent {
     any roof in next.roofs { causes.is_really_from(message, roof.node) }
   }
@@ -235,16 +237,29 @@ pub fn Village.after_round(take self, program: Program, order: [Int]) -> Village
   next
 }
 
+// What's left of a roof while its node takes a turn.
+data Site { name: Text, every_round: List<Arrival> }
+
 // This goes by name, so that not even the first failure depends on the order of the turns.
-// `before` is this village as it was before its mail was delivered.
-fn Village.gather(take self, take outcomes: List<Outcome>, before: ProofOnly<Village>) -> Village {
-  require outcomes.size == @roofs.size
-  proved require @round == before.round, identical(@roofs, before.roofs)
-  proved require @radio.is_after(before.radio, [])
+// `before` is the village as it was before its mail was delivered.
+fn gather(
+  round: Round,
+  take sites: List<Site>,
+  take outcomes: List<Outcome>,
+  take air: Radio,
+  before: ProofOnly<Village>,
+) -> Village {
+  require outcomes.size == sites.size
+  proved require round == before.round + 1, sites.size == before.roofs.size
+  proved require every at, site in sites {
+    identical(site.every_round, before.roofs[at].every_round)
+  }
+
+  proved require air.is_after(before.radio, [])
   proved require every at, outcome in outcomes {
     if outcome is :done(turn) {
-      turn.node.name == @roofs[at].node.name
-        and turn.node.memory.round == @round + 1
+      turn.node.name == before.roofs[at].node.name
+        and turn.node.memory.round == round
         and every arrival in turn.node.deferred { arrival.cause is not :received(_, _) }
     }
   }
@@ -254,20 +269,26 @@ fn Village.gather(take self, take outcomes: List<Outcome>, before: ProofOnly<Vil
   var roofs = List<Roof>()
   for at, outcome in take outcomes {
     invariant roofs.size == at
-    invariant every done in 0..at { roofs[done].is_after(@roofs[done], (old outcomes)[done]) }
-    invariant @radio.is_after(before.radio, sent_in((old outcomes)[..at]))
+    invariant every done in 0..at {
+      roofs[done].is_after(before.roofs[done], (old outcomes)[done])
+    }
+
+    invariant air.is_after(before.radio, sent_in((old outcomes)[..at]))
 
     match take outcome {
       :done(turn) => {
-        @radio.send_all(take turn.sent)
-        roofs.push(Roof { node: take turn.node, every_round: @roofs[at].every_round })
+        air.send_all(take turn.sent)
+        roofs.push(Roof {
+          node: take turn.node,
+          every_round: replace(edit sites[at].every_round, []),
+        })
       }
-      :failed(failure) => fail Stopped { round: @round + 1, node: @roofs[at].node.name, failure }
+      :failed(failure) => fail Stopped { round, node: sites[at].name, failure }
       :waiting => panic("`order` has every roof")
     }
   }
 
-  Village { round: @round + 1, roofs, radio: take @radio }
+  Village { round, roofs, radio: air }
 }
 
 // Takes each node's messages out of the air.
@@ -327,48 +348,59 @@ fn is_order_of(order: [Int], count: Size) -> Bool {
 
 type Outcome = waiting | done(Turn) | failed(RuleFailed)
 
+// Each node is moved into its turn, since a copy would take time for every fact that it holds.
 fn take_turns(
   program: Program,
-  roofs: [Roof],
+  take roofs: List<Roof>,
   mail: Map<Text, List<Message>>,
   order: [Int],
 ) -> List<Outcome> {
   require is_order_of(order, roofs.size)
-  claim result.size == roofs.size
-  claim every at, roof in roofs {
+  claim result.size == old roofs.size
+  claim every at, roof in old roofs {
     identical(result[at], roof.outcome(program, mail.get(roof.node.name) else []))
   }
 
   var outcomes = List.filled(roofs.size, Outcome.waiting)
+  var waiting = List<Roof?>()
+  for roof in take roofs { waiting.push(roof) }
   for at in order {
-    outcomes[at] = roofs[at].outcome(program, mail.get(roofs[at].node.name) else [])
+    roof = waiting[at].take() else panic("`order` has no roof twice")
+    inbox = mail.get(roof.node.name) else []
+    outcomes[at] = (take roof).outcome(program, inbox)
   }
 
   outcomes
 }
 
-fn Roof.outcome(self, program: Program, inbox: [Message]) -> Outcome {
-  claim if take_turn(program, @node, @arrivals(inbox)) returns turn {
+fn Roof.outcome(take self, program: Program, inbox: [Message]) -> Outcome {
+  spec roof = old self
+  claim if take_turn(program, roof.node, roof.arrivals(inbox)) returns turn {
     identical(result, :done(turn))
   }
 
-  claim if take_turn(program, @node, @arrivals(inbox)) fails failure { result == :failed(failure) }
+  claim if take_turn(program, roof.node, roof.arrivals(inbox)) fails failure {
+    result == :failed(failure)
+  }
 
-  claim if result is :done(turn) and @has_no_mail() { causes.has_really_heard(turn.node, inbox) }
+  claim if result is :done(turn) and roof.has_no_mail() {
+    causes.has_really_heard(turn.node, inbox)
+  }
 
   claim if result is :done(turn) {
     every message in turn.sent { causes.is_really_from(message, turn.node) }
   }
 
   // No route has any part in what the node believes, sends or leaves for the next round.
-  claim if result is :done(turn) { turn.is_meant(program, @node, @handed(inbox)) }
+  claim if result is :done(turn) { turn.is_meant(program, roof.node, roof.handed(inbox)) }
 
   proof meaning.learning_the_same(
     @node.memory.next_outlook(),
     facts_in(@arrivals(inbox) + @node.deferred),
     @handed(inbox),
   )
-  :done(take_turn(program, @node, @arrivals(inbox)) catch e { return :failed(e) })
+  arrivals = @arrivals(inbox)
+  :done(take_turn(program, take @node, arrivals) catch e { return :failed(e) })
 }
 
 // Returns all that the node is handed at the start of a round. A belief keeps its first cause, so
