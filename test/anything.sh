@@ -25,3 +25,25 @@ Messages up to round 2000
   ping   8000     7996     0        0           4
   (all)  8000     7996     0        0           4
 END
+
+# One fact that fits settles the question, however it's put. Here the mill hears one more in each of
+# 100,000 rounds. That takes under a second, and would take minutes if anything listed all that fit.
+# The arguments are the conditions for `answer`, a line for the script, and what has to be printed.
+with_much_heard() {
+  echo "with: $*"
+  cat > rules <<END
+fact heard(from, signal, date) lasts 100000  fact answer lasts 1
+rule listen: then heard(barn, 3, now)
+rule ask: if $1 then answer
+END
+  printf 'link mill barn\n%s\nrun 100000\nshow answer at mill\n' "$2" > script
+  timeout 30 "$PROGRAM" rules script > out
+  tail -n 1 out | grep -qF "mill  $3"
+}
+
+with_much_heard 'not heard(_, _, _)' '' '(nothing)'
+with_much_heard 'not heard(barn, _, _)' '' '(nothing)'
+with_much_heard 'neighbor(N), not heard(N, 1 + 2, _)' '' '(nothing)'
+with_much_heard 'not heard(_, 3, _)' '' '(nothing)'
+with_much_heard 'not heard(abbey, _, _)' '' answer
+with_much_heard 'me = mill' 'follow neighbor(N) to heard(barn, _, _)' answer
