@@ -1,6 +1,7 @@
 // Checks, after each round, which nodes really reach a gateway. It only ever reads the village.
 part reaching
 
+import ./beliefs { starting_with }
 import ./facts { Fact, Kind, Round, Value }
 import ./meaning
 import ./memory { Memory }
@@ -37,7 +38,7 @@ fn Pattern.matches(self, memory: Memory) -> List<Frozen<Step>> {
 
   claim meaning.is_in_order(result.map(step => step.fact))
 
-  var steps = memory.starting_with(Fact { kind: @kind })
+  var steps = starting_with(memory.beliefs, Fact { kind: @kind }).map(step => copy step)
   prove meaning.is_in_order(steps.map(step => step.fact))
   steps.retain(step => @has_values_of(step.fact))
   steps
@@ -46,7 +47,8 @@ fn Pattern.matches(self, memory: Memory) -> List<Frozen<Step>> {
 fn Follow.is_gateway(self, memory: Memory) -> Bool {
   claim result == @gateway.is_held(memory)
 
-  not @gateway.matches(memory).is_empty()
+  starting_with(memory.beliefs, Fact { kind: @gateway.kind })
+    .any(step => @gateway.has_values_of(step.fact))
 }
 
 // Of the beliefs that were refreshed last, this takes the one that sorts first.

@@ -1,4 +1,5 @@
 // Finds what one rule concludes from one node's memory.
+import ./beliefs { starting_with }
 import ./causes { follows_a_premise, hides_no_journey, is_reason_for }
 import ./expressions { Expression, Scope }
 import ./facts { Fact, Value }
@@ -136,17 +137,28 @@ fn extend(take partial: Match, condition: Condition, memory: Memory, edit longer
   match condition {
     :holds(pattern) => add_fits(partial, pattern, memory, edit longer, has_to_be_new: false)
     :holds_new(pattern) => add_fits(partial, pattern, memory, edit longer, has_to_be_new: true)
-    :lacks(pattern) => {
-      var objections = List<Match>()
-      add_fits(partial, pattern, memory, edit objections, has_to_be_new: false)
-      if objections.is_empty() { longer.push(partial) }
-    }
+    :lacks(pattern) => if not has_fit(partial, pattern, memory) { longer.push(partial) }
     :compare(left, comparison, right) => {
       if comparison.is_true_of(left.value(partial.scope), right.value(partial.scope)) {
         longer.push(partial)
       }
     }
   }
+}
+
+fn has_fit(partial: Match, pattern: Pattern, memory: Memory) -> Bool {
+  claim if succeeds {
+    result == not partial.way().with_each(pattern, memory.outlook().held, []).is_empty()
+  }
+
+  start = known_start(pattern, partial.scope)
+  var inner = copy partial.scope
+  for step in starting_with(memory.beliefs, start) {
+    inner.variables.truncate(partial.scope.variables.size)
+    if fits(pattern, step.fact, edit inner) { return true }
+  }
+
+  false
 }
 
 // Adds to `longer` a match for each belief that fits a pattern, in order.
@@ -167,8 +179,8 @@ fn add_fits(
   claim every each in longer { each.is_from(memory) }
 
   start = known_start(pattern, partial.scope)
-  candidates = memory.starting_with(start, has_to_be_new)
-  spec fitting = candidates.map(step => step.fact)
+  candidates = starting_with(if has_to_be_new { memory.gained } else { memory.beliefs }, start)
+  spec fitting = candidates.remaining().map(step => step.fact)
   prove partial.way().with_each(pattern, held, left_out)
       == partial.way().with_each(pattern, fitting, left_out) by {
     filter_flat_map(

@@ -1,15 +1,9 @@
 // What one node believes. This is the only place where a fact is stored, refreshed or forgotten.
 import sorted { SortedMap }
+import ./beliefs { Belief, Beliefs, facts_in }
 import ./facts { Fact, Round }
 import ./meaning { Outlook }
 import ./trails { Cause, Step }
-
-pub data Belief { last_refresh: Frozen<Step> }
-
-// The first round in which the belief won't be held, unless it's refreshed.
-pub fn Belief.expiry(self) -> i128 { i128(@last_refresh.round) + @last_refresh.fact.kind.lifetime }
-
-pub type Beliefs = SortedMap<Fact, Belief>
 
 // A round takes time for the facts that come and go in it, and none for those that are merely held.
 pub type Memory {
@@ -85,14 +79,6 @@ pub spec fn Memory.next_outlook(self) -> Outlook {
     refreshed: [],
     held_before: facts_in(@beliefs),
   }
-}
-
-spec fn facts_in(beliefs: Beliefs) -> [Fact] {
-  claim if beliefs.is_valid() {
-    meaning.is_in_order(result) and every fact: Fact { result.has(fact) == beliefs.has(fact) }
-  }
-
-  beliefs.entries().map(entry => entry.key)
 }
 
 // Says whether this is the step by which the node last refreshed a fact that it holds.
@@ -185,48 +171,6 @@ pub spec fn Memory.has_only_learned(self, before: Memory) -> Bool {
 // Says whether a fact has been learned or refreshed in this round.
 pub fn Memory.is_fresh(self, fact: Fact) -> Bool {
   @beliefs.get(fact) is some(belief) and belief.last_refresh.round == @round
-}
-
-// Returns the last step of each belief that has this kind and these first values, in order.
-pub fn Memory.starting_with(self, start: Fact, has_to_be_new: Bool = false) -> List<Frozen<Step>> {
-  spec held = facts_in(if has_to_be_new { @gained } else { @beliefs })
-  claim result.map(step => step.fact) == held.filter(fact => fact.starts_with(start))
-  claim every step in result { @has_step(step) }
-
-  // Beliefs are sorted, so these lie together.
-  var steps = List<Frozen<Step>>()
-  source = if has_to_be_new { @gained } else { @beliefs }
-  candidates = source.iter().at_least(start)
-  spec all = source.entries()
-  spec skipped = sorted.count_below(all, start)
-  proof {
-    source.is_ascending_when_valid()
-    sorted.ranges_split_at_key(all, sorted.WrappedKey { key: start })
-  }
-
-  prove identical(candidates.remaining(), all[skipped..])
-  prove every fact in held[..skipped] { fact < start }
-  prove every fact in held[..skipped] { not fact.starts_with(start) }
-  for at, entry in candidates {
-    invariant _rest.is_valid()
-    invariant skipped + at <= all.size and identical(_rest.remaining(), all[skipped + at..])
-    invariant steps.map(step => step.fact)
-      == held[..skipped + at].filter(fact => fact.starts_with(start))
-    invariant every step in steps { @has_step(step) }
-
-    prove identical(entry, all[skipped + at])
-    prove not entry.key < start
-    if not entry.key.starts_with(start) {
-      prove every later in held[skipped + at..] { not later < entry.key }
-      prove every later in held[skipped + at..] { not later.starts_with(start) }
-      break
-    }
-
-    prove identical(@beliefs.get(entry.key), some(entry.value))
-    steps.push(entry.value.last_refresh)
-  }
-
-  steps
 }
 
 // Adds a fact, or starts its lifetime again. Of several causes in one round, the first is kept.

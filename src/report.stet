@@ -1,8 +1,8 @@
 // The tables that a script asks for.
 import unicode
+import ./beliefs { Belief }
 import ./facts { Fact }
 import ./following { Follower, Reach, Uptime }
-import ./memory { Belief }
 import ./node { Node }
 import ./radio { Tally }
 import ./rules { Program }

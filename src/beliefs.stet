@@ -1,0 +1,53 @@
+// Some beliefs in the order of their facts, and how to read just those that start alike.
+import sorted { SortedMap }
+import ./facts { Fact }
+import ./meaning
+import ./trails { Step }
+
+pub data Belief { last_refresh: Frozen<Step> }
+
+// The first round in which the belief won't be held, unless it's refreshed.
+pub fn Belief.expiry(self) -> i128 { i128(@last_refresh.round) + @last_refresh.fact.kind.lifetime }
+
+pub type Beliefs = SortedMap<Fact, Belief>
+
+pub spec fn facts_in(beliefs: Beliefs) -> [Fact] {
+  claim if beliefs.is_valid() {
+    meaning.is_in_order(result) and every fact: Fact { result.has(fact) == beliefs.has(fact) }
+  }
+
+  beliefs.entries().map(entry => entry.key)
+}
+
+// Gives the last step of each belief that has this kind and these first values, in order. It takes
+// no time for those that aren't read.
+pub fn starting_with(beliefs: Beliefs, start: Fact) -> Steps {
+  proved require beliefs.is_valid()
+  claim identical(result.remaining(), steps_in(beliefs.entries(), start))
+
+  Steps { rest: beliefs.iter().at_least(start), start }
+}
+
+pub spec fn steps_in(entries: [sorted.Entry<Fact, Belief>], start: Fact) -> [Frozen<Step>] {
+  entries.filter(entry => entry.key.starts_with(start)).map(entry => entry.value.last_refresh)
+}
+
+pub type Steps { rest: sorted.Iter<Fact, Belief>, start: read Fact }
+  claim @rest.is_valid() and sorted.is_ascending(@rest.remaining())
+  claim every entry in @rest.remaining() { not entry.key < @start }
+
+pub spec fn Steps.remaining(self) -> [Frozen<Step>] { steps_in(@rest.remaining(), @start) }
+
+pub Steps is Iterator {
+  fn next(edit self) -> read Frozen<Step>? {
+    claim if result is some(step) {
+      identical((old self).remaining(), [step] + @remaining())
+    } else {
+      (old self).remaining().is_empty()
+    }
+
+    // Beliefs are sorted, so those that start alike lie together.
+    entry = try @rest.next()
+    if entry.key.starts_with(@start) { entry.value.last_refresh } else { none }
+  }
+}
