@@ -167,3 +167,33 @@ test "`not` holds from the round in which the last fact that fits is gone" {
 
     """
 }
+
+test "a reading is sent again until it's acknowledged" {
+  rules_text = """
+    fact sensor lasts 1
+    fact pending(id) lasts 1000
+    fact reading(from, id) lasts 1
+    fact ack(from, id) lasts 1000
+    rule measure: if sensor then pending(now)
+    rule report: if pending(Id), not ack(_, Id), neighbor(N) send reading(me, Id) to N
+    rule confirm: if reading(From, Id) send ack(me, Id) to From
+    """
+  script_text = """
+    link mill school barn
+    link church school bakery
+    keep mill sensor
+    keep barn sensor
+    keep church sensor
+    keep bakery sensor
+    run 600
+    traffic
+    """
+  expect output(rules_text, script_text) == """
+    Messages up to round 600
+      rule     sent  arrived  lost  no link  in the air
+      report   4796     4788     0        0           8
+      confirm  4788     4780     0        0           8
+      (all)    9584     9568     0        0          16
+
+    """
+}
