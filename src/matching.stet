@@ -1,5 +1,6 @@
 // Finds what one rule concludes from one node's memory.
-import ./beliefs { starting_with }
+import sorted { SortedMap }
+import ./beliefs { Beliefs, starting_with }
 import ./causes { follows_a_premise, hides_no_journey, is_reason_for }
 import ./expressions { Expression, Scope }
 import ./facts { Fact, Value }
@@ -153,7 +154,10 @@ fn has_fit(partial: Match, pattern: Pattern, memory: Memory) -> Bool {
 
   start = known_start(pattern, partial.scope)
   var inner = copy partial.scope
-  for step in starting_with(memory.beliefs, start) {
+  for step in starting_with(
+    shortlist(pattern, partial.scope, memory, has_to_be_new: false),
+    start,
+  ) {
     inner.variables.truncate(partial.scope.variables.size)
     if fits(pattern, step.fact, edit inner) { return true }
   }
@@ -179,7 +183,7 @@ fn add_fits(
   claim every each in longer { each.is_from(memory) }
 
   start = known_start(pattern, partial.scope)
-  candidates = starting_with(if has_to_be_new { memory.gained } else { memory.beliefs }, start)
+  candidates = starting_with(shortlist(pattern, partial.scope, memory, has_to_be_new), start)
   spec fitting = candidates.remaining().map(step => step.fact)
   prove partial.way().with_each(pattern, held, left_out)
       == partial.way().with_each(pattern, fitting, left_out) by {
@@ -200,8 +204,35 @@ fn add_fits(
 
     inner.variables.truncate(partial.scope.variables.size)
     if not fits(pattern, step.fact, edit inner) { continue }
+    if has_to_be_new and not memory.gained.has(step.fact) { continue }
     longer.push(Match { scope: inner, premises: partial.premises + [step] })
   }
+}
+
+const no_beliefs: Beliefs = SortedMap.new()
+
+// Returns the smallest part of a memory that's sure to have every belief that fits.
+fn shortlist(pattern: Pattern, scope: Scope, memory: Memory, has_to_be_new: Bool) -> read Beliefs {
+  all = if has_to_be_new { memory.gained } else { memory.beliefs }
+  if not pattern.needs_index() { return all }
+  index = memory.indexes.first_where(
+    each => each.lookup.kind == pattern.kind and each.lookup.places == pattern.known
+  ) else return all
+  key = known_values(pattern, scope) else return all
+  group = index.groups.get(key) else return no_beliefs
+  if group.size < all.size { group } else { all }
+}
+
+// Returns none if one of them is a sum with no answer. That only stops the run if a fact gets as
+// far as being compared with it.
+fn known_values(pattern: Pattern, scope: Scope) -> List<Value>? {
+  var values = List<Value>()
+  for place in pattern.known {
+    :equal(known) = pattern.slots[place] else panic("a known place has an expression")
+    values.push(known.value(scope) catch _ { return none })
+  }
+
+  values
 }
 
 // Returns the pattern's kind, with as many of its first values as are known already.

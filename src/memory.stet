@@ -2,6 +2,7 @@
 import sorted { SortedMap }
 import ./beliefs { Belief, Beliefs, facts_in }
 import ./facts { Fact, Round }
+import ./indexes { Index, Lookup }
 import ./meaning { Outlook }
 import ./trails { Cause, Step }
 
@@ -11,10 +12,12 @@ pub type Memory {
   pub readonly beliefs: Beliefs = SortedMap.new(),
   pub readonly gained: Beliefs = SortedMap.new(),
   pub readonly lost: Set<Fact> = Set(),
+  pub readonly indexes: List<Index> = [],
   held_before: ProofOnly<List<Fact>> = proof_only([]),
   checks: Checks = Map(),
 }
   claim @beliefs.is_valid() and @gained.is_valid()
+  claim every index in @indexes { index.is_of(@beliefs) }
 
   // A fact that expires and is learned again in the same round was never missed, so it's neither
   // gained nor lost.
@@ -56,6 +59,13 @@ spec fn has_check(checks: Checks, fact: Fact, now: Round, expiry: i128) -> Bool 
 }
 
 pub fn Memory.new(round: Round = 0) -> Memory { Memory { round } }
+
+// Has a memory that's still empty keep an index for each of these, if it doesn't yet.
+pub fn Memory.prepare(edit self, lookups: [Lookup]) {
+  claim identical(@beliefs, old @beliefs) and @round == old @round
+
+  if @indexes.is_empty() and @beliefs.is_empty() { @indexes = lookups.map(lookup => Index(lookup)) }
+}
 
 pub spec fn Memory.outlook(self) -> Outlook {
   claim meaning.is_in_order(result.held) and meaning.is_in_order(result.refreshed)
@@ -107,6 +117,9 @@ pub fn Memory.begin_round(edit self) {
   @gained.clear()
   @lost = expired(edit @checks, @beliefs, @round)
   forget(@lost, edit @beliefs, @round)
+  for edit index in @indexes {
+    for fact in @lost { index.remove(fact) }
+  }
 }
 
 // Returns the facts whose lifetimes have just ended, and puts off the rest of this round's checks.
@@ -194,6 +207,7 @@ pub fn Memory.learn(edit self, fact: Fact, take cause: Cause) {
 
   if @is_fresh(fact) { return }
   belief = Belief { last_refresh: Frozen.of(Step(fact, @round, cause)) }
+  for edit index in @indexes { index.put(fact, belief) }
   if @beliefs.put(fact, belief) is not none { return }
   @checks.get_or_insert(belief.expiry(), []).push(fact)
   if not @lost.swap_remove(fact) { _ = @gained.put(fact, belief) }

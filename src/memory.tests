@@ -49,13 +49,16 @@ test "what's held, gained and lost matches a table of dates, whether few expire 
   seed: u64,
 ) {
   var rng = random.new(seed), memory = Memory.new(), gone_in = Map<Fact, Int>()
+  kinds = [1, 2, 30].map(lifetime => Kind { name: "log", value_count: 2, lifetime })
+  memory.prepare(kinds.map(kind => Lookup { kind, places: [1] }))
   for round in 1..=50 {
     had = Set.of(gone_in.keys())
     memory.begin_round()
     gone_in.retain((_, gone) => round < gone)
     for _ in 0..rng.below(12) {
-      kind = Kind { name: "log", value_count: 1, lifetime: [1, 2, 30][rng.below(3)] }
-      fact = Fact { kind, values: [Value.of_number(rng.below(4 * kind.lifetime))] }
+      kind = kinds[rng.below(3)]
+      values = [rng.below(2 * kind.lifetime), rng.below(2)].map(number => Value.of_number(number))
+      fact = Fact { kind, values }
       memory.learn(fact, :script)
       gone_in[fact] = round + kind.lifetime
     }
@@ -64,5 +67,12 @@ test "what's held, gained and lost matches a table of dates, whether few expire 
     expect memory.beliefs.keys() == has.keys().sorted()
     expect Set.of(memory.gained.keys()) == has.difference(had)
     expect memory.lost == had.difference(has)
+
+    // An index keeps nothing for a key whose facts have all gone.
+    for index in memory.indexes {
+      of_kind = memory.beliefs.keys().filter(fact => fact.kind == index.lookup.kind)
+      expect Map.of_pairs(index.groups.map((key, group) => (copy key[0], group.keys())))
+        == of_kind.group_by(fact => copy fact.values[1])
+    }
   }
 }

@@ -79,6 +79,7 @@ pub fn take_turn(program: Program, take node: Node, arrivals: [Arrival]) -> Turn
   }
 
   var memory = take node.memory
+  memory.prepare(program.lookups)
   memory.begin_round()
   learn_all(arrivals + node.deferred, edit memory)
   spec start = memory

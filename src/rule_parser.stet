@@ -29,7 +29,7 @@ pub fn parse(text: Str) -> Program {
   }
 
   plan = stages.plan(all_rules) catch e { fail input.error_at(starts[e.rule], e.message) }
-  Program { kinds, rules: all_rules, stages: plan }
+  Program { kinds, lookups: rules.lookups_in(all_rules), rules: all_rules, stages: plan }
 }
 
 // Reads `route(via, hops) lasts 3`. The names in parentheses are only there for people to read.
@@ -116,7 +116,7 @@ fn parse_pattern(
 ) -> Pattern {
   (kind, slots) =
     syntax.fact(edit input, kinds, (edit rest) => parse_slot(edit rest, edit variables))
-  Pattern { kind, slots }
+  Pattern(kind, slots)
 }
 
 // A fact that isn't there can't give a variable a value.
@@ -129,7 +129,7 @@ fn parse_absent(edit input: Scanner, kinds: Map<Text, Kind>, variables: [Text]) 
     }
   })
 
-  Pattern { kind, slots }
+  Pattern(kind, slots)
 }
 
 fn parse_slot(edit input: Scanner, edit variables: List<Text>) -> Slot {

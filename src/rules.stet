@@ -2,8 +2,14 @@
 // facts of the node that runs it.
 import ./expressions { Expression }
 import ./facts { Kind, Round, Value }
+import ./indexes { Lookup }
 
-pub data Program { kinds: Map<Text, Kind>, rules: List<Rule>, stages: List<Stage> }
+pub data Program {
+  kinds: Map<Text, Kind>,
+  rules: List<Rule>,
+  stages: List<Stage>,
+  lookups: List<Lookup>,  // Each node keeps an index for each of these.
+}
 
 // Rules that a node runs together. In a loop, they read each other's conclusions.
 pub data Stage { rules: List<Rule>, is_loop: Bool }
@@ -31,7 +37,40 @@ pub type Condition =
   | lacks(Pattern)
   | compare(Expression, Comparison, Expression)
 
-pub data Pattern { kind: Kind, slots: List<Slot> }
+// `known` has the places whose values can be worked out before a fact is chosen.
+pub data Pattern { kind: Kind, slots: List<Slot>, known: List<Size> = [] }
+
+pub fn Pattern.new(kind: Kind, take slots: List<Slot>) -> Pattern {
+  var known = List<Size>(), bound_here = List<Size>()
+  for at, slot in slots {
+    if slot is :bind(variable) { bound_here.push(variable) }
+    :equal(expected) = slot else continue
+    if not bound_here.any(variable => expected.uses(variable)) {
+      known.push(at)
+    } else if expected is :arithmetic(_, _) {
+      break  // This sum may stop the run, even on a fact that a later value would rule out.
+    }
+  }
+
+  Pattern { kind, slots, known }
+}
+
+// Beliefs are sorted, so it takes no index to find them by their first values.
+pub fn Pattern.needs_index(self) -> Bool { @known.last() is some(last) and last >= @known.size }
+
+pub fn lookups_in(all: [Rule]) -> List<Lookup> {
+  var lookups = Set<Lookup>()
+  for rule in all {
+    for condition in rule.conditions {
+      (:holds(pattern) | :holds_new(pattern) | :lacks(pattern)) = condition else continue
+      if pattern.needs_index() {
+        _ = lookups.add(Lookup { kind: pattern.kind, places: pattern.known })
+      }
+    }
+  }
+
+  lookups.keys()
+}
 
 pub type Slot =
   | anything
