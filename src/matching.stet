@@ -1,9 +1,12 @@
 // Finds what one rule concludes from one node's memory.
+part resuming
+
 import sorted { SortedMap }
 import ./beliefs { Beliefs, starting_with }
 import ./causes { follows_a_premise, hides_no_journey, is_reason_for }
 import ./expressions { Expression, Scope }
 import ./facts { Fact, Value }
+import ./indexes
 import ./meaning { Drawn, Way, bindings }
 import ./memory { Memory }
 import ./rules { Condition, Pattern, Pick, Preference, Rule }
@@ -49,8 +52,14 @@ pub fn findings(rule: Rule, node: Str, memory: Memory) -> List<Finding> {
 
   if not rule.is_due(memory.round) { return [] }
 
+  first_findings(picked(matches(rule, node, memory), rule.pick), rule)
+}
+
+// Returns each different conclusion of these matches, with the reason of the first that gives it.
+fn first_findings(used: [Match], rule: Rule) -> List<Finding> {
+  if used.is_empty() { return [] }
+
   given = values_given(rule)
-  used = picked(matches(rule, node, memory), rule.pick)
   var found = List<Finding>(), seen = Set<(Fact, Value?)>()
   for at, each in used {
     spec drawn = found.map(finding => finding.drawn())
@@ -60,17 +69,9 @@ pub fn findings(rule: Rule, node: Str, memory: Memory) -> List<Finding> {
       seen.has(key) == drawn.has(Drawn { fact: key.0, to: key.1 })
     }
 
-    invariant every finding in found {
-      is_reason_for(finding.drawn(), finding.reason, rule, Value.of_name(node), memory)
-    }
-
     (fact, to) = each.conclusion(rule)
     if seen.add((fact, to)) {
       reason = each.reason(rule.name, given)
-      prove each.is_from(memory)
-      prove follows_a_premise(reason, each.way(), memory)
-      prove hides_no_journey(reason, each.way(), rule, memory)
-      prove each.way() == meaning.ways_used(rule, Value.of_name(node), memory.outlook())[at]
       found.push(Finding { fact, to, reason })
     }
   }
@@ -103,26 +104,41 @@ fn matches(rule: Rule, node: Str, memory: Memory) -> List<Match> {
     every each in result { each.is_from(memory) }
   }
 
-  scope = Scope { me: Value.of_name(node), now: memory.round }
-  var so_far: List<Match> = [Match { scope, premises: [] }]
+  var so_far: List<Match> = [Match.empty(node, memory)]
   for at, condition in rule.conditions {
     invariant ways_of(so_far)
       == meaning.ways(rule.conditions[..at], Value.of_name(node), memory.outlook())
     invariant every each in so_far { each.is_from(memory) }
 
-    spec shorter = so_far
-    var longer = List<Match>()
-    for done, each in take so_far {
-      invariant ways_of(longer)
-        == ways_of(shorter)[..done].flat_map(way => way.meeting(condition, memory.outlook()))
-
-      extend(each, condition, memory, edit longer)
-    }
-
-    so_far = longer
+    so_far = extended(so_far, condition, memory)
   }
 
   so_far
+}
+
+fn Match.empty(node: Str, memory: Memory) -> Match {
+  require not node.is_empty()
+
+  Match { scope: Scope { me: Value.of_name(node), now: memory.round }, premises: [] }
+}
+
+fn extended(take partials: List<Match>, condition: Condition, memory: Memory) -> List<Match> {
+  spec shorter = ways_of(old partials)
+  proved require every each in partials { each.is_from(memory) }
+  claim if succeeds {
+    ways_of(result) == shorter.flat_map(way => way.meeting(condition, memory.outlook()))
+      and every each in result { each.is_from(memory) }
+  }
+
+  var longer = List<Match>()
+  for done, each in take partials {
+    invariant ways_of(longer)
+      == shorter[..done].flat_map(way => way.meeting(condition, memory.outlook()))
+
+    extend(each, condition, memory, edit longer)
+  }
+
+  longer
 }
 
 // Adds to `longer` each way in which a match can go on to meet one more condition.

@@ -186,6 +186,12 @@ pub fn Memory.is_fresh(self, fact: Fact) -> Bool {
   @beliefs.get(fact) is some(belief) and belief.last_refresh.round == @round
 }
 
+pub fn Memory.last_step(self, fact: Fact) -> Frozen<Step> {
+  claim result.fact == fact and @has_step(result)
+
+  (@beliefs.get(fact) else panic("only a fact that's held is asked for")).last_refresh
+}
+
 // Adds a fact, or starts its lifetime again. Of several causes in one round, the first is kept.
 pub fn Memory.learn(edit self, fact: Fact, take cause: Cause) {
   claim @round == old @round

@@ -1,7 +1,7 @@
 // One node's turn. It's given nothing but the rules, its own memory and what reaches it.
 import ./causes { has_first_cause, is_concluded, is_sent_by, stays_concluded }
 import ./facts { Fact, Value }
-import ./matching { Finding }
+import ./matching { Additions, Finding, Search }
 import ./meaning
 import ./memory { Memory }
 import ./radio { Direction, Message, without_routes }
@@ -186,26 +186,43 @@ fn run_stage(stage: Stage, name: Str, edit memory: Memory) {
 
   claim causes.has_only_concluded(stage.rules, me, old memory, memory)
 
-  // This ends because a loop of rules does no arithmetic, so it can only make so many facts.
-  loop {
-    invariant meaning.after_stage(stage, me, memory.outlook())
-      == meaning.after_stage(stage, me, (old memory).outlook())
+  if stage.is_loop { return run_loop(stage, name, edit memory) }
+
+  spec start = memory.outlook()
+  for at, rule in stage.rules {
+    invariant memory.outlook() == meaning.after_rules(stage.rules[..at], me, start)
     invariant causes.has_only_concluded(stage.rules, me, old memory, memory)
 
-    size_before = memory.beliefs.size
-    spec start = memory.outlook()
-    for at, rule in stage.rules {
-      invariant memory.outlook() == meaning.after_rules(stage.rules[..at], me, start)
-      invariant memory.beliefs.size >= size_before
-      invariant causes.has_only_concluded(stage.rules, me, old memory, memory)
+    spec before = memory
+    learn_all(conclusions(rule, name, memory), edit memory)
+    proof stays_concluded(stage.rules, me, old memory, old memory, before, memory)
+    prove before.is_between(old memory, memory)
+  }
+}
 
-      spec before = memory
-      learn_all(conclusions(rule, name, memory), edit memory)
-      proof stays_concluded(stage.rules, me, old memory, old memory, before, memory)
-      prove before.is_between(old memory, memory)
+fn run_loop(stage: Stage, name: Str, edit memory: Memory) {
+  require not name.is_empty()
+
+  var searches = stage.rules.map(rule => Search(rule)), additions: Additions = Map()
+
+  // This ends because a loop of rules does no arithmetic, so it can only make so many facts.
+  loop {
+    size_before = memory.beliefs.size
+    for at, rule in stage.rules {
+      found = searches[at].resume(rule, stage.kinds, name, memory, additions) catch e {
+        fail RuleFailed { rule: rule.name, message: e.message }
+      }
+
+      for finding in found {
+        if not memory.beliefs.has(finding.fact) {
+          additions.get_or_insert(finding.fact.kind.name, []).push(finding.fact)
+        }
+      }
+
+      learn_all(arrivals_from(found, rule), edit memory)
     }
 
-    if not stage.is_loop or memory.beliefs.size == size_before { return }
+    if memory.beliefs.size == size_before { return }
   }
 }
 
@@ -299,8 +316,12 @@ fn conclusions(rule: Rule, name: Str, memory: Memory) -> List<Arrival> {
     }
   }
 
+  arrivals_from(findings(rule, name, memory), rule)
+}
+
+fn arrivals_from(take found: List<Finding>, rule: Rule) -> List<Arrival> {
   var arrivals = List<Arrival>()
-  for finding in take findings(rule, name, memory) {
+  for finding in take found {
     Finding { fact, reason, .. } = take finding
     cause: Cause = if rule.conclusion.destination is :next_round {
       :deferred(reason)

@@ -12,7 +12,9 @@ pub data Program {
 }
 
 // Rules that a node runs together. In a loop, they read each other's conclusions.
-pub data Stage { rules: List<Rule>, is_loop: Bool }
+// `kinds` has the names of those that they conclude.
+pub data Stage { rules: List<Rule>, kinds: Set<Text>, is_loop: Bool }
+  where rules.all(rule => rule.can_loop_over(kinds))
 
 // Each node holds one of these for each of its links, whether or not the link is working.
 pub const neighbor = Kind { name: "neighbor", value_count: 1, lifetime: 1 }
@@ -104,6 +106,20 @@ pub fn Comparison.is_true_of(self, left: Value, right: Value) -> Bool {
 
 // A rule runs in round 1, and then once in each period.
 pub fn Rule.is_due(self, round: Round) -> Bool { (round - 1) % @period == 0 }
+
+// Says whether one of its premises is of a kind with one of these names.
+pub fn Rule.matches_any(self, kinds: Set<Text>) -> Bool {
+  @conditions.any(
+    each => each is :holds(pattern) | :holds_new(pattern) and kinds.has(pattern.kind.name)
+  )
+}
+
+// Says that it concludes one of these kinds, and that more facts of them never undo a conclusion.
+pub fn Rule.can_loop_over(self, kinds: Set<Text>) -> Bool {
+  kinds.has(@conclusion.kind.name)
+    and (@pick is none or not @matches_any(kinds))
+    and not @conditions.any(each => each is :lacks(pattern) and kinds.has(pattern.kind.name))
+}
 
 // Returns the pattern of a condition that's met by a fact being there.
 pub fn Condition.premise(self) -> Pattern? {

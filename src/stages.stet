@@ -50,7 +50,7 @@ fn stage(take members: List<Rule>, kinds: Set<Text>) -> Stage {
     }
   }
 
-  Stage { rules: members, is_loop }
+  Stage { rules: members, kinds, is_loop }
 }
 
 fn circular(rule: Rule, action: Str, harm: Str) -> Circular {
