@@ -47,3 +47,6 @@ with_much_heard 'neighbor(N), not heard(N, 1 + 2, _)' '' '(nothing)'
 with_much_heard 'not heard(_, 3, _)' '' '(nothing)'
 with_much_heard 'not heard(abbey, _, _)' '' answer
 with_much_heard 'me = mill' 'follow neighbor(N) to heard(barn, _, _)' answer
+with_much_heard 'heard(_, _, _)' '' answer
+with_much_heard 'neighbor(N), heard(N, 3, _), heard(_, 3, _)' '' answer
+with_much_heard 'answer, heard(barn, _, _)' 'keep mill answer' answer
