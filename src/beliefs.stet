@@ -21,9 +21,9 @@ pub spec fn facts_in(beliefs: Beliefs) -> [Fact] {
 
 // Gives the last step of each belief that has this kind and these first values, in order. It takes
 // no time for those that aren't read.
-pub fn starting_with(beliefs: Beliefs, start: Fact) -> Steps {
+pub fn starting_with(beliefs: Beliefs, take start: Fact) -> Steps {
   proved require beliefs.is_valid()
-  claim identical(result.remaining(), steps_in(beliefs.entries(), start))
+  claim identical(result.remaining(), steps_in(beliefs.entries(), old start))
 
   Steps { rest: beliefs.iter().at_least(start), start }
 }
@@ -32,7 +32,7 @@ pub spec fn steps_in(entries: [sorted.Entry<Fact, Belief>], start: Fact) -> [Fro
   entries.filter(entry => entry.key.starts_with(start)).map(entry => entry.value.last_refresh)
 }
 
-pub type Steps { rest: sorted.Iter<Fact, Belief>, start: read Fact }
+pub type Steps { rest: sorted.Iter<Fact, Belief>, start: Fact }
   claim @rest.is_valid() and sorted.is_ascending(@rest.remaining())
   claim every entry in @rest.remaining() { not entry.key < @start }
 

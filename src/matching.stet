@@ -2,7 +2,7 @@
 part resuming
 
 import sorted { SortedMap }
-import ./beliefs { Beliefs, starting_with }
+import ./beliefs { Beliefs, Steps, starting_with }
 import ./causes { follows_a_premise, hides_no_journey, is_reason_for }
 import ./expressions { Expression, Scope }
 import ./facts { Fact, Value }
@@ -110,7 +110,7 @@ fn matches(rule: Rule, node: Str, memory: Memory) -> List<Match> {
       == meaning.ways(rule.conditions[..at], Value.of_name(node), memory.outlook())
     invariant every each in so_far { each.is_from(memory) }
 
-    so_far = extended(so_far, condition, memory)
+    so_far = extended(so_far, condition, Set(), memory)
   }
 
   so_far
@@ -122,7 +122,13 @@ fn Match.empty(node: Str, memory: Memory) -> Match {
   Match { scope: Scope { me: Value.of_name(node), now: memory.round }, premises: [] }
 }
 
-fn extended(take partials: List<Match>, condition: Condition, memory: Memory) -> List<Match> {
+// `looping` names the kinds that the memory may gain more facts of, while these matches are in use.
+fn extended(
+  take partials: List<Match>,
+  condition: Condition,
+  looping: Set<Text>,
+  memory: Memory,
+) -> List<Match> {
   spec shorter = ways_of(old partials)
   proved require every each in partials { each.is_from(memory) }
   claim if succeeds {
@@ -135,14 +141,20 @@ fn extended(take partials: List<Match>, condition: Condition, memory: Memory) ->
     invariant ways_of(longer)
       == shorter[..done].flat_map(way => way.meeting(condition, memory.outlook()))
 
-    extend(each, condition, memory, edit longer)
+    extend(each, condition, looping, memory, edit longer)
   }
 
   longer
 }
 
 // Adds to `longer` each way in which a match can go on to meet one more condition.
-fn extend(take partial: Match, condition: Condition, memory: Memory, edit longer: List<Match>) {
+fn extend(
+  take partial: Match,
+  condition: Condition,
+  looping: Set<Text>,
+  memory: Memory,
+  edit longer: List<Match>,
+) {
   proved require partial.is_from(memory), every each in longer { each.is_from(memory) }
   claim if succeeds {
     ways_of(longer)
@@ -152,8 +164,14 @@ fn extend(take partial: Match, condition: Condition, memory: Memory, edit longer
   claim every each in longer { each.is_from(memory) }
 
   match condition {
-    :holds(pattern) => add_fits(partial, pattern, memory, edit longer, has_to_be_new: false)
-    :holds_new(pattern) => add_fits(partial, pattern, memory, edit longer, has_to_be_new: true)
+    :holds(pattern) | :holds_new(pattern) => add_fits(
+      partial,
+      pattern,
+      memory,
+      edit longer,
+      has_to_be_new: condition is :holds_new(_),
+      is_one_enough: pattern.needs_only_first_fit(looping),
+    )
     :lacks(pattern) => if not has_fit(partial, pattern, memory) { longer.push(partial) }
     :compare(left, comparison, right) => {
       if comparison.is_true_of(left.value(partial.scope), right.value(partial.scope)) {
@@ -168,12 +186,8 @@ fn has_fit(partial: Match, pattern: Pattern, memory: Memory) -> Bool {
     result == not partial.way().with_each(pattern, memory.outlook().held, []).is_empty()
   }
 
-  start = known_start(pattern, partial.scope)
   var inner = copy partial.scope
-  for step in starting_with(
-    shortlist(pattern, partial.scope, memory, has_to_be_new: false),
-    start,
-  ) {
+  for step in candidates_for(partial, pattern, memory, has_to_be_new: false) {
     inner.variables.truncate(partial.scope.variables.size)
     if fits(pattern, step.fact, edit inner) { return true }
   }
@@ -188,6 +202,7 @@ fn add_fits(
   memory: Memory,
   edit longer: List<Match>,
   has_to_be_new: Bool,
+  is_one_enough: Bool,
 ) {
   spec held = memory.outlook().held
   spec left_out = if has_to_be_new { memory.outlook().held_before } else { [] }
@@ -198,18 +213,8 @@ fn add_fits(
 
   claim every each in longer { each.is_from(memory) }
 
-  start = known_start(pattern, partial.scope)
-  candidates = starting_with(shortlist(pattern, partial.scope, memory, has_to_be_new), start)
+  candidates = candidates_for(partial, pattern, memory, has_to_be_new)
   spec fitting = candidates.remaining().map(step => step.fact)
-  prove partial.way().with_each(pattern, held, left_out)
-      == partial.way().with_each(pattern, fitting, left_out) by {
-    filter_flat_map(
-      held,
-      fact => fact.starts_with(start),
-      fact => if left_out.has(fact) { [] } else { partial.way().with_premise(pattern, fact) },
-    )
-  }
-
   var inner = copy partial.scope
   for at, step in candidates {
     invariant ways_of(longer)
@@ -222,7 +227,14 @@ fn add_fits(
     if not fits(pattern, step.fact, edit inner) { continue }
     if has_to_be_new and not memory.gained.has(step.fact) { continue }
     longer.push(Match { scope: inner, premises: partial.premises + [step] })
+    if is_one_enough { return }
   }
+}
+
+// Gives the last step of each belief that may fit, in order.
+fn candidates_for(partial: Match, pattern: Pattern, memory: Memory, has_to_be_new: Bool) -> Steps {
+  start = known_start(pattern, partial.scope)
+  starting_with(shortlist(pattern, partial.scope, memory, has_to_be_new), start)
 }
 
 const no_beliefs: Beliefs = SortedMap.new()

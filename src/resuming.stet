@@ -45,7 +45,7 @@ pub fn Search.resume(
       @queues[at].join(so_far, pattern)
     }
 
-    so_far = extended(so_far, condition, memory)
+    so_far = extended(so_far, condition, looping, memory)
     so_far.append(woken)
   }
 

@@ -60,6 +60,12 @@ pub fn Pattern.new(kind: Kind, take slots: List<Slot>) -> Pattern {
 // Beliefs are sorted, so it takes no index to find them by their first values.
 pub fn Pattern.needs_index(self) -> Bool { @known.last() is some(last) and last >= @known.size }
 
+// If a pattern gives no variable its value, every fact that fits leads to the same conclusions, and
+// the first gives their routes. But a loop may yet add one that comes before it.
+pub fn Pattern.needs_only_first_fit(self, looping: Set<Text>) -> Bool {
+  not @slots.any(slot => slot is :bind(_)) and not looping.has(@kind.name)
+}
+
 pub fn lookups_in(all: [Rule]) -> List<Lookup> {
   var lookups = Set<Lookup>()
   for rule in all {
