@@ -23,13 +23,47 @@ pub spec fn facts_in(beliefs: Beliefs) -> [Fact] {
 // no time for those that aren't read.
 pub fn starting_with(beliefs: Beliefs, take start: Fact) -> Steps {
   proved require beliefs.is_valid()
-  claim identical(result.remaining(), steps_in(beliefs.entries(), old start))
+  proved require every fact: Fact {
+    if beliefs.get(fact) is some(belief) { belief.last_refresh.fact == fact }
+  }
 
-  Steps { rest: beliefs.iter().at_least(start), start }
+  claim result.remaining().map(step => step.fact)
+    == facts_in(beliefs).filter(fact => fact.starts_with(old start))
+  claim every step in result.remaining() {
+    identical(beliefs.get(step.fact)?.last_refresh, some(step))
+  }
+
+  spec all = beliefs.entries()
+  spec skipped = sorted.count_below(all, start)
+  proof {
+    beliefs.is_ascending_when_valid()
+    sorted.ranges_split_at_key(all, sorted.WrappedKey { key: start })
+  }
+
+  rest = beliefs.iter().at_least(start)
+  prove identical(rest.remaining(), all[skipped..])
+  prove every entry in all[..skipped] { entry.key < start }
+  prove every entry in all[..skipped] { not entry.key.starts_with(start) }
+  prove identical(steps_in(all[skipped..], start), steps_in(all, start))
+  prove every entry in all { identical(beliefs.get(entry.key), some(entry.value)) }
+  prove every entry in all { entry.value.last_refresh.fact == entry.key }
+  proof are_the_steps_of(all, start)
+  Steps { rest, start }
 }
 
-pub spec fn steps_in(entries: [sorted.Entry<Fact, Belief>], start: Fact) -> [Frozen<Step>] {
+spec fn steps_in(entries: [sorted.Entry<Fact, Belief>], start: Fact) -> [Frozen<Step>] {
   entries.filter(entry => entry.key.starts_with(start)).map(entry => entry.value.last_refresh)
+}
+
+proof fn are_the_steps_of(entries: [sorted.Entry<Fact, Belief>], start: Fact) {
+  require every entry in entries { entry.value.last_refresh.fact == entry.key }
+  claim steps_in(entries, start).map(step => step.fact)
+    == entries.map(entry => entry.key).filter(fact => fact.starts_with(start))
+  claim every step in steps_in(entries, start) {
+    any entry in entries { identical(entry.value.last_refresh, step) }
+  }
+
+  if entries.size > 0 { are_the_steps_of(entries[..entries.size - 1], start) }
 }
 
 pub type Steps { rest: sorted.Iter<Fact, Belief>, start: Fact }

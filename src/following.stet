@@ -38,9 +38,22 @@ fn Pattern.matches(self, memory: Memory) -> List<Frozen<Step>> {
 
   claim meaning.is_in_order(result.map(step => step.fact))
 
-  var steps = starting_with(memory.beliefs, Fact { kind: @kind }).map(step => copy step)
-  prove meaning.is_in_order(steps.map(step => step.fact))
-  steps.retain(step => @has_values_of(step.fact))
+  of_kind = starting_with(memory.beliefs, Fact { kind: @kind })
+  spec all = of_kind.remaining()
+  var steps = List<Frozen<Step>>()
+  prove meaning.is_in_order(all.map(step => step.fact))
+  prove every fact: Fact {
+    if @is_held_as(fact, memory) { all.map(step => step.fact).has(fact) }
+  }
+
+  for at, step in of_kind {
+    invariant at <= all.size and identical(_rest.remaining(), all[at..])
+    invariant identical(steps, all[..at].filter(each => @agrees_with(each.fact)))
+
+    if @has_values_of(step.fact) { steps.push(step) }
+  }
+
+  prove identical(steps, all.filter(each => @agrees_with(each.fact)))
   steps
 }
 

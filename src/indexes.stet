@@ -41,7 +41,53 @@ pub spec fn Index.is_of(self, beliefs: Beliefs) -> Bool {
   }
 }
 
-pub fn Index.put(edit self, fact: Fact, belief: Belief) {
+// `before` and `after` are the beliefs that the indexes are of.
+pub fn put_in_each(
+  edit all: List<Index>,
+  fact: Fact,
+  belief: Belief,
+  before: ProofOnly<Beliefs>,
+  after: ProofOnly<Beliefs>,
+) {
+  proved require every index in all { index.is_of(before) }
+  proved require every other: Fact {
+    identical(after.get(other), if other == fact { some(belief) } else { before.get(other) })
+  }
+
+  claim every index in all { index.is_of(after) }
+
+  for at in 0..all.size {
+    invariant all.size == old all.size and every other, index in all {
+      if other < at { index.is_of(after) } else { index.is_of(before) }
+    }
+
+    all[at].put(fact, belief)
+  }
+}
+
+pub fn remove_from_each(
+  edit all: List<Index>,
+  ended: Set<Fact>,
+  before: ProofOnly<Beliefs>,
+  after: ProofOnly<Beliefs>,
+) {
+  proved require every index in all { index.is_of(before) }
+  proved require every fact: Fact {
+    identical(after.get(fact), if ended.has(fact) { none } else { before.get(fact) })
+  }
+
+  claim every index in all { index.is_of(after) }
+
+  for at in 0..all.size {
+    invariant all.size == old all.size and every other, index in all {
+      if other < at { index.is_of(after) } else { index.is_of(before) }
+    }
+
+    all[at].remove_all(ended)
+  }
+}
+
+fn Index.put(edit self, fact: Fact, belief: Belief) {
   claim @lookup == old @lookup
   claim every key: List<Value> {
     every other: Fact {
@@ -56,7 +102,37 @@ pub fn Index.put(edit self, fact: Fact, belief: Belief) {
   _ = @groups.get_or_insert(key_of(fact, @lookup.places), SortedMap.new()).put(fact, belief)
 }
 
-pub fn Index.remove(edit self, fact: Fact) {
+fn Index.remove_all(edit self, ended: Set<Fact>) {
+  claim @lookup == old @lookup
+  claim every key: List<Value> {
+    every fact: Fact {
+      identical(
+        @get(key, fact),
+        if ended.has(fact) and @files(fact, key) { none } else { (old self).get(key, fact) },
+      )
+    }
+  }
+
+  for each in ended {
+    invariant @lookup == old @lookup
+    invariant every key: List<Value> {
+      every fact: Fact {
+        identical(
+          @get(key, fact),
+          if ended.has(fact) and not _rest.has(fact) and @files(fact, key) {
+            none
+          } else {
+            (old self).get(key, fact)
+          },
+        )
+      }
+    }
+
+    @remove(each)
+  }
+}
+
+fn Index.remove(edit self, fact: Fact) {
   claim @lookup == old @lookup
   claim every key: List<Value> {
     every other: Fact {

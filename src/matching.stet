@@ -1,15 +1,17 @@
 // Finds what one rule concludes from one node's memory.
-part resuming
+part resuming, searches
 
 import sorted { SortedMap }
-import ./beliefs { Beliefs, Steps, starting_with }
+import ./beliefs { Beliefs, Steps, facts_in, starting_with }
 import ./causes { follows_a_premise, hides_no_journey, is_reason_for }
 import ./expressions { Expression, Scope }
-import ./facts { Fact, Value }
+import ./facts { Fact, Kind, Value }
+import ./growing { all_onward, goes_on, is_union }
 import ./indexes
-import ./meaning { Drawn, Way, bindings }
+import ./meaning { Drawn, Outlook, Way, bindings }
 import ./memory { Memory }
 import ./rules { Condition, Pattern, Pick, Preference, Rule }
+import ./shortcuts { first_giving, needed_ways, onward }
 import ./trails { Reason, Step }
 
 // One way in which a rule's conditions hold. It has a premise for each fact that they matched.
@@ -29,6 +31,13 @@ spec fn Match.is_from(self, memory: Memory) -> Bool {
 pub data Finding { fact: Fact, to: Value?, reason: Reason }
 
 pub spec fn Finding.drawn(self) -> Drawn { Drawn { fact: @fact, to: @to } }
+
+spec fn Finding.is_from_first(self, all: [Way], rule: Rule, memory: Memory) -> Bool {
+  @reason.rule == rule.name
+    and first_giving(all, rule, @drawn()) is some(way)
+    and follows_a_premise(@reason, way, memory)
+    and hides_no_journey(@reason, way, rule, memory)
+}
 
 // The same conclusion is only found once, however many matches lead to it.
 pub fn findings(rule: Rule, node: Str, memory: Memory) -> List<Finding> {
@@ -52,11 +61,22 @@ pub fn findings(rule: Rule, node: Str, memory: Memory) -> List<Finding> {
 
   if not rule.is_due(memory.round) { return [] }
 
-  first_findings(picked(matches(rule, node, memory), rule.pick), rule)
+  proof shortcuts.needed_ways_are_enough(rule, Set(), Value.of_name(node), memory.outlook())
+  first_findings(picked(matches(rule, node, memory), rule.pick), rule, proof_only(memory))
 }
 
 // Returns each different conclusion of these matches, with the reason of the first that gives it.
-fn first_findings(used: [Match], rule: Rule) -> List<Finding> {
+fn first_findings(used: [Match], rule: Rule, memory: ProofOnly<Memory>) -> List<Finding> {
+  proved require every each in used { each.is_from(memory) }
+  claim if succeeds {
+    result.map(finding => finding.drawn())
+      == meaning.without_repeats(ways_of(used).map(way => way.drawn(rule)))
+  }
+
+  claim if succeeds {
+    every finding in result { finding.is_from_first(ways_of(used), rule, memory) }
+  }
+
   if used.is_empty() { return [] }
 
   given = values_given(rule)
@@ -69,9 +89,17 @@ fn first_findings(used: [Match], rule: Rule) -> List<Finding> {
       seen.has(key) == drawn.has(Drawn { fact: key.0, to: key.1 })
     }
 
+    invariant every finding in found { finding.is_from_first(ways_of(used), rule, memory) }
+
     (fact, to) = each.conclusion(rule)
     if seen.add((fact, to)) {
       reason = each.reason(rule.name, given)
+      prove each.is_from(memory)
+      prove follows_a_premise(reason, each.way(), memory)
+      prove hides_no_journey(reason, each.way(), rule, memory)
+      prove each.way() == ways_of(used)[at]
+      prove every earlier in 0..at { ways_of(used)[earlier].drawn(rule) != Drawn { fact, to } }
+      prove first_giving(ways_of(used), rule, Drawn { fact, to }) == each.way()
       found.push(Finding { fact, to, reason })
     }
   }
@@ -97,7 +125,7 @@ fn Match.values(self, expressions: [Expression]) -> List<Value> {
 fn matches(rule: Rule, node: Str, memory: Memory) -> List<Match> {
   require not node.is_empty()
   claim if succeeds {
-    ways_of(result) == meaning.ways(rule.conditions, Value.of_name(node), memory.outlook())
+    ways_of(result) == needed_ways(rule.conditions, Set(), Value.of_name(node), memory.outlook())
   }
 
   claim if succeeds {
@@ -107,7 +135,7 @@ fn matches(rule: Rule, node: Str, memory: Memory) -> List<Match> {
   var so_far: List<Match> = [Match.empty(node, memory)]
   for at, condition in rule.conditions {
     invariant ways_of(so_far)
-      == meaning.ways(rule.conditions[..at], Value.of_name(node), memory.outlook())
+      == needed_ways(rule.conditions[..at], Set(), Value.of_name(node), memory.outlook())
     invariant every each in so_far { each.is_from(memory) }
 
     so_far = extended(so_far, condition, Set(), memory)
@@ -132,14 +160,14 @@ fn extended(
   spec shorter = ways_of(old partials)
   proved require every each in partials { each.is_from(memory) }
   claim if succeeds {
-    ways_of(result) == shorter.flat_map(way => way.meeting(condition, memory.outlook()))
+    ways_of(result) == shorter.flat_map(way => onward(way, condition, looping, memory.outlook()))
       and every each in result { each.is_from(memory) }
   }
 
   var longer = List<Match>()
   for done, each in take partials {
     invariant ways_of(longer)
-      == shorter[..done].flat_map(way => way.meeting(condition, memory.outlook()))
+      == shorter[..done].flat_map(way => onward(way, condition, looping, memory.outlook()))
 
     extend(each, condition, looping, memory, edit longer)
   }
@@ -158,7 +186,7 @@ fn extend(
   proved require partial.is_from(memory), every each in longer { each.is_from(memory) }
   claim if succeeds {
     ways_of(longer)
-      == ways_of(old longer) + (old partial).way().meeting(condition, memory.outlook())
+      == ways_of(old longer) + onward((old partial).way(), condition, looping, memory.outlook())
   }
 
   claim every each in longer { each.is_from(memory) }
@@ -187,7 +215,17 @@ fn has_fit(partial: Match, pattern: Pattern, memory: Memory) -> Bool {
   }
 
   var inner = copy partial.scope
-  for step in candidates_for(partial, pattern, memory, has_to_be_new: false) {
+  candidates = candidates_for(partial, pattern, memory, has_to_be_new: false)
+  spec steps = candidates.remaining()
+  for at, step in candidates {
+    invariant at <= steps.size and identical(_rest.remaining(), steps[at..])
+    invariant every done in steps[..at] {
+      partial.way().with_premise(pattern, done.fact).is_empty()
+    }
+
+    invariant inner.me == partial.scope.me and inner.now == partial.scope.now
+    invariant partial.scope.variables.is_prefix_of(inner.variables)
+
     inner.variables.truncate(partial.scope.variables.size)
     if fits(pattern, step.fact, edit inner) { return true }
   }
@@ -204,11 +242,11 @@ fn add_fits(
   has_to_be_new: Bool,
   is_one_enough: Bool,
 ) {
-  spec held = memory.outlook().held
   spec left_out = if has_to_be_new { memory.outlook().held_before } else { [] }
+  spec all = partial.way().with_each(pattern, memory.outlook().held, left_out)
   proved require partial.is_from(memory), every each in longer { each.is_from(memory) }
   claim if succeeds {
-    ways_of(longer) == ways_of(old longer) + partial.way().with_each(pattern, held, left_out)
+    ways_of(longer) == ways_of(old longer) + if is_one_enough { all.first_items(1) } else { all }
   }
 
   claim every each in longer { each.is_from(memory) }
@@ -216,31 +254,76 @@ fn add_fits(
   candidates = candidates_for(partial, pattern, memory, has_to_be_new)
   spec fitting = candidates.remaining().map(step => step.fact)
   var inner = copy partial.scope
+  spec steps = candidates.remaining()
   for at, step in candidates {
+    invariant at <= steps.size and identical(_rest.remaining(), steps[at..])
+    invariant not is_one_enough or longer.size == old longer.size
     invariant ways_of(longer)
       == ways_of(old longer) + partial.way().with_each(pattern, fitting[..at], left_out)
     invariant every each in longer { each.is_from(memory) }
     invariant inner.me == partial.scope.me and inner.now == partial.scope.now
     invariant partial.scope.variables.is_prefix_of(inner.variables)
 
+    prove identical(step, steps[at]) and fitting[at] == step.fact
+    prove partial.way().with_each(pattern, fitting[..at + 1], left_out)
+      == partial.way().with_each(pattern, fitting[..at], left_out)
+        + if left_out.has(step.fact) { [] } else { partial.way().with_premise(pattern, step.fact) }
+    prove memory.has_step(step) and step.fact.kind == pattern.kind
+    prove left_out.has(step.fact) == (has_to_be_new and not memory.gained.has(step.fact))
     inner.variables.truncate(partial.scope.variables.size)
     if not fits(pattern, step.fact, edit inner) { continue }
     if has_to_be_new and not memory.gained.has(step.fact) { continue }
-    longer.push(Match { scope: inner, premises: partial.premises + [step] })
+    fit = Match { scope: inner, premises: partial.premises + [step] }
+    prove partial.way().with_premise(pattern, step.fact) == [fit.way()]
+    spec before = ways_of(longer)
+    spec way = fit.way()
+    longer.push(fit)
+    prove ways_of(longer) == before + [way]
+    prove ways_of(longer)
+      == ways_of(old longer) + partial.way().with_each(pattern, fitting[..at + 1], left_out)
     if is_one_enough { return }
   }
 }
 
 // Gives the last step of each belief that may fit, in order.
 fn candidates_for(partial: Match, pattern: Pattern, memory: Memory, has_to_be_new: Bool) -> Steps {
+  spec left_out = if has_to_be_new { memory.outlook().held_before } else { [] }
+  claim if succeeds {
+    partial.way().with_each(pattern, result.remaining().map(step => step.fact), left_out)
+      == partial.way().with_each(pattern, memory.outlook().held, left_out)
+  }
+
+  claim if succeeds {
+    every step in result.remaining() { memory.has_step(step) and step.fact.kind == pattern.kind }
+  }
+
   start = known_start(pattern, partial.scope)
-  starting_with(shortlist(pattern, partial.scope, memory, has_to_be_new), start)
+  listed = shortlist(pattern, partial.scope, memory, has_to_be_new)
+  proof shortcuts.only_fits_matter(
+    partial.way(),
+    pattern,
+    facts_in(listed).filter(fact => fact.starts_with(start)),
+    memory.outlook().held,
+    left_out,
+  )
+  starting_with(listed, start)
 }
 
 const no_beliefs: Beliefs = SortedMap.new()
 
 // Returns the smallest part of a memory that's sure to have every belief that fits.
 fn shortlist(pattern: Pattern, scope: Scope, memory: Memory, has_to_be_new: Bool) -> read Beliefs {
+  claim result.is_valid()
+  claim every fact: Fact {
+    if result.has(fact) {
+      identical(result.get(fact), memory.beliefs.get(fact))
+    } else {
+      not (if has_to_be_new { memory.gained } else { memory.beliefs }).has(fact)
+        or fact.kind != pattern.kind
+        or meaning.fitted(bindings(scope), pattern.slots, fact.values, 0) is none
+    }
+  }
+
   all = if has_to_be_new { memory.gained } else { memory.beliefs }
   if not pattern.needs_index() { return all }
   index = memory.indexes.first_where(
@@ -254,13 +337,46 @@ fn shortlist(pattern: Pattern, scope: Scope, memory: Memory, has_to_be_new: Bool
 // Returns none if one of them is a sum with no answer. That only stops the run if a fact gets as
 // far as being compared with it.
 fn known_values(pattern: Pattern, scope: Scope) -> List<Value>? {
+  claim if result is some(key) { is_key_for(key, pattern, pattern.known, bindings(scope)) }
+
   var values = List<Value>()
-  for place in pattern.known {
+  for at, place in pattern.known {
+    invariant values.size == at
+      and is_key_for(values, pattern, pattern.known[..at], bindings(scope))
+
     :equal(known) = pattern.slots[place] else panic("a known place has an expression")
     values.push(known.value(scope) catch _ { return none })
+    prove every fact: Fact {
+      if meaning.fitted(bindings(scope), pattern.slots, fact.values, 0) is not none {
+        fact.values.get(place) == values[at]
+      }
+    } by {
+      shortcuts.has_the_known_value(
+        bindings(scope),
+        pattern.slots,
+        fact.values,
+        0,
+        place,
+        values[at],
+      )
+    }
   }
 
   values
+}
+
+// Says that any fact that fits has these values in these places.
+spec fn is_key_for(
+  key: [Value],
+  pattern: Pattern,
+  places: [Size],
+  known: meaning.Bindings,
+) -> Bool {
+  every fact: Fact {
+    if meaning.fitted(known, pattern.slots, fact.values, 0) is not none {
+      indexes.has_key(fact, places, key)
+    }
+  }
 }
 
 // Returns the pattern's kind, with as many of its first values as are known already.

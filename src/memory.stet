@@ -33,9 +33,7 @@ pub type Memory {
     @lost.has(fact) == (@held_before.has(fact) and not @beliefs.has(fact))
   }
 
-  claim every fact: Fact {
-    if @beliefs.get(fact) is some(belief) { has_check(@checks, fact, @round, belief.expiry()) }
-  }
+  claim are_in_time(@checks, @beliefs, @round)
 
   claim every fact: Fact {
     if @beliefs.get(fact) is some(belief) { belief.last_refresh.fact == fact }
@@ -52,7 +50,22 @@ pub type Memory {
 // moved on when that round comes.
 type Checks = Map<i128, List<Fact>>
 
-spec fn has_check(checks: Checks, fact: Fact, now: Round, expiry: i128) -> Bool {
+spec fn are_in_time(checks: Checks, beliefs: Beliefs, now: Int) -> Bool {
+  (every fact: Fact {
+    if beliefs.get(fact) is some(belief) and belief.expiry() > now {
+      has_check(checks, fact, now, belief.expiry())
+    }
+  })
+    and every round: i128 {
+      every fact: Fact {
+        if checks.get(round) is some(due) and due.has(fact) and fact.kind.lifetime == 1 {
+          round == now + 1 and beliefs.get(fact)?.expiry() == round
+        }
+      }
+    }
+}
+
+spec fn has_check(checks: Checks, fact: Fact, now: Int, expiry: i128) -> Bool {
   any round: i128 {
     now < round <= expiry and checks.get(round) is some(due) and due.has(fact)
   }
@@ -69,6 +82,7 @@ pub fn Memory.prepare(edit self, lookups: [Lookup]) {
 
 pub spec fn Memory.outlook(self) -> Outlook {
   claim meaning.is_in_order(result.held) and meaning.is_in_order(result.refreshed)
+  claim every fact: Fact { result.refreshed.has(fact) == @is_fresh(fact) }
 
   Outlook {
     now: @round,
@@ -117,21 +131,47 @@ pub fn Memory.begin_round(edit self) {
   @gained.clear()
   @lost = expired(edit @checks, @beliefs, @round)
   forget(@lost, edit @beliefs, @round)
-  for edit index in @indexes {
-    for fact in @lost { index.remove(fact) }
-  }
+  indexes.remove_from_each(edit @indexes, @lost, proof_only(old @beliefs), proof_only(@beliefs))
 }
 
 // Returns the facts whose lifetimes have just ended, and puts off the rest of this round's checks.
 fn expired(edit checks: Checks, beliefs: Beliefs, round: Round) -> Set<Fact> {
+  proved require beliefs.is_valid(), are_in_time(checks, beliefs, round - 1)
+  proved require every fact: Fact {
+    if beliefs.get(fact) is some(belief) { belief.expiry() >= round }
+  }
+
+  claim are_in_time(checks, beliefs, round)
+  claim every fact: Fact { result.has(fact) == (beliefs.get(fact)?.expiry() == round) }
+
+  due = checks.swap_remove(round) else []
+  spec all = due
   var ended = Set<Fact>()
-  for fact in take (checks.swap_remove(round) else []) {
-    // One that lasts a single round has had no time to be refreshed.
-    if fact.kind.lifetime > 1 and beliefs.get(fact) is some(belief) and belief.expiry() > round {
-      checks.get_or_insert(belief.expiry(), []).push(fact)
-    } else {
-      _ = ended.add(fact)
+  for at, fact in take due {
+    invariant every each: Fact {
+      ended.has(each) == (all[..at].has(each) and beliefs.get(each)?.expiry() == round)
     }
+
+    invariant every each: Fact {
+      if beliefs.get(each) is some(belief) and belief.expiry() > round {
+        all[at..].has(each) or has_check(checks, each, round, belief.expiry())
+      }
+    }
+
+    invariant every later: i128 {
+      every each: Fact {
+        if checks.get(later) is some(waiting) and waiting.has(each) { each.kind.lifetime > 1 }
+      }
+    }
+
+    // One that lasts a single round has had no time to be refreshed.
+    expiry: i128 = if fact.kind.lifetime == 1 {
+      round
+    } else {
+      beliefs.get(fact)?.expiry() else panic("a fact is held until its check")
+    }
+
+    if expiry > round { checks.get_or_insert(expiry, []).push(fact) } else { _ = ended.add(fact) }
   }
 
   ended
@@ -141,10 +181,30 @@ fn expired(edit checks: Checks, beliefs: Beliefs, round: Round) -> Set<Fact> {
 const lookup_cost = 32
 
 fn forget(ended: Set<Fact>, edit beliefs: Beliefs, round: Round) {
+  proved require beliefs.is_valid()
+  proved require every fact: Fact {
+    if beliefs.get(fact) is some(belief) { ended.has(fact) == (belief.expiry() <= round) }
+  }
+
+  claim beliefs.is_valid()
+  claim every fact: Fact {
+    identical(beliefs.get(fact), if ended.has(fact) { none } else { (old beliefs).get(fact) })
+  }
+
   if ended.size > beliefs.size / lookup_cost {
     beliefs.retain((_, belief) => belief.expiry() > round)
   } else {
-    for fact in ended { _ = beliefs.remove(fact) }
+    for fact in ended {
+      invariant beliefs.is_valid()
+      invariant every each: Fact {
+        identical(
+          beliefs.get(each),
+          if ended.has(each) and not _rest.has(each) { none } else { (old beliefs).get(each) },
+        )
+      }
+
+      _ = beliefs.remove(fact)
+    }
   }
 }
 
@@ -196,6 +256,10 @@ pub fn Memory.last_step(self, fact: Fact) -> Frozen<Step> {
 pub fn Memory.learn(edit self, fact: Fact, take cause: Cause) {
   claim @round == old @round
   claim @outlook() == (old self).outlook().learning([fact]) by {
+    prove every other: Fact {
+      @is_fresh(other) == (other == fact or (old self).is_fresh(other))
+    }
+
     meaning.has_one_order(@outlook().held, (old self).outlook().learning([fact]).held)
     meaning.has_one_order(@outlook().refreshed, (old self).outlook().learning([fact]).refreshed)
   }
@@ -213,8 +277,9 @@ pub fn Memory.learn(edit self, fact: Fact, take cause: Cause) {
 
   if @is_fresh(fact) { return }
   belief = Belief { last_refresh: Frozen.of(Step(fact, @round, cause)) }
-  for edit index in @indexes { index.put(fact, belief) }
-  if @beliefs.put(fact, belief) is not none { return }
+  was_held = @beliefs.put(fact, belief) is not none
+  indexes.put_in_each(edit @indexes, fact, belief, proof_only(old @beliefs), proof_only(@beliefs))
+  if was_held { return }
   @checks.get_or_insert(belief.expiry(), []).push(fact)
   if not @lost.swap_remove(fact) { _ = @gained.put(fact, belief) }
 }

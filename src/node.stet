@@ -1,6 +1,6 @@
 // One node's turn. It's given nothing but the rules, its own memory and what reaches it.
 import ./causes { has_first_cause, is_concluded, is_sent_by, stays_concluded }
-import ./facts { Fact, Value }
+import ./facts { Fact, Kind, Value }
 import ./matching { Additions, Finding, Search }
 import ./meaning
 import ./memory { Memory }
@@ -139,7 +139,7 @@ fn learn_all(take arrivals: List<Arrival>, edit memory: Memory) {
     }
   }
 
-  claim memory.has_only_learned(old memory)
+  claim memory.has_only_learned(old memory) and memory.beliefs.size >= old memory.beliefs.size
   claim every fact: Fact {
     if all.has(fact) and not (old memory).is_fresh(fact) {
       has_first_cause(fact, memory, old arrivals)
@@ -149,7 +149,7 @@ fn learn_all(take arrivals: List<Arrival>, edit memory: Memory) {
   proof meaning.learning_nothing(memory.outlook())
   for at, arrival in take arrivals {
     invariant memory.outlook() == (old memory).outlook().learning(all[..at])
-    invariant memory.has_only_learned(old memory)
+    invariant memory.has_only_learned(old memory) and memory.beliefs.size >= old memory.beliefs.size
     invariant every fact: Fact {
       if all[..at].has(fact) {
         memory.is_fresh(fact)
@@ -202,27 +202,169 @@ fn run_stage(stage: Stage, name: Str, edit memory: Memory) {
 
 fn run_loop(stage: Stage, name: Str, edit memory: Memory) {
   require not name.is_empty()
+  spec me = Value.of_name(name)
+  proved require stage.is_loop
+  claim if succeeds {
+    memory.outlook() == meaning.after_stage(stage, me, (old memory).outlook())
+  }
 
-  var searches = stage.rules.map(rule => Search(rule)), additions: Additions = Map()
+  claim every fact: Fact {
+    can_conclude(stage, fact) or identical(memory.beliefs.get(fact), (old memory).beliefs.get(fact))
+  }
+
+  claim causes.has_only_concluded(stage.rules, me, old memory, memory)
+
+  var searches = stage.rules.map(rule => Search(rule))
+  var additions: Additions = Map()
+  prove every at, rule in stage.rules {
+    searches[at].can_resume(rule, stage.kinds, me, memory.outlook(), additions)
+  } by {
+    matching.can_begin(searches[at], rule, stage.kinds, me, memory.outlook(), additions)
+  }
 
   // This ends because a loop of rules does no arithmetic, so it can only make so many facts.
   loop {
+    invariant meaning.after_stage(stage, me, memory.outlook())
+      == meaning.after_stage(stage, me, (old memory).outlook())
+    invariant causes.has_only_concluded(stage.rules, me, old memory, memory)
+    invariant can_all_resume(searches, stage, me, memory.outlook(), additions)
+
     size_before = memory.beliefs.size
-    for at, rule in stage.rules {
-      found = searches[at].resume(rule, stage.kinds, name, memory, additions) catch e {
-        fail RuleFailed { rule: rule.name, message: e.message }
-      }
+    spec start = memory.outlook()
+    for at in 0..stage.rules.size {
+      invariant memory.outlook() == meaning.after_rules(stage.rules[..at], me, start)
+      invariant memory.beliefs.size >= size_before
+      invariant causes.has_only_concluded(stage.rules, me, old memory, memory)
+      invariant can_all_resume(searches, stage, me, memory.outlook(), additions)
 
-      for finding in found {
-        if not memory.beliefs.has(finding.fact) {
-          additions.get_or_insert(finding.fact.kind.name, []).push(finding.fact)
-        }
-      }
-
-      learn_all(arrivals_from(found, rule), edit memory)
+      spec before = memory
+      resume_rule(stage, at, name, edit searches, edit additions, edit memory)
+      proof stays_concluded(stage.rules, me, old memory, old memory, before, memory)
+      proof stays_concluded(stage.rules, me, old memory, before, memory, memory)
     }
 
     if memory.beliefs.size == size_before { return }
+  }
+}
+
+spec fn can_all_resume(
+  searches: [Search],
+  stage: Stage,
+  me: Value,
+  outlook: meaning.Outlook,
+  additions: Additions,
+) -> Bool {
+  matching.are_held(additions, outlook)
+    and searches.size == stage.rules.size
+    and every at, rule in stage.rules {
+      searches[at].can_resume(rule, stage.kinds, me, outlook, additions)
+    }
+}
+
+// Runs one rule of a loop once more, and learns what it concludes.
+fn resume_rule(
+  stage: Stage,
+  at: Size,
+  name: Str,
+  edit searches: List<Search>,
+  edit additions: Additions,
+  edit memory: Memory,
+) {
+  require not name.is_empty(), at < stage.rules.size
+  spec me = Value.of_name(name)
+  spec start = (old memory).outlook()
+  spec concluded = meaning.concluded(stage.rules[at], me, start)
+  proved require can_all_resume(searches, stage, me, memory.outlook(), additions)
+  claim if succeeds {
+    memory.outlook() == start.learning(concluded)
+  } else {
+    identical(memory, old memory)
+  }
+
+  claim if succeeds {
+    can_all_resume(searches, stage, me, memory.outlook(), additions)
+  }
+
+  claim memory.beliefs.size >= old memory.beliefs.size
+  claim causes.has_only_concluded(stage.rules, me, old memory, memory)
+  claim every fact: Fact {
+    can_conclude(stage, fact) or identical(memory.beliefs.get(fact), (old memory).beliefs.get(fact))
+  }
+
+  rule = stage.rules[at]
+  found = searches[at].resume(rule, stage.kinds, name, memory, additions) catch e {
+    fail RuleFailed { rule: rule.name, message: e.message }
+  }
+
+  spec all_found = found
+  arrivals = arrivals_from(found, rule)
+  proof are_all_that_is_concluded(arrivals, all_found, rule, me, memory)
+  note_additions(arrivals, memory, edit additions)
+  prove every other, each in stage.rules {
+    searches[other].can_resume(each, stage.kinds, me, start.learning(concluded), additions)
+  } by {
+    matching.can_resume_after_learning(
+      searches[other],
+      each,
+      stage.kinds,
+      me,
+      start,
+      old additions,
+      concluded,
+      additions,
+    )
+  }
+
+  learn_all(arrivals, edit memory)
+  prove (old memory).is_between(old memory, memory)
+}
+
+proof fn are_all_that_is_concluded(
+  arrivals: [Arrival],
+  found: [Finding],
+  rule: Rule,
+  me: Value,
+  memory: Memory,
+) {
+  require are_from(arrivals, found, rule), matching.are_enough(found, rule, me, memory)
+
+  spec start = memory.outlook()
+  spec concluded = meaning.concluded(rule, me, start)
+  claim start.learning(facts_in(arrivals)) == start.learning(concluded)
+  claim every fact in concluded { fact.kind == rule.conclusion.kind }
+  claim every arrival in arrivals {
+    arrival.fact.kind == rule.conclusion.kind and causes.is_drawn_by(arrival, rule, me, memory)
+  }
+
+  prove every fact in facts_in(arrivals) { concluded.has(fact) }
+  prove facts_in(arrivals) == found.map(finding => finding.fact)
+  prove every fact in concluded {
+    facts_in(arrivals).has(fact) or (start.held.has(fact) and start.refreshed.has(fact))
+  }
+
+  meaning.has_one_order(start.learning(facts_in(arrivals)).held, start.learning(concluded).held)
+  meaning.has_one_order(
+    start.learning(facts_in(arrivals)).refreshed,
+    start.learning(concluded).refreshed,
+  )
+}
+
+fn note_additions(arrivals: [Arrival], memory: Memory, edit additions: Additions) {
+  spec later = memory.outlook().learning(facts_in(arrivals))
+  proved require matching.are_held(additions, memory.outlook())
+  claim matching.are_held(additions, later)
+  claim matching.go_on_from(additions, old additions, memory.outlook(), later)
+
+  for at, arrival in arrivals {
+    invariant every kind: Kind {
+      matching.added_of(additions, kind)
+        == matching.added_of(old additions, kind) + facts_in(arrivals)[..at]
+          .filter(fact => fact.kind == kind and not memory.beliefs.has(fact))
+    }
+
+    if not memory.beliefs.has(arrival.fact) {
+      additions.get_or_insert(arrival.fact.kind, []).push(arrival.fact)
+    }
   }
 }
 
@@ -319,7 +461,18 @@ fn conclusions(rule: Rule, name: Str, memory: Memory) -> List<Arrival> {
   arrivals_from(findings(rule, name, memory), rule)
 }
 
+spec fn are_from(arrivals: [Arrival], found: [Finding], rule: Rule) -> Bool {
+  arrivals.size == found.size and every at, arrival in arrivals {
+    arrival.fact == found[at].fact
+      and (arrival.cause is :deferred(_)) == (rule.conclusion.destination is :next_round)
+      and arrival.cause is :concluded(reason) | :deferred(reason)
+      and identical(reason, found[at].reason)
+  }
+}
+
 fn arrivals_from(take found: List<Finding>, rule: Rule) -> List<Arrival> {
+  claim are_from(result, old found, rule)
+
   var arrivals = List<Arrival>()
   for finding in take found {
     Finding { fact, reason, .. } = take finding

@@ -363,8 +363,22 @@ fn take_turns(
 
   var outcomes = List.filled(roofs.size, Outcome.waiting)
   var waiting = List<Roof?>()
-  for roof in take roofs { waiting.push(roof) }
-  for at in order {
+  for at, roof in take roofs {
+    invariant waiting.size == at
+      and every done in 0..at { identical(waiting[done], some((old roofs)[done])) }
+
+    waiting.push(roof)
+  }
+
+  for turn, at in order {
+    invariant waiting.size == outcomes.size == old roofs.size
+    invariant every done in order[..turn] { waiting[done] is none }
+    invariant every place, each in old roofs {
+      identical(waiting[place], some(each))
+        or (waiting[place] is none
+          and identical(outcomes[place], each.outcome(program, mail.get(each.node.name) else [])))
+    }
+
     roof = waiting[at].take() else panic("`order` has no roof twice")
     inbox = mail.get(roof.node.name) else []
     outcomes[at] = (take roof).outcome(program, inbox)

@@ -1,0 +1,335 @@
+// Proves how a rule's matches change as a loop adds facts, and what order they're in. None of this
+// is built.
+import ./facts { Fact, Value }
+import ./meaning { Outlook, Way }
+import ./rules { Condition, Pattern, Rule }
+import ./shortcuts { first_giving, needed_ways, onward }
+
+// Says that a node holds what it did earlier in the round, and nothing more but facts of these
+// kinds.
+pub spec fn has_grown(earlier: Outlook, later: Outlook, looping: Set<Text>) -> Bool {
+  earlier.now == later.now
+    and earlier.held_before == later.held_before
+    and meaning.is_in_order(earlier.held)
+    and meaning.is_in_order(later.held)
+    and every fact: Fact {
+      if earlier.held.has(fact) {
+        later.held.has(fact)
+      } else {
+        looping.has(fact.kind.name) or not later.held.has(fact)
+      }
+    }
+}
+
+pub spec fn reads(condition: Condition, looping: Set<Text>) -> Bool {
+  condition is :holds(pattern) | :holds_new(pattern) | :lacks(pattern)
+    and looping.has(pattern.kind.name)
+}
+
+proof fn is_met_as_before(
+  way: Way,
+  condition: Condition,
+  looping: Set<Text>,
+  earlier: Outlook,
+  later: Outlook,
+) {
+  require has_grown(earlier, later, looping), not reads(condition, looping)
+  claim way.meeting(condition, later) == way.meeting(condition, earlier)
+
+  if condition is :holds(pattern) | :holds_new(pattern) | :lacks(pattern) {
+    shortcuts.only_fits_matter(
+      way,
+      pattern,
+      earlier.held,
+      later.held,
+      if condition is :holds_new(_) { later.held_before } else { [] },
+    )
+  }
+}
+
+pub proof fn has_the_same_ways(
+  conditions: [Condition],
+  looping: Set<Text>,
+  me: Value,
+  earlier: Outlook,
+  later: Outlook,
+) {
+  require has_grown(earlier, later, looping)
+  require every condition in conditions { not reads(condition, looping) }
+  claim meaning.ways(conditions, me, later) == meaning.ways(conditions, me, earlier)
+
+  if conditions.last() is some(last) {
+    has_the_same_ways(conditions[..conditions.size - 1], looping, me, earlier, later)
+    shorter = meaning.ways(conditions[..conditions.size - 1], me, later)
+    prove every way in shorter { way.meeting(last, later) == way.meeting(last, earlier) } by {
+      is_met_as_before(way, last, looping, earlier, later)
+    }
+
+    flat_map_same(
+      shorter,
+      way => way.meeting(last, later),
+      shorter,
+      way => way.meeting(last, earlier),
+    )
+  }
+}
+
+pub spec fn is_union(all: [Way], one: [Way], other: [Way]) -> Bool {
+  every way: Way { all.has(way) == (one.has(way) or other.has(way)) }
+}
+
+// Says that `woken` has each way in which one that was waiting goes on with one of these facts.
+pub spec fn are_woken(
+  woken: [Way],
+  waiting: [Way],
+  pattern: Pattern,
+  added: [Fact],
+  left_out: [Fact],
+) -> Bool {
+  every way: Way {
+    woken.has(way) == any fact in added {
+      not left_out.has(fact) and goes_on(way, waiting, pattern, fact)
+    }
+  }
+}
+
+pub spec fn goes_on(way: Way, waiting: [Way], pattern: Pattern, fact: Fact) -> Bool {
+  any partial in waiting { partial.with_premise(pattern, fact).has(way) }
+}
+
+pub spec fn all_onward(
+  all: [Way],
+  condition: Condition,
+  looping: Set<Text>,
+  outlook: Outlook,
+) -> [Way] {
+  all.flat_map(way => onward(way, condition, looping, outlook))
+}
+
+// A way that's new past a condition was either new before it, or else was woken there.
+pub proof fn nothing_is_missed(
+  all: [Way],
+  waiting: [Way],
+  fresh: [Way],
+  woken: [Way],
+  added: [Fact],
+  condition: Condition,
+  looping: Set<Text>,
+  earlier: Outlook,
+  later: Outlook,
+) {
+  require has_grown(earlier, later, looping), is_union(all, waiting, fresh)
+  require if condition is :holds(pattern) | :holds_new(pattern) and looping.has(pattern.kind.name) {
+    are_woken(
+      woken,
+      waiting,
+      pattern,
+      added,
+      if condition is :holds_new(_) { later.held_before } else { [] },
+    )
+      and (every fact in added { later.held.has(fact) })
+      and every fact in later.held {
+        fact.kind != pattern.kind or earlier.held.has(fact) or added.has(fact)
+      }
+  } else {
+    woken.is_empty() and not reads(condition, looping)
+  }
+
+  claim is_union(
+    all_onward(all, condition, looping, later),
+    all_onward(waiting, condition, looping, earlier),
+    all_onward(fresh, condition, looping, later) + woken,
+  )
+
+  if condition is :holds(pattern) | :holds_new(pattern) and looping.has(pattern.kind.name) {
+    goes_on_with_each(all, pattern, condition, looping, later)
+    goes_on_with_each(waiting, pattern, condition, looping, earlier)
+    goes_on_with_each(fresh, pattern, condition, looping, later)
+    prove every way: Way {
+      every fact: Fact {
+        goes_on(way, all, pattern, fact)
+          == (goes_on(way, waiting, pattern, fact) or goes_on(way, fresh, pattern, fact))
+      }
+    }
+  } else {
+    prove every way: Way {
+      onward(way, condition, looping, later) == onward(way, condition, looping, earlier)
+    } by {
+      is_met_as_before(way, condition, looping, earlier, later)
+    }
+  }
+}
+
+proof fn goes_on_with_each(
+  all: [Way],
+  pattern: Pattern,
+  condition: Condition,
+  looping: Set<Text>,
+  outlook: Outlook,
+) {
+  require condition is :holds(own) | :holds_new(own) and own == pattern,
+    looping.has(pattern.kind.name)
+
+  spec left_out = if condition is :holds_new(_) { outlook.held_before } else { [] }
+  claim are_woken(
+    all_onward(all, condition, looping, outlook),
+    all,
+    pattern,
+    outlook.held,
+    left_out,
+  )
+
+  if all.last() is some(last) {
+    earlier = all[..all.size - 1]
+    goes_on_with_each(earlier, pattern, condition, looping, outlook)
+    prove all_onward(all, condition, looping, outlook)
+      == all_onward(earlier, condition, looping, outlook)
+        + last.with_each(pattern, outlook.held, left_out)
+    prove every way: Way {
+      every fact: Fact {
+        goes_on(way, all, pattern, fact)
+          == (goes_on(way, earlier, pattern, fact) or last.with_premise(pattern, fact).has(way))
+      }
+    }
+
+    prove every way: Way {
+      last.with_each(pattern, outlook.held, left_out).has(way) == any fact in outlook.held {
+        not left_out.has(fact) and last.with_premise(pattern, fact).has(way)
+      }
+    }
+  }
+}
+
+pub spec fn are_in_order(all: [Way]) -> Bool {
+  every later in 0..all.size {
+    every earlier in 0..later {
+      all[earlier].premises.size == all[later].premises.size
+        and comes_before(all[earlier], all[later])
+    }
+  }
+}
+
+pub spec fn comes_before(one: Way, other: Way) -> Bool { one.premises < other.premises }
+
+pub proof fn ways_are_in_order(
+  conditions: [Condition],
+  looping: Set<Text>,
+  me: Value,
+  outlook: Outlook,
+) {
+  require meaning.is_in_order(outlook.held)
+  claim are_in_order(needed_ways(conditions, looping, me, outlook))
+
+  if conditions.last() is some(last) {
+    ways_are_in_order(conditions[..conditions.size - 1], looping, me, outlook)
+    stay_in_order(
+      needed_ways(conditions[..conditions.size - 1], looping, me, outlook),
+      last,
+      looping,
+      outlook,
+    )
+  }
+}
+
+spec fn extends(longer: Way, way: Way, more: Int) -> Bool {
+  longer.premises.size == way.premises.size + more and way.premises.is_prefix_of(longer.premises)
+}
+
+proof fn stay_in_order(all: [Way], condition: Condition, looping: Set<Text>, outlook: Outlook) {
+  require are_in_order(all), meaning.is_in_order(outlook.held)
+
+  spec more = if condition is :holds(_) | :holds_new(_) { 1 } else { 0 }
+  claim are_in_order(all_onward(all, condition, looping, outlook))
+  claim every longer in all_onward(all, condition, looping, outlook) {
+    any way in all { extends(longer, way, more) }
+  }
+
+  if all.last() is some(last) {
+    stay_in_order(all[..all.size - 1], condition, looping, outlook)
+    if condition is :holds(pattern) | :holds_new(pattern) {
+      fits_are_in_order(
+        last,
+        pattern,
+        outlook.held,
+        if condition is :holds_new(_) { outlook.held_before } else { [] },
+      )
+    }
+
+    (so_far, fits) = (
+      all_onward(all[..all.size - 1], condition, looping, outlook),
+      onward(last, condition, looping, outlook),
+    )
+    prove all_onward(all, condition, looping, outlook) == so_far + fits
+    prove are_in_order(fits)
+    prove every fit in fits { extends(fit, last, more) }
+    prove every way in all[..all.size - 1] {
+      every one in so_far {
+        every fit in fits {
+          if extends(one, way, more) {
+            comes_before(one, fit) and one.premises.size == fit.premises.size
+          }
+        }
+      }
+    } by {
+      extending_keeps_order(way, last, one, fit, more)
+    }
+
+    joined_in_order(so_far, fits)
+  }
+}
+
+proof fn extending_keeps_order(one: Way, other: Way, first: Way, second: Way, more: Int) {
+  require one.premises.size == other.premises.size
+  require comes_before(one, other), extends(first, one, more), extends(second, other, more)
+  claim comes_before(first, second)
+}
+
+proof fn joined_in_order(first: [Way], second: [Way]) {
+  require are_in_order(first), are_in_order(second)
+  require every one in first {
+    every other in second {
+      one.premises.size == other.premises.size and comes_before(one, other)
+    }
+  }
+
+  claim are_in_order(first + second)
+}
+
+proof fn fits_are_in_order(way: Way, pattern: Pattern, held: [Fact], left_out: [Fact]) {
+  require meaning.is_in_order(held)
+  claim are_in_order(way.with_each(pattern, held, left_out))
+  claim every fit in way.with_each(pattern, held, left_out) {
+    extends(fit, way, 1) and held.has(fit.premises[way.premises.size])
+  }
+
+  if held.last() is some(last) {
+    earlier = held[..held.size - 1]
+    fits_are_in_order(way, pattern, earlier, left_out)
+    fits = if left_out.has(last) { [] } else { way.with_premise(pattern, last) }
+    prove way.with_each(pattern, held, left_out) == way.with_each(pattern, earlier, left_out) + fits
+    prove every one in way.with_each(pattern, earlier, left_out) {
+      every fit in fits {
+        one.premises[way.premises.size] < fit.premises[way.premises.size]
+      }
+    }
+
+    joined_in_order(way.with_each(pattern, earlier, left_out), fits)
+  }
+}
+
+// If some of the ways include all that give a conclusion, sorting them finds the first of those.
+pub proof fn sorting_finds_the_first(found: [Way], all: [Way], rule: Rule, drawn: meaning.Drawn) {
+  require are_in_order(all)
+  require every later in 0..found.size {
+    every earlier in 0..later { not comes_before(found[later], found[earlier]) }
+  }
+
+  require every way: Way {
+    if way.drawn(rule) == drawn { found.has(way) == all.has(way) }
+  }
+
+  claim first_giving(found, rule, drawn) == first_giving(all, rule, drawn)
+
+  if first_giving(found, rule, drawn) is some(one) { prove all.has(one) }
+  if first_giving(all, rule, drawn) is some(other) { prove found.has(other) }
+}
