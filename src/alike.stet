@@ -122,5 +122,7 @@ proof fn turns_are_alike(
 
   memory.next_outlooks_agree(one.node.memory, other.node.memory)
   prove one.handed(inbox) == other.handed(other_inbox)
+
+  // The same facts were refreshed, and the rest have only aged.
   memory.are_alike_again(one.node.memory, turn.node.memory, other.node.memory, another.node.memory)
 }

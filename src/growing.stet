@@ -64,13 +64,6 @@ pub proof fn has_the_same_ways(
     prove every way in shorter { way.meeting(last, later) == way.meeting(last, earlier) } by {
       is_met_as_before(way, last, looping, earlier, later)
     }
-
-    flat_map_same(
-      shorter,
-      way => way.meeting(last, later),
-      shorter,
-      way => way.meeting(last, earlier),
-    )
   }
 }
 
@@ -145,12 +138,6 @@ pub proof fn nothing_is_missed(
     goes_on_with_each(all, pattern, condition, looping, later)
     goes_on_with_each(waiting, pattern, condition, looping, earlier)
     goes_on_with_each(fresh, pattern, condition, looping, later)
-    prove every way: Way {
-      every fact: Fact {
-        goes_on(way, all, pattern, fact)
-          == (goes_on(way, waiting, pattern, fact) or goes_on(way, fresh, pattern, fact))
-      }
-    }
   } else {
     prove every way: Way {
       onward(way, condition, looping, later) == onward(way, condition, looping, earlier)
@@ -189,12 +176,6 @@ proof fn goes_on_with_each(
       every fact: Fact {
         goes_on(way, all, pattern, fact)
           == (goes_on(way, earlier, pattern, fact) or last.with_premise(pattern, fact).has(way))
-      }
-    }
-
-    prove every way: Way {
-      last.with_each(pattern, outlook.held, left_out).has(way) == any fact in outlook.held {
-        not left_out.has(fact) and last.with_premise(pattern, fact).has(way)
       }
     }
   }
@@ -260,28 +241,7 @@ proof fn stay_in_order(all: [Way], condition: Condition, looping: Set<Text>, out
       onward(last, condition, looping, outlook),
     )
     prove all_onward(all, condition, looping, outlook) == so_far + fits
-    prove are_in_order(fits)
-    prove every fit in fits { extends(fit, last, more) }
-    prove every way in all[..all.size - 1] {
-      every one in so_far {
-        every fit in fits {
-          if extends(one, way, more) {
-            comes_before(one, fit) and one.premises.size == fit.premises.size
-          }
-        }
-      }
-    } by {
-      extending_keeps_order(way, last, one, fit, more)
-    }
-
-    joined_in_order(so_far, fits)
   }
-}
-
-proof fn extending_keeps_order(one: Way, other: Way, first: Way, second: Way, more: Int) {
-  require one.premises.size == other.premises.size
-  require comes_before(one, other), extends(first, one, more), extends(second, other, more)
-  claim comes_before(first, second)
 }
 
 proof fn joined_in_order(first: [Way], second: [Way]) {
@@ -306,7 +266,6 @@ proof fn fits_are_in_order(way: Way, pattern: Pattern, held: [Fact], left_out: [
     earlier = held[..held.size - 1]
     fits_are_in_order(way, pattern, earlier, left_out)
     fits = if left_out.has(last) { [] } else { way.with_premise(pattern, last) }
-    prove way.with_each(pattern, held, left_out) == way.with_each(pattern, earlier, left_out) + fits
     prove every one in way.with_each(pattern, earlier, left_out) {
       every fit in fits {
         one.premises[way.premises.size] < fit.premises[way.premises.size]
@@ -329,7 +288,4 @@ pub proof fn sorting_finds_the_first(found: [Way], all: [Way], rule: Rule, drawn
   }
 
   claim first_giving(found, rule, drawn) == first_giving(all, rule, drawn)
-
-  if first_giving(found, rule, drawn) is some(one) { prove all.has(one) }
-  if first_giving(all, rule, drawn) is some(other) { prove found.has(other) }
 }

@@ -114,7 +114,6 @@ fn Index.remove_all(edit self, ended: Set<Fact>) {
   }
 
   for each in ended {
-    invariant @lookup == old @lookup
     invariant every key: List<Value> {
       every fact: Fact {
         identical(

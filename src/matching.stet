@@ -136,7 +136,6 @@ fn matches(rule: Rule, node: Str, memory: Memory) -> List<Match> {
   for at, condition in rule.conditions {
     invariant ways_of(so_far)
       == needed_ways(rule.conditions[..at], Set(), Value.of_name(node), memory.outlook())
-    invariant every each in so_far { each.is_from(memory) }
 
     so_far = extended(so_far, condition, Set(), memory)
   }
@@ -341,9 +340,6 @@ fn known_values(pattern: Pattern, scope: Scope) -> List<Value>? {
 
   var values = List<Value>()
   for at, place in pattern.known {
-    invariant values.size == at
-      and is_key_for(values, pattern, pattern.known[..at], bindings(scope))
-
     :equal(known) = pattern.slots[place] else panic("a known place has an expression")
     values.push(known.value(scope) catch _ { return none })
     prove every fact: Fact {

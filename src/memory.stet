@@ -304,9 +304,4 @@ pub proof fn are_alike_again(one: Memory, first: Memory, other: Memory, second: 
   require every fact: Fact { first.is_refreshed_or_aged(one, fact) }
   require every fact: Fact { second.is_refreshed_or_aged(other, fact) }
   claim first.is_like(second)
-
-  prove every fact: Fact { first.is_fresh(fact) == first.outlook().refreshed.has(fact) }
-  prove every fact: Fact {
-    second.is_fresh(fact) == second.outlook().refreshed.has(fact)
-  }
 }

@@ -148,7 +148,6 @@ fn learn_all(take arrivals: List<Arrival>, edit memory: Memory) {
 
   proof meaning.learning_nothing(memory.outlook())
   for at, arrival in take arrivals {
-    invariant memory.outlook() == (old memory).outlook().learning(all[..at])
     invariant memory.has_only_learned(old memory) and memory.beliefs.size >= old memory.beliefs.size
     invariant every fact: Fact {
       if all[..at].has(fact) {

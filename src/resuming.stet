@@ -114,12 +114,7 @@ fn new_matches(
 
   var so_far: List<Match> = if search.has_begun { [] } else { [Match.empty(node, memory)] }
   for at, condition in rule.conditions {
-    invariant search.has_begun == was.has_begun and search.queues.size == was.queues.size
-    invariant every each in so_far { each.is_from(memory) }
     invariant was.lacked(ways_of(so_far), rule.conditions[..at], looping, me, outlook)
-    invariant every later in at..rule.conditions.size {
-      identical(search.queues[later], was.queues[later])
-    }
 
     invariant every done in 0..at {
       search.queues[done].is_for(
@@ -131,7 +126,6 @@ fn new_matches(
 
     spec all = needed_ways(rule.conditions[..at], looping, me, outlook)
     spec waiting = was.ways_to(rule.conditions[..at], looping, me)
-    prove rule.conditions[..at + 1][..at] == rule.conditions[..at]
     so_far = search.queues[at].passed(
       so_far,
       condition,
@@ -340,7 +334,6 @@ fn unconcluded_in_order(
   var kept = List<Match>()
   for at, each in take found {
     invariant ways_of(kept) == all[..at].filter(way => not memory.is_fresh(way.drawn(rule).fact))
-    invariant every one in kept { one.is_from(memory) }
 
     if not memory.is_fresh(each.conclusion(rule).0) { kept.push(each) }
   }

@@ -218,8 +218,6 @@ pub proof fn can_resume_after_learning(
       additions,
     )
   }
-
-  prove search.is_behind(rule, looping, later, additions)
 }
 
 // Says that these are true findings of the rule, and include all that aren't fresh already.

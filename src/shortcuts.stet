@@ -66,6 +66,7 @@ pub proof fn needed_ways_are_enough(rule: Rule, looping: Set<Text>, me: Value, o
 
   only_repeats_are_left_out(rule.conditions, looping, me, outlook)
   if rule.pick is some(pick) {
+    // Both lists have the winners of the same distinct ways.
     repeats_never_win(needed, pick)
     repeats_never_win(all, pick)
   } else {
@@ -161,7 +162,6 @@ proof fn repeats_lead_to_repeats(all: [Way], condition: Condition, outlook: Outl
     earlier = all[..all.size - 1]
     repeats_lead_to_repeats(earlier, condition, outlook)
     (so_far, fits) = (meeting_all(earlier, condition, outlook), last.meeting(condition, outlook))
-    prove meeting_all(all, condition, outlook) == so_far + fits
     if earlier.first_where(way => way.known == last.known) is some(twin) {
       twins_go_on_alike(last, twin, condition, outlook)
       prove every way in twin.meeting(condition, outlook) { so_far.has(way) }
@@ -210,10 +210,7 @@ proof fn adding_the_same(one: [Way], other: [Way], more: [Way]) {
   if more.last() is some(last) {
     earlier = more[..more.size - 1]
     adding_the_same(one, other, earlier)
-    prove (one + more)[..one.size + more.size - 1] == one + earlier
-    prove (other + more)[..other.size + more.size - 1] == other + earlier
     prove knows(one + earlier, last.known) == knows(distinct(one + earlier), last.known)
-    prove knows(other + earlier, last.known) == knows(distinct(other + earlier), last.known)
   }
 }
 
@@ -224,8 +221,6 @@ proof fn adding_repeats(all: [Way], more: [Way]) {
   if more.last() is some(last) {
     earlier = more[..more.size - 1]
     adding_repeats(all, earlier)
-    prove (all + more)[..all.size + more.size - 1] == all + earlier
-    prove knows(all + earlier, last.known)
   }
 }
 
@@ -236,11 +231,7 @@ proof fn repeats_conclude_nothing(all: [Way], rule: Rule) {
     earlier = all[..all.size - 1]
     repeats_conclude_nothing(earlier, rule)
     prove all.map(way => way.drawn(rule))[..all.size - 1] == earlier.map(way => way.drawn(rule))
-    if earlier.find_where(way => way.known == last.known) is some(twin) {
-      prove earlier[twin].drawn(rule) == last.drawn(rule)
-      prove earlier.map(way => way.drawn(rule))[twin] == last.drawn(rule)
-    } else {
-      prove distinct(all)[..distinct(all).size - 1] == distinct(earlier)
+    if not knows(earlier, last.known) {
       prove distinct(all).map(way => way.drawn(rule))[..distinct(all).size - 1]
         == distinct(earlier).map(way => way.drawn(rule))
     }
@@ -264,15 +255,11 @@ proof fn winners_so_far_agree(all: [Way], end: Int, pick: Pick) {
   if end > 0 {
     at = end - 1
     winners_so_far_agree(all, at, pick)
-    prove all[..end][..at] == all[..at]
-    if all[..at].find_where(way => way.known == all[at].known) is some(twin) {
-      prove all[twin].keys(pick) == all[at].keys(pick) and all[twin].is_rival_of(all[at], pick)
+    if knows(all[..at], all[at].known) {
       prove not meaning.wins(all, at, pick)
     } else {
-      prove distinct(all[..end]) == distinct(all[..at]) + [all[at]]
       prove distinct(all)[..kept - 1] == distinct(all[..at]) and distinct(all)[kept - 1] == all[at]
       wins_among_twins(all, at, distinct(all), kept - 1, pick)
-      wins_among_twins(distinct(all), kept - 1, all, at, pick)
     }
   }
 }
@@ -281,10 +268,7 @@ proof fn keeps_its_start(all: [Way], end: Int) {
   require 0 <= end <= all.size
   claim distinct(all[..end]).is_prefix_of(distinct(all))
 
-  if end < all.size {
-    keeps_its_start(all[..all.size - 1], end)
-    prove all[..all.size - 1][..end] == all[..end]
-  }
+  if end < all.size { keeps_its_start(all[..all.size - 1], end) }
 }
 
 proof fn wins_among_twins(all: [Way], at: Int, twins: [Way], place: Int, pick: Pick) {
@@ -292,28 +276,6 @@ proof fn wins_among_twins(all: [Way], at: Int, twins: [Way], place: Int, pick: P
   require every way in twins { knows(all, way.known) }
   require every way in twins[..place] { knows(all[..at], way.known) }
   claim if meaning.wins(all, at, pick) { meaning.wins(twins, place, pick) }
-
-  if meaning.wins(all, at, pick) {
-    prove every rival in all {
-      if rival.is_rival_of(all[at], pick) { not rival.beats(all[at], pick) }
-    }
-
-    prove every way in all {
-      every twin in twins {
-        if way.known == twin.known {
-          way.keys(pick) == twin.keys(pick) and way.values(pick.per) == twin.values(pick.per)
-        }
-      }
-    }
-
-    prove every rival in twins {
-      if rival.is_rival_of(all[at], pick) { not rival.beats(all[at], pick) }
-    }
-
-    prove every rival in twins[..place] {
-      if rival.is_rival_of(all[at], pick) { all[at].beats(rival, pick) }
-    }
-  }
 }
 
 pub proof fn only_fits_matter(

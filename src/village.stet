@@ -371,7 +371,6 @@ fn take_turns(
   }
 
   for turn, at in order {
-    invariant waiting.size == outcomes.size == old roofs.size
     invariant every done in order[..turn] { waiting[done] is none }
     invariant every place, each in old roofs {
       identical(waiting[place], some(each))
