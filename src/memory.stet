@@ -129,24 +129,24 @@ pub fn Memory.begin_round(edit self) {
   @round += 1
   @held_before = proof_only(facts_in(@beliefs))
   @gained.clear()
-  @lost = expired(edit @checks, @beliefs, @round)
+  @lost.clear()
+  find_expired(edit @checks, @beliefs, @round, edit @lost)
   forget(@lost, edit @beliefs, @round)
   indexes.remove_from_each(edit @indexes, @lost, proof_only(old @beliefs), proof_only(@beliefs))
 }
 
-// Returns the facts whose lifetimes have just ended, and puts off the rest of this round's checks.
-fn expired(edit checks: Checks, beliefs: Beliefs, round: Round) -> Set<Fact> {
-  proved require beliefs.is_valid(), are_in_time(checks, beliefs, round - 1)
+// Finds the facts whose lifetimes have just ended, and puts off the rest of this round's checks.
+fn find_expired(edit checks: Checks, beliefs: Beliefs, round: Round, edit ended: Set<Fact>) {
+  proved require ended.is_empty(), beliefs.is_valid(), are_in_time(checks, beliefs, round - 1)
   proved require every fact: Fact {
     if beliefs.get(fact) is some(belief) { belief.expiry() >= round }
   }
 
   claim are_in_time(checks, beliefs, round)
-  claim every fact: Fact { result.has(fact) == (beliefs.get(fact)?.expiry() == round) }
+  claim every fact: Fact { ended.has(fact) == (beliefs.get(fact)?.expiry() == round) }
 
   due = checks.swap_remove(round) else []
   spec all = due
-  var ended = Set<Fact>()
   for at, fact in take due {
     invariant every each: Fact {
       ended.has(each) == (all[..at].has(each) and beliefs.get(each)?.expiry() == round)
@@ -173,8 +173,6 @@ fn expired(edit checks: Checks, beliefs: Beliefs, round: Round) -> Set<Fact> {
 
     if expiry > round { checks.get_or_insert(expiry, []).push(fact) } else { _ = ended.add(fact) }
   }
-
-  ended
 }
 
 // Looking up one belief takes about as long as going past this many.
@@ -253,7 +251,8 @@ pub fn Memory.last_step(self, fact: Fact) -> Frozen<Step> {
 }
 
 // Adds a fact, or starts its lifetime again. Of several causes in one round, the first is kept.
-pub fn Memory.learn(edit self, fact: Fact, take cause: Cause) {
+pub fn Memory.learn(edit self, take learned: Fact, take cause: Cause) {
+  spec fact = old learned
   claim @round == old @round
   claim @outlook() == (old self).outlook().learning([fact]) by {
     prove every other: Fact {
@@ -275,13 +274,19 @@ pub fn Memory.learn(edit self, fact: Fact, take cause: Cause) {
     other == fact or identical(@beliefs.get(other), (old @beliefs).get(other))
   }
 
-  if @is_fresh(fact) { return }
-  belief = Belief { last_refresh: Frozen.of(Step(fact, @round, cause)) }
-  was_held = @beliefs.put(fact, belief) is not none
-  indexes.put_in_each(edit @indexes, fact, belief, proof_only(old @beliefs), proof_only(@beliefs))
+  if @is_fresh(learned) { return }
+  belief = Belief { last_refresh: Frozen.of(Step(learned, @round, cause)) }
+  was_held = @beliefs.put(learned, belief) is not none
+  indexes.put_in_each(
+    edit @indexes,
+    learned,
+    belief,
+    proof_only(old @beliefs),
+    proof_only(@beliefs),
+  )
   if was_held { return }
-  @checks.get_or_insert(belief.expiry(), []).push(fact)
-  if not @lost.swap_remove(fact) { _ = @gained.put(fact, belief) }
+  if not @lost.swap_remove(learned) { _ = @gained.put(learned, belief) }
+  @checks.get_or_insert(belief.expiry(), []).push(learned)
 }
 
 // Says that two memories have the same facts with the same dates, whatever their routes.

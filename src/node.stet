@@ -19,13 +19,12 @@ pub data Turn { node: Node, sent: List<Message> }
 pub data RuleFailed { rule: Text, message: Text }
 
 // Returns the node as it is at the end of the next round, and what it sends in that round.
-pub fn take_turn(program: Program, take node: Node, arrivals: [Arrival]) -> Turn {
+pub fn take_turn(program: Program, take node: Node, take arrivals: List<Arrival>) -> Turn {
   require not node.name.is_empty()
   spec was = old node
+  spec handed = old arrivals + was.deferred
 
-  claim if succeeds {
-    result.is_meant(program, was, facts_in(arrivals + was.deferred))
-  }
+  claim if succeeds { result.is_meant(program, was, facts_in(handed)) }
 
   claim if succeeds {
     result.node.name == was.name and result.node.memory.round == was.memory.round + 1
@@ -36,7 +35,7 @@ pub fn take_turn(program: Program, take node: Node, arrivals: [Arrival]) -> Turn
   }
 
   claim if succeeds {
-    every arrival in arrivals { result.node.memory.is_fresh(arrival.fact) }
+    every arrival in old arrivals { result.node.memory.is_fresh(arrival.fact) }
   }
 
   claim if succeeds {
@@ -47,7 +46,7 @@ pub fn take_turn(program: Program, take node: Node, arrivals: [Arrival]) -> Turn
   claim if succeeds {
     every fact: Fact {
       if result.node.memory.is_fresh(fact) {
-        (any arrival in arrivals + was.deferred { arrival.fact == fact })
+        (any arrival in handed { arrival.fact == fact })
           or any stage in program.stages { can_conclude(stage, fact) }
       }
     }
@@ -58,8 +57,8 @@ pub fn take_turn(program: Program, take node: Node, arrivals: [Arrival]) -> Turn
   spec me = Value.of_name(was.name)
   claim if succeeds {
     every fact: Fact {
-      if facts_in(arrivals + was.deferred).has(fact) {
-        has_first_cause(fact, result.node.memory, arrivals + was.deferred)
+      if facts_in(handed).has(fact) {
+        has_first_cause(fact, result.node.memory, handed)
       } else {
         not result.node.memory.is_fresh(fact) or any stage in program.stages {
           is_concluded(fact, stage.rules, me, was.memory, result.node.memory)
@@ -81,7 +80,8 @@ pub fn take_turn(program: Program, take node: Node, arrivals: [Arrival]) -> Turn
   var memory = take node.memory
   memory.prepare(program.lookups)
   memory.begin_round()
-  learn_all(arrivals + node.deferred, edit memory)
+  arrivals.append(take node.deferred)
+  learn_all(arrivals, edit memory)
   spec start = memory
   for at, stage in program.stages {
     invariant memory.outlook() == meaning.after_stages(program.stages[..at], me, start.outlook())
@@ -158,7 +158,7 @@ fn learn_all(take arrivals: List<Arrival>, edit memory: Memory) {
       }
     }
 
-    memory.learn(arrival.fact, take arrival.cause)
+    memory.learn(take arrival.fact, take arrival.cause)
     proof meaning.learning_in_two_parts((old memory).outlook(), all[..at], [all[at]], all[..at + 1])
   }
 }

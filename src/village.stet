@@ -429,11 +429,17 @@ fn Roof.arrivals(self, inbox: [Message]) -> List<Arrival> {
 
   var messages = inbox.reversed()
   messages.sort_by(message => (message.reason.hops(), message.direction.from[..], message.rule_at))
-  received = messages.map(message => {
-    Arrival { fact: message.fact, cause: :received(message.direction.from, message.reason) }
-  })
+  spec in_order = messages
+  var all = @every_round + @once
+  all.reserve(messages.size)
+  for at, message in take messages {
+    invariant identical(all, @every_round + @once + in_order[..at].map(each => arrival_of(each)))
 
-  @every_round + @once + received
+    Message { direction, fact, reason, .. } = take message
+    all.push(Arrival { fact, cause: :received(direction.from, reason) })
+  }
+
+  all
 }
 
 // All the facts that the node learns as a round begins.
