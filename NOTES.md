@@ -47,6 +47,8 @@ None.
   whose facts sort first.
 - Numbers have 64 bits, and `/` rounds toward zero. Overflow, dividing by zero and arithmetic on a name
   stop the run with exit code 1, and name the round, the rule and the first such node by name.
+- A pattern after `new` needn't be compared with a fact that isn't new, so arithmetic that has no answer
+  for that fact may not stop the run.
 - A name has ASCII letters, digits and `_`, and can't be one of the rule language's words or `at`.
   A script's commands, such as `delay`, `follow`, `reach` and `outages`, can be names.
   Parentheses nest fewer than 200 deep.

@@ -236,7 +236,8 @@ Proved, for any rules and any village, of each round that ends without an error 
 
 Only tested:
 - Reading rules and scripts, passing a script's commands to the village, and `--shuffle`.
-- Refusing a `then` rule that depends on itself in a forbidden way.
+- Refusing a `then` rule that depends on itself in a forbidden way, or a fixed name in a `pick`.
+- How long a run takes.
 - The few one-line helpers that the claims share with the code, such as telling a number from a name.
 - That each round comes to an end, that arithmetic with no answer stops the run, and that nothing else does.
 - Which of several true routes is shown: which cause wins when a belief has several in one round, such as
@@ -255,6 +256,18 @@ Those tests compare the program with four models that share none of its code:
 - Random routes, gateways, cuts and new nodes are compared with a model of `reach`, `outages` and the
   states in `watch`.
 
+## Time and memory
+A long lifetime costs little time in itself: a round spends it on the facts that come, go or are matched.
+The beacon example takes about 10 seconds for 2,000 rounds on a town of 400 nodes, and about 15 with
+`seen` at `lasts 2000`.
+
+A fact is found as quickly by any of its values, so their order doesn't matter. A condition that gives
+no variable its value, such as `heard(_)` or `not heard(_)`, stops at the first fact that fits, unless
+it's in a loop of `then` rules that concludes such facts.
+
+A loop finds each match once in a round, however many passes it needs. On a chain of 100 roofs that each
+work out from a shared map who they can reach, 500 rounds take about 25 seconds.
+
 On a chain of 2,000 nodes with no rules, `follow` adds about a fifth to the 3 seconds that 1,000 rounds take.
 Its memory doesn't grow with the rounds.
 
@@ -262,6 +275,6 @@ A message that's waiting in the air takes about 700 bytes, and no time except in
 With a delay of 1,000 on every link of a busy town of 400 nodes, 1.5 million of them take 1 GB, and add
 about a tenth of a second to such a round.
 
-A town of 400 nodes takes about 7 seconds for 1,000 rounds of counting hops. A rule's matches are
+A town of 400 nodes takes about 5 seconds for 1,000 rounds of counting hops. A rule's matches are
 all held at once, so one that pairs every fact with every other is costly: with 2,000 facts at a node,
 `if a(X), a(Y), X = Y` takes about 800 MB. Use one variable in both facts where you can.
