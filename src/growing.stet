@@ -266,11 +266,6 @@ proof fn fits_are_in_order(way: Way, pattern: Pattern, held: [Fact], left_out: [
     earlier = held[..held.size - 1]
     fits_are_in_order(way, pattern, earlier, left_out)
     fits = if left_out.has(last) { [] } else { way.with_premise(pattern, last) }
-    prove every one in way.with_each(pattern, earlier, left_out) {
-      every fit in fits {
-        one.premises[way.premises.size] < fit.premises[way.premises.size]
-      }
-    }
 
     joined_in_order(way.with_each(pattern, earlier, left_out), fits)
   }

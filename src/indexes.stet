@@ -56,13 +56,7 @@ pub fn put_in_each(
 
   claim every index in all { index.is_of(after) }
 
-  for at in 0..all.size {
-    invariant all.size == old all.size and every other, index in all {
-      if other < at { index.is_of(after) } else { index.is_of(before) }
-    }
-
-    all[at].put(fact, belief)
-  }
+  for at in 0..all.size { all[at].put(fact, belief) }
 }
 
 pub fn remove_from_each(

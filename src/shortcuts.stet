@@ -231,10 +231,6 @@ proof fn repeats_conclude_nothing(all: [Way], rule: Rule) {
     earlier = all[..all.size - 1]
     repeats_conclude_nothing(earlier, rule)
     prove all.map(way => way.drawn(rule))[..all.size - 1] == earlier.map(way => way.drawn(rule))
-    if not knows(earlier, last.known) {
-      prove distinct(all).map(way => way.drawn(rule))[..distinct(all).size - 1]
-        == distinct(earlier).map(way => way.drawn(rule))
-    }
   }
 }
 
