@@ -76,6 +76,7 @@ starts a comment. A value is a name or a whole number.
 `fact offer(via, hops) lasts 3` declares a kind of fact, above the rules that use it. An offer that's
 learned in round 5 is held in rounds 5, 6 and 7. Learning it again, with the same values, restarts
 its lifetime. One fact is built in: a node holds `neighbor(N)` for each of its links, even a cut one.
+So a node isn't told of a cut, and only finds out when the facts from that neighbor expire.
 
 A rule is `rule NAME:`, then `if` and `pick` if it needs them, and then one conclusion.
 
@@ -95,6 +96,13 @@ A rule is `rule NAME:`, then `if` and `pick` if it needs them, and then one conc
 In each round, the script's changes take effect, old facts expire and messages arrive. Each node then
 draws all of its `then` conclusions, and last of all sends. A rule is refused if it uses `not`,
 `pick` or arithmetic to conclude something that it depends on within one round. Use `then next` there.
+
+A conclusion doesn't go when the facts behind it do. It lives out its own lifetime, so an earlier `pick`
+can be held beside a later one.
+
+**Facts that conclude each other can stay alive for ever.** With `fact edge(a, b) lasts 3` and
+`rule both: if edge(A, B) then edge(B, A)`, an edge that's given once never expires, because it and its
+reverse refresh each other in every round. If it should expire, conclude a different kind of fact from it.
 
 A fixed name anywhere after `lowest`, `highest` or `per` is a mistake, since `pick lowest hops` would make
 every match tie. Numbers, `me` and `now` are allowed there.
@@ -135,9 +143,6 @@ arrives, and `why` gives that round. A slow link is still one hop, and `follow` 
 - A message keeps the delay that it set out with, so a later one can overtake it.
 - A round in which a direction is cut loses every message that's on its way there, even if the link is
   restored before they're due.
-- If several messages bring a node the same fact in one round, the one with the fewest hops gives the
-  route. Ties go by the sender's name, then to the rule that's first in the file, and then to the one
-  that was sent last.
 
 ## Which roofs really reach a gateway
 A roof can believe in a route that leads nowhere. `follow` finds out, and changes nothing in the run.
@@ -195,7 +200,8 @@ No rule can always know which fact you meant. Where no fact gives a value, the f
 write that one first: `if alarm, awake then ring` follows the alarm, and `if awake, alarm then ring`
 doesn't, however far the alarm has come.
 
-Of two ways to one belief, the first gives the route, even if it's local and the other came by radio.
+A belief can have several causes in one round, and NOTES.md says which of them gives its route. That may
+be a local one, even if another came by radio.
 A conclusion keeps the route that its fact had when it was used, even if a loop of rules refreshes
 that fact later in the round.
 
