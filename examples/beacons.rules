@@ -1,7 +1,10 @@
 # Each gateway floods a dated beacon, and each node passes on only the first copy that it hears.
-# It remembers that beacon for 20 rounds, so a lost gateway is soon forgotten. But in a ring of more
-# than 20 nodes, a brief cut can leave a beacon going round for ever. To stop that, add
-# `now - Date <= 20` to the conditions of `note`, which also limits a route to 20 hops.
+# It remembers that beacon for 20 rounds, so a lost gateway is soon forgotten. But if a ring takes
+# more than 20 rounds to go round, a beacon can circle it for ever. That can happen in a ring of more
+# than 20 nodes after a brief cut, or in a ring of just three if one link has a delay of 25.
+#
+# To stop that, make `seen` last longer than the slowest ring takes. Or add `now - Date <= 20` to the
+# conditions of `note`, but then no beacon reaches a node that's more than 20 rounds away.
 
 fact uplink lasts 1
 fact beacon(gateway, date, via, hops) lasts 1

@@ -37,6 +37,10 @@ test "shuffling the nodes changes nothing" (seed: u64) {
   expect output(rules_text, storm, seed) == output(rules_text, storm)
 }
 
+fn age_limited() -> Text {
+  beacons.replace("Gateway != me\n", "Gateway != me, now - Date <= 20\n")
+}
+
 test "a beacon can go round a ring of 21 for ever, unless its age is limited" {
   size = each(20, 21)
   ring = List.filled_by(size, at => "n{at}").join(" ")
@@ -49,9 +53,23 @@ test "a beacon can go round a ring of 21 for ever, unless its age is limited" {
     run 60
     show route
     """
-  limited = beacons.replace("Gateway != me\n", "Gateway != me, now - Date <= 20\n")
   expect output(beacons, script_text).contains("route(gate") == (size == 21)
-  expect not output(limited, script_text).contains("route(gate")
+  expect not output(age_limited(), script_text).contains("route(gate")
+}
+
+test "a beacon can go round a ring of three with a slow link for ever, unless its age is limited" {
+  script_text = """
+    link school church mill bakery church
+    delay church mill 25
+    keep school uplink
+    run 40
+    cut school church
+    run 500
+    show route
+    """
+  expect output(beacons, script_text).contains("route(school")
+  expect not output(age_limited(), script_text).contains("route(school")
+  expect not output(beacons.replace("lasts 20", "lasts 28"), script_text).contains("route(school")
 }
 
 test "a long lifetime for `seen` stops a beacon from going round a ring with a slow link" {
