@@ -1,14 +1,5 @@
 // Whole runs with slow links.
-import ./helpers { output }
-
-const offers = """
-  fact uplink lasts 1
-  fact offer(via, hops) lasts 3
-  fact route(via, hops) lasts 1
-  rule announce: if uplink, neighbor(N) send offer(me, 1) to N
-  rule choose: if not uplink, offer(Via, Hops) pick lowest Hops then route(Via, Hops)
-  rule relay: if route(Via, Hops), neighbor(N), N != Via send offer(me, Hops + 1) to N
-  """
+import ./helpers { offers, output }
 
 const pings = """
   fact talk lasts 1

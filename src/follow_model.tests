@@ -1,4 +1,4 @@
-// `follow`, written out from the ticket's words, with none of the program's code. The model walks
+// `follow`, written out from README.md's words, with none of the program's code. The model walks
 // every path in full, logs every check, and works out the counts from its log.
 import random { Rng }
 import ./helpers { output }

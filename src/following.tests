@@ -1,13 +1,4 @@
-import ./helpers { output }
-
-const offers = """
-  fact uplink lasts 1
-  fact offer(via, hops) lasts 3
-  fact route(via, hops) lasts 1
-  rule announce: if uplink, neighbor(N) send offer(me, 1) to N
-  rule choose: if offer(Via, Hops) pick lowest Hops then route(Via, Hops)
-  rule relay: if route(Via, Hops), neighbor(N), N != Via send offer(me, Hops + 1) to N
-  """
+import ./helpers { offers, output }
 
 // With these, the script sets the routes.
 const by_hand = """

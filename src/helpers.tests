@@ -6,6 +6,16 @@ import ./script
 import ./simulation
 import ./syntax
 
+// The rules of README.md's first try.
+pub const offers = """
+  fact uplink lasts 1
+  fact offer(via, hops) lasts 3
+  fact route(via, hops) lasts 1
+  rule announce: if uplink, neighbor(N) send offer(me, 1) to N
+  rule choose: if offer(Via, Hops) pick lowest Hops then route(Via, Hops)
+  rule relay: if route(Via, Hops), neighbor(N), N != Via send offer(me, Hops + 1) to N
+  """
+
 // Reads facts such as "up, route(mill, 2)".
 pub fn facts_of(text: Str, program: Program) -> List<Fact> {
   if text.is_empty() { return [] }

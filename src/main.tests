@@ -78,28 +78,23 @@ test "a script with a mistake doesn't run at all" with scenarios {
   })
 }
 
-test "nor does one with a bad `follow`, or a `reach` that comes too soon" with scenarios {
-  script_text = each(
-    "link a b\nrun 1\nshow\nfollow route(Via, _) to uplink\nreach\n",
-    "link a b\nfollow route(Via, _) to uplink\nrun 1\nreach\nfollow route(Via, Hops) to uplink\nrun 1\n",
+test "a bad `follow` or `delay`, or a `reach` that comes too soon, is found before any round is run"
+    with scenarios {
+  (line, script_text) = each(
+    (5, "link a b\nrun 1\nshow\nfollow route(Via, _) to uplink\nreach\n"),
+    (
+      5,
+      "link a b\nfollow route(Via, _) to uplink\nrun 1\nreach\nfollow route(Via, Hops) to uplink\nrun 1\n",
+    ),
+    (4, "link a b c\nrun 1\nshow\ndelay a c 2\nrun 1\n"),
+    (4, "link a b\nrun 1\nshow\ndelay a b 1001\nrun 1\n"),
   )
   with_tool(() => {
     write_file("rules", "fact uplink lasts 1  fact route(via, hops) lasts 1")
     write_file("script", script_text)
     ran = run_command("rules script")
-    expect ran.exit_code == 1 and ran.stdout == "" and ran.stderr.starts_with("rooftops: script:5:")
-  })
-}
-
-test "nor does one with a bad `delay`" with scenarios {
-  script_text = each(
-    "link a b c\nrun 1\nshow\ndelay a c 2\nrun 1\n",
-    "link a b\nrun 1\nshow\ndelay a b 1001\nrun 1\n",
-  )
-  with_tool(() => {
-    write_file("script", script_text)
-    ran = run_command("rules script")
-    expect ran.exit_code == 1 and ran.stdout == "" and ran.stderr.starts_with("rooftops: script:4:")
+    expect ran.exit_code == 1 and ran.stdout == ""
+    expect ran.stderr.starts_with("rooftops: script:{line}:")
   })
 }
 

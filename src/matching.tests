@@ -1,4 +1,4 @@
-import ./helpers { facts_of }
+import ./helpers { facts_of, output }
 import ./rule_parser
 
 const declarations = """
@@ -75,6 +75,73 @@ test "`not` holds when no fact fits" {
   expect found("if one(X), not one(X + 1) then out(X)", held) == "out(2)"
   expect found("if not two(_, a) then up", held) == ""
   expect found("if not up then out(0)", held) == "out(0)"
+}
+
+test "`not` holds from the round in which the last fact that fits is gone" {
+  rules_text = """
+    fact sensor lasts 1
+    fact reading(date) lasts 1000
+    fact heard(date) lasts 1000
+    fact stranded(date) lasts 1
+    rule measure: if sensor then reading(now)
+    rule ping: if neighbor(N) send heard(now) to N
+    rule worry: if reading(Date), not heard(_) then stranded(Date)
+    """
+  script_text = """
+    link mill school
+    run 2
+    cut mill school
+    run 998
+    keep mill sensor
+    run 1
+    show stranded at mill
+    run 1
+    show stranded at mill
+    """
+  expect output(rules_text, script_text) == """
+    before round 3: cut mill school
+    before round 1001: keep mill sensor
+
+    Beliefs after round 1001
+      node  belief     gone in round  from  route
+      mill  (nothing)
+
+    Beliefs after round 1002
+      node  belief          gone in round  from   route
+      mill  stranded(1001)           1003  worry  mill
+            stranded(1002)           1003  worry  mill
+
+    """
+}
+
+test "`not` can have a reading sent again until it's acknowledged" {
+  rules_text = """
+    fact sensor lasts 1
+    fact pending(id) lasts 1000
+    fact reading(from, id) lasts 1
+    fact ack(from, id) lasts 1000
+    rule measure: if sensor then pending(now)
+    rule report: if pending(Id), not ack(_, Id), neighbor(N) send reading(me, Id) to N
+    rule confirm: if reading(From, Id) send ack(me, Id) to From
+    """
+  script_text = """
+    link mill school barn
+    link church school bakery
+    keep mill sensor
+    keep barn sensor
+    keep church sensor
+    keep bakery sensor
+    run 600
+    traffic
+    """
+  expect output(rules_text, script_text) == """
+    Messages up to round 600
+      rule     sent  arrived  lost  no link  in the air
+      report   4796     4788     0        0           8
+      confirm  4788     4780     0        0           8
+      (all)    9584     9568     0        0          16
+
+    """
 }
 
 test "`pick` keeps one match in each group" {
