@@ -183,6 +183,40 @@ test "a message doesn't outlast a cut, even if the link is restored before it's 
     """
 }
 
+test "a cut in one direction loses only what's on its way in that direction" {
+  script_text = """
+    link a b
+    delay a b 5
+    give a talk
+    give b talk
+    watch ping
+    run 2
+    cut a > b
+    run 1
+    traffic
+    restore a > b
+    run 3
+    traffic
+    """
+  expect output(pings, script_text) == """
+    before round 3: cut a > b
+
+    Messages up to round 3
+      rule   sent  arrived  lost  no link  in the air
+      call      2        0     1        0           1
+      (all)     2        0     1        0           1
+
+    before round 4: restore a > b
+    round 6: a gains ping(1) by b > a
+
+    Messages up to round 6
+      rule   sent  arrived  lost  no link  in the air
+      call      2        1     1        0           0
+      (all)     2        1     1        0           0
+
+    """
+}
+
 test "of two copies that tie in every other way, the one sent last gives the route" {
   rules_text = """
     fact smoke lasts 1

@@ -41,3 +41,50 @@ test "each roof works out who it can reach from a shared map" {
 
     """
 }
+
+test "facts that conclude each other stay alive" {
+  rules_text = """
+    fact edge(a, b) lasts 3
+    fact note(a) lasts 3
+    rule both: if edge(A, B) then edge(B, A)
+    """
+  script_text = """
+    node mill
+    give mill edge(barn, school)
+    give mill note(barn)
+    run 3
+    show
+    run 97
+    show
+    """
+  expect output(rules_text, script_text) == """
+    Beliefs after round 3
+      node  belief              gone in round  from      route
+      mill  edge(barn, school)              6  both      mill
+            edge(school, barn)              6  both      mill
+            note(barn)                      4  (script)  mill
+
+    Beliefs after round 100
+      node  belief              gone in round  from  route
+      mill  edge(barn, school)            103  both  mill
+            edge(school, barn)            103  both  mill
+
+    """
+}
+
+test "in a loop, a rule that only reads a belief can change which cause is found first" {
+  (reader, source) =
+    each(("", "use   school > mill"), ("rule light: if route(_) then lamp", "guess  mill"))
+  rules_text = """
+    fact offer(via) lasts 1  fact fallback(via) lasts 1  fact known(via) lasts 1
+    fact route(via) lasts 1  fact lamp lasts 1
+    {reader}
+    rule announce: if me = school send offer(me) to mill
+    rule hear: if offer(V) then known(V)
+    rule use: if known(V) then route(V)
+    rule guess: if fallback(V) then route(V)
+    rule recall: if route(V) then known(V)
+    """
+  script_text = "link school mill\nkeep mill fallback(school)\nrun 2\nshow route at mill"
+  expect output(rules_text, script_text).ends_with("  {source}\n")
+}

@@ -109,6 +109,43 @@ test "a rule that fails stops the run, after what it has printed" with scenarios
   })
 }
 
+test "with no fact to compare, a bad sum only stops the run at the start of a pattern"
+    with scenarios {
+  rules_text = """
+    fact share(n) lasts 1
+    fact split(n) lasts 1
+    fact cost(a, b) lasts 1
+    fact fair lasts 1
+    rule late: if share(X), cost(_, 6 / X) then fair
+    rule early: if split(X), cost(6 / X, _) then fair
+    """
+  script_text = """
+    link mill barn
+    give mill share(0)
+    run 1
+    show at mill
+    give mill split(0)
+    give barn split(0)
+    run 1
+    show
+    """
+  stdout = """
+    Beliefs after round 1
+      node  belief    gone in round  from      route
+      mill  share(0)              2  (script)  mill
+
+    before round 2: give mill split(0)
+    before round 2: give barn split(0)
+
+    """
+  stderr = "rooftops: round 2, node `barn`, rule `early`: 6 / 0 divides by zero\n"
+  with_tool(() => {
+    write_file("rules", rules_text)
+    write_file("script", script_text)
+    expect run_command("rules script") == CommandResult { exit_code: 1, stdout, stderr }
+  })
+}
+
 test "a mistake is shown in its line" with scenarios {
   with_tool(() => {
     write_file("rules", "fact up lasts 1\n\trule start: then down\n")
@@ -123,6 +160,31 @@ test "a mistake is shown in its line" with scenarios {
     write_file("rules", "fact up\n")
     expect run_command("rules script")
       == CommandResult { exit_code: 1, stderr: "rooftops: rules:2:1: expected `lasts`\n" }
+  })
+}
+
+test "rules that could undo their own reason don't run at all" with scenarios {
+  rules_text = """
+    fact up lasts 1
+    fact down lasts 1
+    rule worry: if not up then down
+    rule rally: if down then up
+    """
+  script_text = """
+    node mill
+    show
+    run 1
+    """
+  stderr = """
+    rooftops: rules:3:6: rule `worry` tests `not up`, which depends on this rule in the same round, so it could undo its own reason. `then next` would break the loop
+      rule worry: if not up then down
+           ^
+
+    """
+  with_tool(() => {
+    write_file("rules", rules_text)
+    write_file("script", script_text)
+    expect run_command("rules script") == CommandResult { exit_code: 1, stderr }
   })
 }
 

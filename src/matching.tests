@@ -144,6 +144,48 @@ test "`not` can have a reading sent again until it's acknowledged" {
     """
 }
 
+test "`new` passes over a refreshed fact, even one that's found by a later value" {
+  rules_text = """
+    fact heard(from, channel) lasts 2
+    fact tuned(channel) lasts 1
+    fact greet(from) lasts 1
+    rule notice: if tuned(C), new heard(From, C) then greet(From)
+    """
+  script_text = """
+    node barn
+    run 1
+    node mill
+    keep mill tuned(6)
+    watch greet
+    give mill heard(abbey, 6)
+    run 1
+    give mill heard(barn, 6)
+    give mill heard(inn, 1)
+    give mill heard(pump, 1)
+    run 1
+    give mill heard(abbey, 6)
+    run 3
+    give mill heard(abbey, 6)
+    run 1
+    """
+  expect output(rules_text, script_text) == """
+    before round 2: node mill
+    before round 2: keep mill tuned(6)
+    before round 2: give mill heard(abbey, 6)
+    round 2: mill gains greet(abbey)
+    before round 3: give mill heard(barn, 6)
+    before round 3: give mill heard(inn, 1)
+    before round 3: give mill heard(pump, 1)
+    round 3: mill loses greet(abbey)
+    round 3: mill gains greet(barn)
+    before round 4: give mill heard(abbey, 6)
+    round 4: mill loses greet(barn)
+    before round 7: give mill heard(abbey, 6)
+    round 7: mill gains greet(abbey)
+
+    """
+}
+
 test "`pick` keeps one match in each group" {
   held = "two(c, 1), two(b, 1), two(b, 7), two(a, 3), two(a, 10)"
   expect found("if two(X, N) pick highest N then out(X)", held) == "out(a)"
@@ -153,6 +195,31 @@ test "`pick` keeps one match in each group" {
   expect found("if two(X, N) pick lowest N per X send out(N) to X", held)
     == "out(3) to a out(1) to b out(1) to c"
   expect found("if one(N) pick lowest N then up", held) == ""
+}
+
+test "a later preference settles a tie in `pick`, and then the order of the facts does" {
+  rules_text = """
+    fact offer(gateway, via, signal, hops) lasts 1
+    fact route(gateway, via, score) lasts 1
+    rule choose: if offer(Gateway, Via, Signal, Hops) pick highest Signal, lowest Hops per Gateway then route(Gateway, Via, (Hops - Signal) / 3)
+    """
+  script_text = """
+    node mill
+    give mill offer(clinic, barn, 7, 2)
+    give mill offer(clinic, abbey, 7, 2)
+    give mill offer(school, bakery, 9, 3)
+    give mill offer(school, church, 9, 2)
+    give mill offer(school, inn, 4, 1)
+    run 1
+    show route
+    """
+  expect output(rules_text, script_text) == """
+    Beliefs after round 1
+      node  belief                     gone in round  from    route
+      mill  route(clinic, abbey, -1)               2  choose  mill
+            route(school, church, -2)              2  choose  mill
+
+    """
 }
 
 test "a pattern's arithmetic may fail with no fact to compare, unless a guard comes first" {

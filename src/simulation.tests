@@ -1,4 +1,4 @@
-import ./helpers { output }
+import ./helpers { offers, output }
 
 const relay = """
   fact uplink lasts 1
@@ -91,6 +91,29 @@ test "a long route shows its ends" {
   expect printed.contains("  a > b > c > d > e > (3 more) > i > j > k > l > m\n")
 }
 
+test "a route and a path are shortened alike" {
+  script_text = """
+    link a b c d e f g h i j k l m
+    keep a uplink
+    follow route(Via, _) to uplink
+    run 13
+    show route at l, m
+    reach at l, m
+    """
+  expect output(offers, script_text) == """
+    Beliefs after round 13
+      node  belief        gone in round  from    route
+      l     route(k, 11)             14  choose  a > b > c > d > e > f > g > h > i > j > k > l
+      m     route(l, 12)             14  choose  a > b > c > d > e > (3 more) > i > j > k > l > m
+
+    Reach after round 13
+      node  state   path
+      l     online  l > k > j > i > h > g > f > e > d > c > b > a
+      m     online  m > l > k > j > i > (3 more) > e > d > c > b > a
+
+    """
+}
+
 test "`why` gives each step, with the round and the node where it happened" {
   near = "{relay}\nfact near(hops) lasts 1  rule notice: if offer(H) then near(H)"
   expect output(near, "link a b c\ngive a uplink\nrun 4\nwhy near at c\nwhy uplink") == """
@@ -116,6 +139,49 @@ test "`watch` reports what comes and goes, and not what's only refreshed" {
     round 6: b loses offer(1)
     round 8: c loses offer(2)
     before round 10: restore a b
+
+    """
+}
+
+test "a bare `watch` leaves out `neighbor`, and sees a stopped fact live out its lifetime" {
+  rules_text = """
+    fact uplink lasts 2
+    fact offer(via) lasts 2
+    rule announce: if uplink, neighbor(N) send offer(me) to N
+    rule stray every 3: if uplink send offer(me) to clinic
+    """
+  script_text = """
+    link school mill
+    node clinic
+    keep school uplink
+    watch
+    run 2
+    stop school uplink
+    run 4
+    unwatch
+    give school uplink
+    run 1
+    show neighbor, uplink at school
+    traffic
+    """
+  expect output(rules_text, script_text) == """
+    round 1: school gains uplink
+    round 2: mill gains offer(school) by school > mill
+    before round 3: stop school uplink
+    round 4: school loses uplink
+    round 6: mill loses offer(school)
+    before round 7: give school uplink
+
+    Beliefs after round 7
+      node    belief          gone in round  from      route
+      school  neighbor(mill)              8  (link)    school
+              uplink                      9  (script)  school
+
+    Messages up to round 7
+      rule      sent  arrived  lost  no link  in the air
+      announce     4        3     0        0           1
+      stray        2        0     0        2           0
+      (all)        6        3     0        2           1
 
     """
 }
