@@ -1,6 +1,7 @@
 #!/bin/sh
 # Times the built program on facts that are held for a long time.
 set -eu
+. "$(dirname "$0")/helpers.sh"
 
 # The beacon example, on a grid of 20 by 20 where each roof comes to remember 500 beacons.
 cat > rules <<'END'
@@ -18,13 +19,10 @@ rule relay:
   send beacon(Gateway, Date, me, Hops + 1) to N
 rule choose: if not uplink, offer(Gateway, Via, Hops) pick lowest Hops then route(Gateway, Via, Hops)
 END
-for i in $(seq 20); do
-  echo link $(seq -f "r${i}_%g" 20)
-  echo link $(seq -f "r%g_$i" 20)
-done > town
-printf 'keep r1_1 uplink\nrun 2000\nshow route at r20_20\n' >> town
-timeout 90 "$PROGRAM" rules town > out
-grep -qF 'r20_20  route(r1_1, r19_20, 38)' out
+town_links > script
+printf 'keep r1_1 uplink\nrun 2000\nshow route at r20_20\n' >> script
+run_within 90
+expect_line 'r20_20  route(r1_1, r19_20, 38)'
 
 # A fact that's merely held costs no time. Here each roof logs one in each of 200,000 rounds, and holds
 # up to 150,000. That takes about a second, and would take minutes if anything went over them all in
@@ -37,8 +35,8 @@ rule write: then log(me, now)
 rule read: if $1 then noted(now)
 END
   printf 'link mill barn\n%s\nrun 200000\nshow noted at mill\n' "${2-}" > script
-  timeout 30 "$PROGRAM" rules script --shuffle 1 > out
-  tail -n 1 out | grep -qF 'mill  noted(200000)'
+  run_within 30 --shuffle 1
+  expect_last_line 'mill  noted(200000)'
 }
 
 with_a_long_log 'neighbor(_)'
@@ -47,4 +45,5 @@ with_a_long_log 'new log(me, Date)'
 with_a_long_log 'log(me, now - 149999), not log(me, now - 150000)'
 with_a_long_log 'neighbor(_)' 'follow neighbor(N) to noted(_)'
 with_a_long_log 'neighbor(_)' 'watch log at mill'
-[ "$(grep -c ' gains ' out) $(grep -c ' loses ' out)" = '200000 50000' ]
+expect_count ' gains ' 200000
+expect_count ' loses ' 50000

@@ -1,6 +1,7 @@
 #!/bin/sh
 # Times the built program on loops of `then` rules that take many passes.
 set -eu
+. "$(dirname "$0")/helpers.sh"
 
 # Each roof of a chain of 100 learns the map, and works out in every round who it can reach.
 cat > rules <<'END'
@@ -12,9 +13,9 @@ rule near: then reaches(me)
 rule far: if reaches(A), edge(A, B) then reaches(B)
 END
 { echo link $(seq -f 'n%g' 100); printf 'run 500\nshow reaches at n1\n'; } > script
-timeout 100 "$PROGRAM" rules script > out
-[ "$(grep -c ' reaches(' out)" -eq 100 ]
-grep -q 'reaches(n100)  *501  far   n99 > n98 > .* > n2 > n1$' out
+run_within 100
+expect_count ' reaches(' 100
+expect_line 'reaches(n100)  *501  far   n99 > n98 > .* > n2 > n1$'
 
 # A loop takes time for its matches, and not for its passes, however it's written. Here it follows a
 # chain of 30,000 edges, with a pass for each. That takes under a second, and would take minutes if
@@ -32,8 +33,8 @@ rule turn: if edge(A, B) then back(B, A)
 rule near: if edge(A, _) pick lowest A then reaches(A)
 rule far: $1
 END
-  timeout 30 "$PROGRAM" rules script > out
-  tail -n 1 out | grep -qF 'reaches(30000)'
+  run_within 30
+  expect_last_line 'reaches(30000)'
 }
 
 along_the_chain 'if reaches(A), edge(A, B) then reaches(B)'

@@ -1,6 +1,7 @@
 #!/bin/sh
 # Times the built program on rules that look for a fact by a value other than its first.
 set -eu
+. "$(dirname "$0")/helpers.sh"
 
 cat > rules <<'END'
 fact sensor lasts 1
@@ -16,8 +17,8 @@ END
   printf 'keep %s sensor\n' mill barn church bakery
   printf 'run 3000\ntraffic\n'
 } > script
-timeout 45 "$PROGRAM" rules script > out
-[ "$(tail -n 1 out | tr -s ' ')" = ' (all) 47984 47968 0 0 16' ]
+run_within 45
+expect_totals 47984 47968 0 0 16
 
 # A fact is found as quickly by any of its values. Here the mill logs one in each of 100,000 rounds,
 # and searches them in every way. Whatever order the values are declared in, that takes a second or
@@ -36,6 +37,6 @@ rule read:
     new $(log Roof _ Date), new $(log _ Signal _), new $(log _ _ Date)
   then found(Date)
 END
-  timeout 30 "$PROGRAM" rules script > out
-  tail -n 1 out | grep -qF 'mill  found(100000)'
+  run_within 30
+  expect_last_line 'mill  found(100000)'
 done

@@ -1,6 +1,7 @@
 #!/bin/sh
-# Times the built program on rules that ask whether a node holds anything that fits.
+# Times the built program on conditions that the first fact to fit settles, such as `not heard(_)`.
 set -eu
+. "$(dirname "$0")/helpers.sh"
 
 cat > rules <<'END'
 fact sensor lasts 1
@@ -12,7 +13,7 @@ rule ping: if neighbor(N) send heard(now) to N
 rule worry: if reading(Date), not heard(_) then stranded(Date)
 END
 printf 'link mill school barn\nkeep mill sensor\nkeep barn sensor\nrun 2000\nshow stranded\ntraffic\n' > script
-timeout 20 "$PROGRAM" rules script > out
+run_within 20
 cmp out - <<'END'
 Beliefs after round 2000
   node    belief     gone in round  from  route
@@ -37,8 +38,8 @@ rule listen: then heard(barn, 3, now)
 rule ask: if $1 then answer
 END
   printf 'link mill barn\n%s\nrun 100000\nshow answer at mill\n' "$2" > script
-  timeout 30 "$PROGRAM" rules script > out
-  tail -n 1 out | grep -qF "mill  $3"
+  run_within 30
+  expect_last_line "mill  $3"
 }
 
 with_much_heard 'not heard(_, _, _)' '' '(nothing)'
