@@ -210,7 +210,7 @@ Proved, for any rules and any village, of each round that ends without an error 
 - **Reasoning.** A node believes just what it still held, what it's told or receives, what `then next`
   left for it, and what its `then` rules conclude from those. It sends, and leaves for the next round,
   just what follows from those beliefs. That covers `new`, `not`, comparisons, arithmetic, `every`,
-  `pick`, `per` and loops, as src/meaning.stet defines them. It's only tested that no `then` rule is left
+  `pick`, `per` and loops, as src/spec/meaning.stet defines them. It's only tested that no `then` rule is left
   out, that each runs after those that it depends on, and that those in a loop are repeated.
 - **Messages.** A node receives exactly the messages that are addressed to it, are due in this round
   and are on a working link. None arrives in the round in which it was sent.

@@ -1,7 +1,7 @@
 // Some beliefs in the order of their facts, and how to read just those that start alike.
 import sorted { SortedMap }
 import ./facts { Fact }
-import ./meaning
+import ./spec/meaning
 import ./trails { Step }
 
 pub data Belief { last_refresh: Frozen<Step> }

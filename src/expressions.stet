@@ -1,7 +1,7 @@
 // The values that a rule works out, such as `Hops + 1`.
 import scan { Scanner }
 import ./facts { Round, Value }
-import ./meaning
+import ./spec/meaning
 import ./syntax
 
 pub type Expression =

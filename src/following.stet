@@ -1,9 +1,9 @@
 // Checks, after each round, which nodes really reach a gateway. It only ever reads the village.
-part reaching
+part spec/reaching
 
 import ./beliefs { starting_with }
 import ./facts { Fact, Kind, Round, Value }
-import ./meaning
+import ./spec/meaning
 import ./memory { Memory }
 import ./node { Node }
 import ./paths { Move, Outline, State }

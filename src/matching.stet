@@ -1,17 +1,17 @@
 // Finds what one rule concludes from one node's memory.
-part resuming, searches
+part resuming, spec/searches
 
 import sorted { SortedMap }
 import ./beliefs { Beliefs, Steps, facts_in, starting_with }
-import ./causes { follows_a_premise, hides_no_journey, is_reason_for }
+import ./spec/causes { follows_a_premise, hides_no_journey, is_reason_for }
 import ./expressions { Expression, Scope }
 import ./facts { Fact, Kind, Value }
-import ./growing { all_onward, goes_on, is_union }
+import ./spec/growing { all_onward, goes_on, is_union }
 import ./indexes
-import ./meaning { Drawn, Outlook, Way, bindings }
+import ./spec/meaning { Drawn, Outlook, Way, bindings }
 import ./memory { Memory }
 import ./rules { Condition, Pattern, Pick, Preference, Rule }
-import ./shortcuts { first_giving, needed_ways, onward }
+import ./spec/shortcuts { first_giving, needed_ways, onward }
 import ./trails { Reason, Step }
 
 // One way in which a rule's conditions hold. It has a premise for each fact that they matched.

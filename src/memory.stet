@@ -3,7 +3,7 @@ import sorted { SortedMap }
 import ./beliefs { Belief, Beliefs, facts_in }
 import ./facts { Fact, Round }
 import ./indexes { Index, Lookup }
-import ./meaning { Outlook }
+import ./spec/meaning { Outlook }
 import ./trails { Cause, Step }
 
 // A round takes time for the facts that come and go in it, and none for those that are merely held.

@@ -1,8 +1,8 @@
 // One node's turn. It's given nothing but the rules, its own memory and what reaches it.
-import ./causes { has_first_cause, is_concluded, is_sent_by, stays_concluded }
+import ./spec/causes { has_first_cause, is_concluded, is_sent_by, stays_concluded }
 import ./facts { Fact, Kind, Value }
 import ./matching { Additions, Finding, Search }
-import ./meaning
+import ./spec/meaning
 import ./memory { Memory }
 import ./radio { Direction, Message, without_routes }
 import ./rules { Program, Rule, Stage }

@@ -1,8 +1,8 @@
 // The links between nodes, the messages that are crossing them, and the count of those messages.
-part journeys
+part spec/journeys
 
 import ./facts { Fact }
-import ./meaning { Sending }
+import ./spec/meaning { Sending }
 import ./trails { Reason }
 
 // One direction of a link. The two can be cut separately, as radio links often fail one way.

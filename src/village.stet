@@ -1,9 +1,9 @@
 // All the nodes and the radio between them, a round at a time.
-part alike
+part spec/alike
 
-import ./causes
+import ./spec/causes
 import ./facts { Fact, Round, Value }
-import ./meaning
+import ./spec/meaning
 import ./memory { Memory }
 import ./node { Arrival, Node, RuleFailed, Turn, facts_in, take_turn }
 import ./radio { Delay, Direction, LinkState, Message, Radio, without_routes }

@@ -1,7 +1,7 @@
 // What rules mean, for the claims about the code that runs them. None of this is built.
-import ./expressions { Expression, Operation, Operator, Scope }
-import ./facts { Fact, Value }
-import ./rules { Comparison, Condition, Pattern, Pick, Preference, Rule, Slot, Stage }
+import ../expressions { Expression, Operation, Operator, Scope }
+import ../facts { Fact, Value }
+import ../rules { Comparison, Condition, Pattern, Pick, Preference, Rule, Slot, Stage }
 
 // A Scope, as a proof holds it.
 pub spec data Bindings { me: Value, now: Int, variables: List<Value> }

@@ -1,11 +1,11 @@
 // What it takes for a belief's cause to be the true one, for the claims. None of this is built.
-import ./facts { Fact, Value }
+import ../facts { Fact, Value }
 import ./meaning { Drawn, Way }
-import ./memory { Memory }
-import ./node { Arrival, Node }
-import ./radio { Message }
-import ./rules { Rule }
-import ./trails { Reason }
+import ../memory { Memory }
+import ../node { Arrival, Node }
+import ../radio { Message }
+import ../rules { Rule }
+import ../trails { Reason }
 
 // Says that a rule concludes this from a node's memory, and that `reason` truly tells of the first
 // way in which it does.

@@ -1,8 +1,8 @@
 // Proves how a rule's matches change as a loop adds facts, and what order they're in. None of this
 // is built.
-import ./facts { Fact, Value }
+import ../facts { Fact, Value }
 import ./meaning { Outlook, Way }
-import ./rules { Condition, Pattern, Rule }
+import ../rules { Condition, Pattern, Rule }
 import ./shortcuts { first_giving, needed_ways, onward }
 
 // Says that a node holds what it did earlier in the round, and nothing more but facts of these

@@ -1,13 +1,13 @@
 // Proves that matching's shortcuts change no conclusion or route. It stops at the first fit of a
 // pattern that gives no variable its value, and skips facts that lack a known value. None of this
 // is built.
-import ./expressions { Expression, Operation }
-import ./facts { Fact, Value }
+import ../expressions { Expression, Operation }
+import ../facts { Fact, Value }
 import ./meaning {
   Bindings, Drawn, Outlook, Way, answer_of, fitted, has_one_order, is_in_order, total_from,
   value_of,
 }
-import ./rules { Condition, Pattern, Pick, Rule, Slot }
+import ../rules { Condition, Pattern, Pick, Rule, Slot }
 
 // Those of `meaning.ways` that the program finds.
 pub spec fn needed_ways(
