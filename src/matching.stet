@@ -191,12 +191,11 @@ fn extend(
   claim every each in longer { each.is_from(memory) }
 
   match condition {
-    :holds(pattern) | :holds_new(pattern) => add_fits(
+    :holds(pattern) => add_fits(
       partial,
       pattern,
       memory,
       edit longer,
-      has_to_be_new: condition is :holds_new(_),
       is_one_enough: pattern.needs_only_first_fit(looping),
     )
     :lacks(pattern) => if not has_fit(partial, pattern, memory) { longer.push(partial) }
@@ -214,7 +213,7 @@ fn has_fit(partial: Match, pattern: Pattern, memory: Memory) -> Bool {
   }
 
   var inner = copy partial.scope
-  candidates = candidates_for(partial, pattern, memory, has_to_be_new: false)
+  candidates = candidates_for(partial, pattern, memory)
   spec steps = candidates.remaining()
   for at, step in candidates {
     invariant at <= steps.size and identical(_rest.remaining(), steps[at..])
@@ -238,11 +237,9 @@ fn add_fits(
   pattern: Pattern,
   memory: Memory,
   edit longer: List<Match>,
-  has_to_be_new: Bool,
   is_one_enough: Bool,
 ) {
-  spec left_out = if has_to_be_new { memory.outlook().held_before } else { [] }
-  spec all = partial.way().with_each(pattern, memory.outlook().held, left_out)
+  spec all = partial.way().with_each(pattern, memory.outlook().held, memory.outlook().held_before)
   proved require partial.is_from(memory), every each in longer { each.is_from(memory) }
   claim if succeeds {
     ways_of(longer) == ways_of(old longer) + if is_one_enough { all.first_items(1) } else { all }
@@ -250,7 +247,7 @@ fn add_fits(
 
   claim every each in longer { each.is_from(memory) }
 
-  candidates = candidates_for(partial, pattern, memory, has_to_be_new)
+  candidates = candidates_for(partial, pattern, memory)
   spec fitting = candidates.remaining().map(step => step.fact)
   var inner = copy partial.scope
   spec steps = candidates.remaining()
@@ -258,20 +255,27 @@ fn add_fits(
     invariant at <= steps.size and identical(_rest.remaining(), steps[at..])
     invariant not is_one_enough or longer.size == old longer.size
     invariant ways_of(longer)
-      == ways_of(old longer) + partial.way().with_each(pattern, fitting[..at], left_out)
+      == ways_of(old longer)
+        + partial.way().with_each(pattern, fitting[..at], memory.outlook().held_before)
     invariant every each in longer { each.is_from(memory) }
     invariant inner.me == partial.scope.me and inner.now == partial.scope.now
     invariant partial.scope.variables.is_prefix_of(inner.variables)
 
     prove identical(step, steps[at]) and fitting[at] == step.fact
-    prove partial.way().with_each(pattern, fitting[..at + 1], left_out)
-      == partial.way().with_each(pattern, fitting[..at], left_out)
-        + if left_out.has(step.fact) { [] } else { partial.way().with_premise(pattern, step.fact) }
+    prove partial.way().with_each(pattern, fitting[..at + 1], memory.outlook().held_before)
+      == partial.way().with_each(pattern, fitting[..at], memory.outlook().held_before)
+        + if meaning.is_too_old(step.fact, pattern, memory.outlook().held_before) {
+          []
+        } else {
+          partial.way().with_premise(pattern, step.fact)
+        }
+
     prove memory.has_step(step) and step.fact.kind == pattern.kind
-    prove left_out.has(step.fact) == (has_to_be_new and not memory.gained.has(step.fact))
+    prove meaning.is_too_old(step.fact, pattern, memory.outlook().held_before)
+      == (pattern.is_new and not memory.gained.has(step.fact))
     inner.variables.truncate(partial.scope.variables.size)
     if not fits(pattern, step.fact, edit inner) { continue }
-    if has_to_be_new and not memory.gained.has(step.fact) { continue }
+    if is_too_old(step.fact, pattern, memory) { continue }
     fit = Match { scope: inner, premises: partial.premises + [step] }
     prove partial.way().with_premise(pattern, step.fact) == [fit.way()]
     spec before = ways_of(longer)
@@ -279,17 +283,18 @@ fn add_fits(
     longer.push(fit)
     prove ways_of(longer) == before + [way]
     prove ways_of(longer)
-      == ways_of(old longer) + partial.way().with_each(pattern, fitting[..at + 1], left_out)
+      == ways_of(old longer)
+        + partial.way().with_each(pattern, fitting[..at + 1], memory.outlook().held_before)
     if is_one_enough { return }
   }
 }
 
 // Gives the last step of each belief that may fit, in order.
-fn candidates_for(partial: Match, pattern: Pattern, memory: Memory, has_to_be_new: Bool) -> Steps {
-  spec left_out = if has_to_be_new { memory.outlook().held_before } else { [] }
+fn candidates_for(partial: Match, pattern: Pattern, memory: Memory) -> Steps {
   claim if succeeds {
-    partial.way().with_each(pattern, result.remaining().map(step => step.fact), left_out)
-      == partial.way().with_each(pattern, memory.outlook().held, left_out)
+    partial.way()
+        .with_each(pattern, result.remaining().map(step => step.fact), memory.outlook().held_before)
+      == partial.way().with_each(pattern, memory.outlook().held, memory.outlook().held_before)
   }
 
   claim if succeeds {
@@ -297,13 +302,13 @@ fn candidates_for(partial: Match, pattern: Pattern, memory: Memory, has_to_be_ne
   }
 
   start = known_start(pattern, partial.scope)
-  listed = shortlist(pattern, partial.scope, memory, has_to_be_new)
+  listed = shortlist(pattern, partial.scope, memory)
   proof shortcuts.only_fits_matter(
     partial.way(),
     pattern,
     facts_in(listed).filter(fact => fact.starts_with(start)),
     memory.outlook().held,
-    left_out,
+    memory.outlook().held_before,
   )
   starting_with(listed, start)
 }
@@ -311,19 +316,19 @@ fn candidates_for(partial: Match, pattern: Pattern, memory: Memory, has_to_be_ne
 const no_beliefs: Beliefs = SortedMap.new()
 
 // Returns the smallest part of a memory that's sure to have every belief that fits.
-fn shortlist(pattern: Pattern, scope: Scope, memory: Memory, has_to_be_new: Bool) -> read Beliefs {
+fn shortlist(pattern: Pattern, scope: Scope, memory: Memory) -> read Beliefs {
   claim result.is_valid()
   claim every fact: Fact {
     if result.has(fact) {
       identical(result.get(fact), memory.beliefs.get(fact))
     } else {
-      not (if has_to_be_new { memory.gained } else { memory.beliefs }).has(fact)
+      not (if pattern.is_new { memory.gained } else { memory.beliefs }).has(fact)
         or fact.kind != pattern.kind
         or meaning.fitted(bindings(scope), pattern.slots, fact.values, 0) is none
     }
   }
 
-  all = if has_to_be_new { memory.gained } else { memory.beliefs }
+  all = if pattern.is_new { memory.gained } else { memory.beliefs }
   if not pattern.needs_index() { return all }
   index = memory.indexes.first_where(
     each => each.lookup.kind == pattern.kind and each.lookup.places == pattern.known
@@ -420,6 +425,14 @@ fn fits(pattern: Pattern, fact: Fact, edit scope: Scope) -> Bool {
   }
 
   true
+}
+
+fn is_too_old(fact: Fact, pattern: Pattern, memory: Memory) -> Bool {
+  claim if memory.beliefs.has(fact) {
+    result == meaning.is_too_old(fact, pattern, memory.outlook().held_before)
+  }
+
+  pattern.is_new and not memory.gained.has(fact)
 }
 
 // A tie goes to the first match. Matches are in the order of their facts, and not of their arrival,

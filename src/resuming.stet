@@ -177,21 +177,15 @@ fn Queue.passed(
   }
 
   var woken = List<Match>()
-  spec untried = if condition is :holds(pattern) | :holds_new(pattern) {
+  spec untried = if condition is :holds(pattern) {
     added_of(additions, pattern.kind)[@tried..]
   } else {
     []
   }
 
-  if condition is :holds(pattern) | :holds_new(pattern) and looping.has(pattern.kind.name) {
+  if condition is :holds(pattern) and looping.has(pattern.kind.name) {
     added = additions.get(pattern.kind) else []
-    woken = @woken(
-      pattern,
-      condition is :holds_new(_),
-      added[@tried..],
-      memory,
-      proof_only(progress.waiting),
-    )
+    woken = @woken(pattern, added[@tried..], memory, proof_only(progress.waiting))
     @tried = added.size
     @join(partials, pattern)
   }
@@ -240,12 +234,11 @@ fn Queue.join(edit self, partials: [Match], pattern: Pattern) {
 fn Queue.woken(
   self,
   pattern: Pattern,
-  has_to_be_new: Bool,
   added: [Fact],
   memory: Memory,
   waiting: ProofOnly<List<Way>>,
 ) -> List<Match> {
-  spec left_out = if has_to_be_new { memory.outlook().held_before } else { [] }
+  spec held_before = memory.outlook().held_before
   proved require @is_keyed_for(pattern), every way: Way { @has(way) == waiting.has(way) }
   proved require every fact in added { fact.kind == pattern.kind and memory.beliefs.has(fact) }
   claim if succeeds {
@@ -253,15 +246,15 @@ fn Queue.woken(
   }
 
   claim if succeeds {
-    growing.are_woken(ways_of(result), waiting, pattern, added, left_out)
+    growing.are_woken(ways_of(result), waiting, pattern, added, held_before)
   }
 
   var longer = List<Match>()
   for at, fact in added {
     invariant every each in longer { each.is_from(memory) }
-    invariant growing.are_woken(ways_of(longer), waiting, pattern, added[..at], left_out)
+    invariant growing.are_woken(ways_of(longer), waiting, pattern, added[..at], held_before)
 
-    if has_to_be_new and not memory.gained.has(fact) { continue }
+    if is_too_old(fact, pattern, memory) { continue }
     spec before = ways_of(longer)
     key: List<Value>? = indexes.key_of(fact, pattern.known)
     add_each_with(fact, @by_key.get(key) else [], pattern, memory, edit longer)

@@ -83,12 +83,9 @@ fn parse_condition(
   edit variables: List<Text>,
 ) -> Condition {
   if eat_keyword(edit input, "not") { return :lacks(parse_absent(edit input, kinds, variables)) }
-  if eat_keyword(edit input, "new") {
-    return :holds_new(parse_pattern(edit input, kinds, edit variables))
-  }
-
-  if is_at_fact(input) {
-    return :holds(parse_pattern(edit input, kinds, edit variables))
+  is_new = eat_keyword(edit input, "new")
+  if is_new or is_at_fact(input) {
+    return :holds(parse_pattern(edit input, kinds, edit variables, is_new))
   }
 
   left = expressions.parse(edit input, variables)
@@ -113,10 +110,11 @@ fn parse_pattern(
   edit input: Scanner,
   kinds: Map<Text, Kind>,
   edit variables: List<Text>,
+  is_new: Bool,
 ) -> Pattern {
   (kind, slots) =
     syntax.fact(edit input, kinds, (edit rest) => parse_slot(edit rest, edit variables))
-  Pattern(kind, slots)
+  Pattern(kind, slots, is_new)
 }
 
 // A fact that isn't there can't give a variable a value.

@@ -33,16 +33,16 @@ pub data Rule {
 pub data Pick { preferences: List<Preference>, per: List<Expression> }
 pub data Preference { is_highest: Bool, key: Expression }
 
-pub type Condition =
-  | holds(Pattern)
-  | holds_new(Pattern)
-  | lacks(Pattern)
-  | compare(Expression, Comparison, Expression)
+pub type Condition = holds(Pattern) | lacks(Pattern) | compare(Expression, Comparison, Expression)
 
-// `known` has the places whose values can be worked out before a fact is chosen.
-pub data Pattern { kind: Kind, slots: List<Slot>, known: List<Size> = [] }
+pub data Pattern {
+  kind: Kind,
+  slots: List<Slot>,
+  is_new: Bool = false,    // After `new`, no fact fits if it was held in the round before.
+  known: List<Size> = [],  // The places whose values can be worked out before a fact is chosen.
+}
 
-pub fn Pattern.new(kind: Kind, take slots: List<Slot>) -> Pattern {
+pub fn Pattern.new(kind: Kind, take slots: List<Slot>, is_new: Bool = false) -> Pattern {
   var known = List<Size>(), bound_here = List<Size>()
   for at, slot in slots {
     if slot is :bind(variable) { bound_here.push(variable) }
@@ -54,7 +54,7 @@ pub fn Pattern.new(kind: Kind, take slots: List<Slot>) -> Pattern {
     }
   }
 
-  Pattern { kind, slots, known }
+  Pattern { kind, slots, is_new, known }
 }
 
 // Beliefs are sorted, so it takes no index to find them by their first values.
@@ -70,7 +70,7 @@ pub fn lookups_in(all: [Rule]) -> List<Lookup> {
   var lookups = Set<Lookup>()
   for rule in all {
     for condition in rule.conditions {
-      (:holds(pattern) | :holds_new(pattern) | :lacks(pattern)) = condition else continue
+      (:holds(pattern) | :lacks(pattern)) = condition else continue
       if pattern.needs_index() {
         _ = lookups.add(Lookup { kind: pattern.kind, places: pattern.known })
       }
@@ -115,9 +115,7 @@ pub fn Rule.is_due(self, round: Round) -> Bool { (round - 1) % @period == 0 }
 
 // Says whether one of its premises is of a kind with one of these names.
 pub fn Rule.matches_any(self, kinds: Set<Text>) -> Bool {
-  @conditions.any(
-    each => each is :holds(pattern) | :holds_new(pattern) and kinds.has(pattern.kind.name)
-  )
+  @conditions.any(each => each is :holds(pattern) and kinds.has(pattern.kind.name))
 }
 
 // Says that it concludes one of these kinds, and that more facts of them never undo a conclusion.
@@ -130,7 +128,7 @@ pub fn Rule.can_loop_over(self, kinds: Set<Text>) -> Bool {
 // Returns the pattern of a condition that's met by a fact being there.
 pub fn Condition.premise(self) -> Pattern? {
   match self {
-    :holds(pattern) | :holds_new(pattern) => pattern
+    :holds(pattern) => pattern
     :lacks(_) | :compare(_, _, _) => none
   }
 }

@@ -25,7 +25,7 @@ pub fn plan(all_rules: [Rule]) -> List<Stage> {
 
 fn kinds_read(rule: Rule) -> List<Text> {
   rule.conditions.filter_map(condition => match condition {
-    :holds(pattern) | :holds_new(pattern) | :lacks(pattern) => some(copy pattern.kind.name)
+    :holds(pattern) | :lacks(pattern) => some(copy pattern.kind.name)
     :compare(_, _, _) => none
   })
 }

@@ -1,7 +1,7 @@
 // Proves how a rule's matches change as a loop adds facts, and what order they're in. None of this
 // is built.
 import ../facts { Fact, Value }
-import ./meaning { Outlook, Way }
+import ./meaning { Outlook, Way, is_too_old }
 import ../rules { Condition, Pattern, Rule }
 import ./shortcuts { first_giving, needed_ways, onward }
 
@@ -22,8 +22,7 @@ pub spec fn has_grown(earlier: Outlook, later: Outlook, looping: Set<Text>) -> B
 }
 
 pub spec fn reads(condition: Condition, looping: Set<Text>) -> Bool {
-  condition is :holds(pattern) | :holds_new(pattern) | :lacks(pattern)
-    and looping.has(pattern.kind.name)
+  condition is :holds(pattern) | :lacks(pattern) and looping.has(pattern.kind.name)
 }
 
 proof fn is_met_as_before(
@@ -36,14 +35,8 @@ proof fn is_met_as_before(
   require has_grown(earlier, later, looping), not reads(condition, looping)
   claim way.meeting(condition, later) == way.meeting(condition, earlier)
 
-  if condition is :holds(pattern) | :holds_new(pattern) | :lacks(pattern) {
-    shortcuts.only_fits_matter(
-      way,
-      pattern,
-      earlier.held,
-      later.held,
-      if condition is :holds_new(_) { later.held_before } else { [] },
-    )
+  if condition is :holds(pattern) | :lacks(pattern) {
+    shortcuts.only_fits_matter(way, pattern, earlier.held, later.held, later.held_before)
   }
 }
 
@@ -77,11 +70,11 @@ pub spec fn are_woken(
   waiting: [Way],
   pattern: Pattern,
   added: [Fact],
-  left_out: [Fact],
+  held_before: [Fact],
 ) -> Bool {
   every way: Way {
     woken.has(way) == any fact in added {
-      not left_out.has(fact) and goes_on(way, waiting, pattern, fact)
+      not is_too_old(fact, pattern, held_before) and goes_on(way, waiting, pattern, fact)
     }
   }
 }
@@ -112,14 +105,8 @@ pub proof fn nothing_is_missed(
   later: Outlook,
 ) {
   require has_grown(earlier, later, looping), is_union(all, waiting, fresh)
-  require if condition is :holds(pattern) | :holds_new(pattern) and looping.has(pattern.kind.name) {
-    are_woken(
-      woken,
-      waiting,
-      pattern,
-      added,
-      if condition is :holds_new(_) { later.held_before } else { [] },
-    )
+  require if condition is :holds(pattern) and looping.has(pattern.kind.name) {
+    are_woken(woken, waiting, pattern, added, later.held_before)
       and (every fact in added { later.held.has(fact) })
       and every fact in later.held {
         fact.kind != pattern.kind or earlier.held.has(fact) or added.has(fact)
@@ -134,7 +121,7 @@ pub proof fn nothing_is_missed(
     all_onward(fresh, condition, looping, later) + woken,
   )
 
-  if condition is :holds(pattern) | :holds_new(pattern) and looping.has(pattern.kind.name) {
+  if condition is :holds(pattern) and looping.has(pattern.kind.name) {
     goes_on_with_each(all, pattern, condition, looping, later)
     goes_on_with_each(waiting, pattern, condition, looping, earlier)
     goes_on_with_each(fresh, pattern, condition, looping, later)
@@ -154,16 +141,14 @@ proof fn goes_on_with_each(
   looping: Set<Text>,
   outlook: Outlook,
 ) {
-  require condition is :holds(own) | :holds_new(own) and own == pattern,
-    looping.has(pattern.kind.name)
+  require condition is :holds(own) and own == pattern, looping.has(pattern.kind.name)
 
-  spec left_out = if condition is :holds_new(_) { outlook.held_before } else { [] }
   claim are_woken(
     all_onward(all, condition, looping, outlook),
     all,
     pattern,
     outlook.held,
-    left_out,
+    outlook.held_before,
   )
 
   if all.last() is some(last) {
@@ -171,7 +156,7 @@ proof fn goes_on_with_each(
     goes_on_with_each(earlier, pattern, condition, looping, outlook)
     prove all_onward(all, condition, looping, outlook)
       == all_onward(earlier, condition, looping, outlook)
-        + last.with_each(pattern, outlook.held, left_out)
+        + last.with_each(pattern, outlook.held, outlook.held_before)
     prove every way: Way {
       every fact: Fact {
         goes_on(way, all, pattern, fact)
@@ -219,7 +204,7 @@ spec fn extends(longer: Way, way: Way, more: Int) -> Bool {
 proof fn stay_in_order(all: [Way], condition: Condition, looping: Set<Text>, outlook: Outlook) {
   require are_in_order(all), meaning.is_in_order(outlook.held)
 
-  spec more = if condition is :holds(_) | :holds_new(_) { 1 } else { 0 }
+  spec more = if condition is :holds(_) { 1 } else { 0 }
   claim are_in_order(all_onward(all, condition, looping, outlook))
   claim every longer in all_onward(all, condition, looping, outlook) {
     any way in all { extends(longer, way, more) }
@@ -227,13 +212,8 @@ proof fn stay_in_order(all: [Way], condition: Condition, looping: Set<Text>, out
 
   if all.last() is some(last) {
     stay_in_order(all[..all.size - 1], condition, looping, outlook)
-    if condition is :holds(pattern) | :holds_new(pattern) {
-      fits_are_in_order(
-        last,
-        pattern,
-        outlook.held,
-        if condition is :holds_new(_) { outlook.held_before } else { [] },
-      )
+    if condition is :holds(pattern) {
+      fits_are_in_order(last, pattern, outlook.held, outlook.held_before)
     }
 
     (so_far, fits) = (
@@ -255,19 +235,19 @@ proof fn joined_in_order(first: [Way], second: [Way]) {
   claim are_in_order(first + second)
 }
 
-proof fn fits_are_in_order(way: Way, pattern: Pattern, held: [Fact], left_out: [Fact]) {
+proof fn fits_are_in_order(way: Way, pattern: Pattern, held: [Fact], held_before: [Fact]) {
   require meaning.is_in_order(held)
-  claim are_in_order(way.with_each(pattern, held, left_out))
-  claim every fit in way.with_each(pattern, held, left_out) {
+  claim are_in_order(way.with_each(pattern, held, held_before))
+  claim every fit in way.with_each(pattern, held, held_before) {
     extends(fit, way, 1) and held.has(fit.premises[way.premises.size])
   }
 
   if held.last() is some(last) {
     earlier = held[..held.size - 1]
-    fits_are_in_order(way, pattern, earlier, left_out)
-    fits = if left_out.has(last) { [] } else { way.with_premise(pattern, last) }
+    fits_are_in_order(way, pattern, earlier, held_before)
+    fits = if held_before.has(last) { [] } else { way.with_premise(pattern, last) }
 
-    joined_in_order(way.with_each(pattern, earlier, left_out), fits)
+    joined_in_order(way.with_each(pattern, earlier, held_before), fits)
   }
 }
 

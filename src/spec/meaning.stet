@@ -63,11 +63,7 @@ pub spec fn gives(pattern: Pattern, variable: Size, values: [Expression]) -> Boo
 
 // The pattern that each of a rule's premises fits.
 pub spec fn patterns(conditions: [Condition]) -> [Pattern] {
-  conditions.flat_map(condition => if condition is :holds(pattern) | :holds_new(pattern) {
-    [pattern]
-  } else {
-    []
-  })
+  conditions.flat_map(condition => if condition is :holds(pattern) { [pattern] } else { [] })
 }
 
 // All that a node knows, without the routes. Each list is in order, and has no fact twice.
@@ -87,9 +83,12 @@ pub spec fn ways(conditions: [Condition], me: Value, outlook: Outlook) -> [Way] 
 // Every way to go on from this one, and meet one more condition.
 pub spec fn Way.meeting(self, condition: Condition, outlook: Outlook) -> [Way] {
   match condition {
-    :holds(pattern) => @with_each(pattern, outlook.held, [])
-    :holds_new(pattern) => @with_each(pattern, outlook.held, outlook.held_before)
-    :lacks(pattern) => if @with_each(pattern, outlook.held, []).is_empty() { [self] } else { [] }
+    :holds(pattern) => @with_each(pattern, outlook.held, outlook.held_before)
+    :lacks(pattern) => if @with_each(pattern, outlook.held, outlook.held_before).is_empty() {
+      [self]
+    } else {
+      []
+    }
     :compare(left, comparison, right) => if compares(
       value_of(left, @known),
       comparison,
@@ -102,8 +101,16 @@ pub spec fn Way.meeting(self, condition: Condition, outlook: Outlook) -> [Way] {
   }
 }
 
-pub spec fn Way.with_each(self, pattern: Pattern, held: [Fact], left_out: [Fact]) -> [Way] {
-  held.flat_map(fact => if left_out.has(fact) { [] } else { @with_premise(pattern, fact) })
+pub spec fn Way.with_each(self, pattern: Pattern, held: [Fact], held_before: [Fact]) -> [Way] {
+  held.flat_map(fact => if is_too_old(fact, pattern, held_before) {
+    []
+  } else {
+    @with_premise(pattern, fact)
+  })
+}
+
+pub spec fn is_too_old(fact: Fact, pattern: Pattern, held_before: [Fact]) -> Bool {
+  pattern.is_new and held_before.has(fact)
 }
 
 // This is empty if the fact doesn't fit.

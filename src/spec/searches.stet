@@ -51,7 +51,7 @@ proof fn no_other_key_fits(
 // Says that just these ways wait here, if the loop may add facts for this condition.
 spec fn Queue.is_for(self, condition: Condition, looping: Set<Text>, waiting: [Way]) -> Bool {
   opaque
-  if condition is :holds(pattern) | :holds_new(pattern) and looping.has(pattern.kind.name) {
+  if condition is :holds(pattern) and looping.has(pattern.kind.name) {
     @is_keyed_for(pattern) and every way: Way { @has(way) == waiting.has(way) }
   } else {
     true
@@ -66,7 +66,7 @@ spec fn Queue.will_try_all(
   later: Outlook,
   additions: Additions,
 ) -> Bool {
-  (:holds(pattern) | :holds_new(pattern)) = condition else return true
+  :holds(pattern) = condition else return true
   added = added_of(additions, pattern.kind)
   @tried <= added.size and every fact in later.held {
     fact.kind != pattern.kind or earlier.held.has(fact) or added[@tried..].has(fact)

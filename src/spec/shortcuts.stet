@@ -4,8 +4,8 @@
 import ../expressions { Expression, Operation }
 import ../facts { Fact, Value }
 import ./meaning {
-  Bindings, Drawn, Outlook, Way, answer_of, fitted, has_one_order, is_in_order, total_from,
-  value_of,
+  Bindings, Drawn, Outlook, Way, answer_of, fitted, has_one_order, is_in_order, is_too_old,
+  total_from, value_of,
 }
 import ../rules { Condition, Pattern, Pick, Rule, Slot }
 
@@ -23,7 +23,7 @@ pub spec fn needed_ways(
 
 pub spec fn onward(way: Way, condition: Condition, looping: Set<Text>, outlook: Outlook) -> [Way] {
   all = way.meeting(condition, outlook)
-  if condition is :holds(pattern) | :holds_new(pattern) and pattern.needs_only_first_fit(looping) {
+  if condition is :holds(pattern) and pattern.needs_only_first_fit(looping) {
     all.first_items(1)
   } else {
     all
@@ -64,7 +64,7 @@ pub proof fn needed_ways_are_enough(rule: Rule, looping: Set<Text>, me: Value, o
   spec all = meaning.ways(rule.conditions, me, outlook)
   claim conclude_alike(picked(needed, rule), picked(all, rule), rule)
 
-  only_repeats_are_left_out(rule.conditions, looping, me, outlook)
+  only_repeats_are_held_before(rule.conditions, looping, me, outlook)
   if rule.pick is some(pick) {
     // Both lists have the winners of the same distinct ways.
     repeats_never_win(needed, pick)
@@ -89,7 +89,7 @@ spec fn distinct(all: [Way]) -> [Way] {
   if knows(earlier, last.known) { distinct(earlier) } else { distinct(earlier) + [last] }
 }
 
-proof fn only_repeats_are_left_out(
+proof fn only_repeats_are_held_before(
   conditions: [Condition],
   looping: Set<Text>,
   me: Value,
@@ -100,7 +100,7 @@ proof fn only_repeats_are_left_out(
 
   if conditions.last() is some(last) {
     earlier = conditions[..conditions.size - 1]
-    only_repeats_are_left_out(earlier, looping, me, outlook)
+    only_repeats_are_held_before(earlier, looping, me, outlook)
     later_fits_are_repeats(needed_ways(earlier, looping, me, outlook), last, looping, outlook)
     repeats_lead_to_repeats(needed_ways(earlier, looping, me, outlook), last, outlook)
     repeats_lead_to_repeats(meaning.ways(earlier, me, outlook), last, outlook)
@@ -131,7 +131,7 @@ proof fn later_fits_are_repeats(
     prove all.flat_map(way => onward(way, condition, looping, outlook)) == few + kept
     prove meeting_all(all, condition, outlook) == many + fits
     adding_the_same(few, many, kept)
-    if condition is :holds(pattern) | :holds_new(pattern) and kept != fits {
+    if condition is :holds(pattern) and kept != fits {
       prove every fact: Fact {
         every way in last.with_premise(pattern, fact) { way.known == last.known }
       } by {
@@ -180,26 +180,20 @@ proof fn twins_go_on_alike(one: Way, twin: Way, condition: Condition, outlook: O
     knows(twin.meeting(condition, outlook), way.known)
   }
 
-  if condition is :holds(pattern) | :holds_new(pattern) | :lacks(pattern) {
-    twins_fit_alike(
-      one,
-      twin,
-      pattern,
-      outlook.held,
-      if condition is :holds_new(_) { outlook.held_before } else { [] },
-    )
+  if condition is :holds(pattern) | :lacks(pattern) {
+    twins_fit_alike(one, twin, pattern, outlook.held, outlook.held_before)
   }
 }
 
-proof fn twins_fit_alike(one: Way, twin: Way, pattern: Pattern, held: [Fact], left_out: [Fact]) {
+proof fn twins_fit_alike(one: Way, twin: Way, pattern: Pattern, held: [Fact], held_before: [Fact]) {
   require one.known == twin.known
 
-  spec fits = twin.with_each(pattern, held, left_out)
-  claim one.with_each(pattern, held, left_out).size == fits.size
-    and every at, way in one.with_each(pattern, held, left_out) { way.known == fits[at].known }
+  spec fits = twin.with_each(pattern, held, held_before)
+  claim one.with_each(pattern, held, held_before).size == fits.size
+    and every at, way in one.with_each(pattern, held, held_before) { way.known == fits[at].known }
 
   if held.size > 0 {
-    twins_fit_alike(one, twin, pattern, held[..held.size - 1], left_out)
+    twins_fit_alike(one, twin, pattern, held[..held.size - 1], held_before)
   }
 }
 
@@ -279,31 +273,43 @@ pub proof fn only_fits_matter(
   pattern: Pattern,
   one: [Fact],
   other: [Fact],
-  left_out: [Fact],
+  held_before: [Fact],
 ) {
   require is_in_order(one), is_in_order(other)
   require every fact: Fact {
-    left_out.has(fact)
+    is_too_old(fact, pattern, held_before)
       or way.with_premise(pattern, fact).is_empty()
       or one.has(fact) == other.has(fact)
   }
 
-  claim way.with_each(pattern, one, left_out) == way.with_each(pattern, other, left_out)
+  claim way.with_each(pattern, one, held_before) == way.with_each(pattern, other, held_before)
 
-  has_one_order(fits_among(way, pattern, one, left_out), fits_among(way, pattern, other, left_out))
+  has_one_order(
+    fits_among(way, pattern, one, held_before),
+    fits_among(way, pattern, other, held_before),
+  )
 }
 
-spec fn fits_among(way: Way, pattern: Pattern, held: [Fact], left_out: [Fact]) -> [Fact] {
+spec fn fits_among(way: Way, pattern: Pattern, held: [Fact], held_before: [Fact]) -> [Fact] {
   claim if is_in_order(held) { is_in_order(result) }
-  claim way.with_each(pattern, result, left_out) == way.with_each(pattern, held, left_out) by {
+  claim way.with_each(pattern, result, held_before)
+      == way.with_each(pattern, held, held_before) by {
     filter_flat_map(
       held,
-      fact => not left_out.has(fact) and not way.with_premise(pattern, fact).is_empty(),
-      fact => if left_out.has(fact) { [] } else { way.with_premise(pattern, fact) },
+      fact => not is_too_old(fact, pattern, held_before)
+        and not way.with_premise(pattern, fact).is_empty(),
+      fact => if is_too_old(fact, pattern, held_before) {
+        []
+      } else {
+        way.with_premise(pattern, fact)
+      },
     )
   }
 
-  held.filter(fact => not left_out.has(fact) and not way.with_premise(pattern, fact).is_empty())
+  held.filter(
+    fact => not is_too_old(fact, pattern, held_before)
+      and not way.with_premise(pattern, fact).is_empty()
+  )
 }
 
 // If a slot's value can be worked out early, a fact that fits has that value there.
