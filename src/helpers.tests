@@ -1,5 +1,7 @@
 // Helpers that several modules' tests share.
 import ./facts { Fact }
+import ./matching { Finding, findings }
+import ./memory { Memory }
 import ./rule_parser
 import ./rules { Program }
 import ./script
@@ -32,4 +34,27 @@ pub fn output(rules_text: Str, script_text: Str, seed: u64? = none) -> Text {
   var printed = ""
   simulation.run(program, script.parse(script_text, program.kinds), seed, text => printed.add(text))
   printed
+}
+
+const declarations = """
+  fact up lasts 1  fact one(a) lasts 1  fact two(a, b) lasts 1  fact three(a, b, c) lasts 1
+  fact out(a) lasts 1
+
+  """
+
+// Returns what a rule finds at the mill, which holds these facts.
+pub fn findings_at_mill(rule: Str, held: Str, round: Int = 1) -> List<Finding> {
+  program = rule_parser.parse(declarations + rule)
+  var memory = Memory.new()
+  memory.prepare(program.lookups)
+  for _ in 0..round { memory.begin_round() }
+  for fact in facts_of(held, program) { memory.learn(fact, :script) }
+  findings(program.rules[0], "mill", memory)
+}
+
+// Returns the same as text, given what follows the rule's name.
+pub fn found(body: Str, held: Str) -> Text {
+  findings_at_mill("rule r: {body}", held)
+    .map(each => if each.to is some(to) { "{each.fact} to {to}" } else { "{each.fact}" })
+    .join(" ")
 }

@@ -10,18 +10,20 @@ import ./spec/growing { all_onward, goes_on, is_union }
 import ./indexes
 import ./spec/meaning { Drawn, Outlook, Way, bindings }
 import ./memory { Memory }
-import ./rules { Condition, Pattern, Pick, Preference, Rule }
+import ./picking { picked }
+import ./routes
+import ./rules { Condition, Pattern, Rule }
 import ./spec/shortcuts { first_giving, needed_ways, onward }
 import ./trails { Reason, Step }
 
 // One way in which a rule's conditions hold. It has a premise for each fact that they matched.
-type Match { scope: Scope, premises: List<Frozen<Step>> }
+pub data Match { scope: Scope, premises: List<Frozen<Step>> }
 
-spec fn Match.way(self) -> Way {
+pub spec fn Match.way(self) -> Way {
   Way { known: bindings(@scope), premises: @premises.map(premise => premise.fact) }
 }
 
-spec fn ways_of(found: [Match]) -> [Way] { found.map(each => each.way()) }
+pub spec fn ways_of(found: [Match]) -> [Way] { found.map(each => each.way()) }
 
 spec fn Match.is_from(self, memory: Memory) -> Bool {
   every premise in @premises { memory.has_step(premise) }
@@ -79,7 +81,7 @@ fn first_findings(used: [Match], rule: Rule, memory: ProofOnly<Memory>) -> List<
 
   if used.is_empty() { return [] }
 
-  given = values_given(rule)
+  given = routes.values_given(rule)
   var found = List<Finding>(), seen = Set<(Fact, Value?)>()
   for at, each in used {
     spec drawn = found.map(finding => finding.drawn())
@@ -93,7 +95,7 @@ fn first_findings(used: [Match], rule: Rule, memory: ProofOnly<Memory>) -> List<
 
     (fact, to) = each.conclusion(rule)
     if seen.add((fact, to)) {
-      reason = each.reason(rule.name, given)
+      reason = routes.reason_for(each, rule.name, given)
       prove each.is_from(memory)
       prove follows_a_premise(reason, each.way(), memory)
       prove hides_no_journey(reason, each.way(), rule, memory)
@@ -116,7 +118,7 @@ fn Match.conclusion(self, rule: Rule) -> (Fact, Value?) {
   (fact, address.value(@scope))
 }
 
-fn Match.values(self, expressions: [Expression]) -> List<Value> {
+pub fn Match.values(self, expressions: [Expression]) -> List<Value> {
   claim if succeeds { result == @way().values(expressions) }
 
   expressions.map(expression => expression.value(@scope))
@@ -433,187 +435,4 @@ fn is_too_old(fact: Fact, pattern: Pattern, memory: Memory) -> Bool {
   }
 
   pattern.is_new and not memory.gained.has(fact)
-}
-
-// A tie goes to the first match. Matches are in the order of their facts, and not of their arrival,
-// and the winners stay in that order.
-fn picked(take candidates: List<Match>, rule_pick: Pick?) -> List<Match> {
-  spec all = ways_of(old candidates)
-  claim if succeeds {
-    ways_of(result) == if rule_pick is some(pick) { meaning.winners(all, pick) } else { all }
-  }
-
-  claim if succeeds {
-    every winner in result {
-      any each in old candidates { identical(each, winner) }
-    }
-  }
-
-  pick = rule_pick else return candidates
-  winning = winning_positions(candidates, pick)
-  var winners = List<Match>()
-  for at, each in take candidates {
-    invariant ways_of(winners) == meaning.winners_before(all, at, pick)
-
-    if winning.has(at) { winners.push(each) }
-  }
-
-  winners
-}
-
-// Returns where the best match of each group is.
-fn winning_positions(candidates: [Match], pick: Pick) -> Set<Int> {
-  spec all = ways_of(candidates)
-  claim if succeeds {
-    every at in 0..all.size { result.has(at) == meaning.wins(all, at, pick) }
-  }
-
-  var best = Map<List<Value>, (List<Value>, Int)>()
-  for at, each in candidates {
-    invariant every done in 0..at { best.has(all[done].values(pick.per)) }
-    invariant every group, (keys, leader) in best {
-      meaning.wins(all[..at], leader, pick)
-        and group == all[leader].values(pick.per)
-        and keys == all[leader].keys(pick)
-    }
-
-    prove every leader in 0..at {
-      if meaning.wins(all[..at], leader, pick) {
-        meaning.wins(
-          all[..at + 1],
-          if all[at].is_rival_of(all[leader], pick) and all[at].beats(all[leader], pick) {
-            at
-          } else {
-            leader
-          },
-          pick,
-        )
-      }
-    } by {
-      meaning.meets_the_winner(all[..at + 1], leader, pick)
-    }
-
-    group = each.values(pick.per)
-    keys = pick.preferences.map(preference => preference.key.value(each.scope))
-    prove keys == all[at].keys(pick)
-    if best.get(group) is some((best_keys, _))
-        and not is_better(keys, best_keys, pick.preferences) {
-      continue
-    }
-
-    best[group] = (keys, at)
-  }
-
-  Set.of(best.map((_, (_, at)) => at))
-}
-
-fn is_better(keys: [Value], rival: [Value], preferences: [Preference]) -> Bool {
-  require keys.size == rival.size == preferences.size
-  claim result == meaning.beats(keys, rival, preferences)
-
-  for at, preference in preferences {
-    if keys[at] != rival[at] { return (keys[at] > rival[at]) == preference.is_highest }
-  }
-
-  false
-}
-
-// `given` says how many values each premise gives the conclusion.
-fn Match.reason(self, rule: Str, given: [Int]) -> Reason {
-  require given.size == @premises.size
-  claim result.rule == rule
-
-  // A conclusion that takes a value from a fact that came by radio never seems to have begun here.
-  claim every at, premise in @premises {
-    if given[at] > 0 and premise.hops > 0 and premise.fact.kind != rules.neighbor {
-      result.hops() > 0
-    }
-  }
-
-  // It carries on the route of one of its premises, and names the rest.
-  claim if result.lead is some(followed) {
-    any at, premise in @premises {
-      identical(premise, followed) and result.others == @way().premises.without(at)
-    }
-  } else {
-    @premises.is_empty()
-  }
-
-  lead = lead_premise(@premises, given)
-  var reason = Reason { rule, lead: lead.map(at => copy @premises[at]) }
-  for at, premise in @premises {
-    spec done = @way().premises[..at]
-
-    invariant reason.others
-      == if lead is some(chosen) and chosen < at { done.without(chosen) } else { done }
-
-    if at != lead { reason.others.push(premise.fact) }
-  }
-
-  reason
-}
-
-// A conclusion carries on the route of the premise with the highest rank, and of the first if
-// there's a tie.
-fn lead_premise(premises: [Frozen<Step>], given: [Int]) -> Int? {
-  require given.size == premises.size
-  claim if result is some(chosen) {
-    0 <= chosen < premises.size and every at, premise in premises {
-      rank(premise, given[at]) <= rank(premises[chosen], given[chosen])
-    }
-  } else {
-    premises.is_empty()
-  }
-
-  if premises.is_empty() { return none }
-  var lead = 0
-  for at in 1..premises.size {
-    if rank(premises[at], given[at]) > rank(premises[lead], given[lead]) { lead = at }
-  }
-
-  lead
-}
-
-// Later fields settle the ties of earlier ones.
-data Rank { can_travel: Bool, brings_a_value_by_radio: Bool, values: Int, hops: Int }
-
-Rank is Ordered
-
-// How far a fact has come only counts if the conclusion takes a value from it.
-fn rank(premise: Step, values: Int) -> Rank {
-  hops = if values > 0 { premise.hops } else { 0 }
-  Rank {
-    can_travel: premise.fact.kind != rules.neighbor,
-    brings_a_value_by_radio: hops > 0,
-    values,
-    hops,
-  }
-}
-
-// Returns how many values each of a rule's premises gives its conclusion.
-fn values_given(rule: Rule) -> List<Int> {
-  claim result.size == meaning.patterns(rule.conditions).size
-  claim every at, pattern in meaning.patterns(rule.conditions) {
-    result[at] == shared_variables(pattern, rule.conclusion.values).size and every variable: Size {
-      if meaning.gives(pattern, variable, rule.conclusion.values) { result[at] > 0 }
-    }
-  }
-
-  patterns = rule.conditions.filter_map(condition => condition.premise())
-  patterns.map(pattern => shared_variables(pattern, rule.conclusion.values).size)
-}
-
-// Returns the different variables that stand alone in a pattern and are used in `values`.
-fn shared_variables(pattern: Pattern, values: [Expression]) -> List<Size> {
-  claim every variable: Size {
-    result.count_of(variable) == if meaning.gives(pattern, variable, values) { 1 } else { 0 }
-  }
-
-  var variables = List<Size>()
-  for slot in pattern.slots {
-    (:bind(variable) | :equal(:variable(variable))) = slot else continue
-    if values.any(value => value.uses(variable)) { _ = variables.push_unique(variable) }
-  }
-
-  variables
 }

@@ -1,27 +1,4 @@
-import ./helpers { facts_of, output }
-import ./rule_parser
-
-const declarations = """
-  fact up lasts 1  fact one(a) lasts 1  fact two(a, b) lasts 1  fact three(a, b, c) lasts 1
-  fact out(a) lasts 1
-
-  """
-
-// Returns what a rule finds at the mill, which holds these facts.
-fn run(rule: Str, held: Str, round: Int = 1) -> List<Finding> {
-  program = rule_parser.parse(declarations + rule)
-  var memory = Memory.new()
-  memory.prepare(program.lookups)
-  for _ in 0..round { memory.begin_round() }
-  for fact in facts_of(held, program) { memory.learn(fact, :script) }
-  findings(program.rules[0], "mill", memory)
-}
-
-fn found(body: Str, held: Str) -> Text {
-  run("rule r: {body}", held)
-    .map(each => if each.to is some(to) { "{each.fact} to {to}" } else { "{each.fact}" })
-    .join(" ")
-}
+import ./helpers { findings_at_mill, found, output }
 
 test "patterns match constants, variables and anything" {
   held = "two(b, 2), two(a, 1), two(a, a), two(c, 1), two(mill, 9), one(c)"
@@ -54,19 +31,8 @@ test "a conclusion is found once for each address" {
 
 test "a rule with a period runs in round 1, and then once in each period" {
   round = each(1..9)
-  expect run("rule r every 3: then up", "", round).size == if round is 1 | 4 | 7 { 1 } else { 0 }
-}
-
-test "of premises that never travelled, the trail follows the one that gives the most values" {
-  (body, lead, other) = each(
-    ("if one(A), two(A, B) send two(B + 1, A) to A", "two(a, 1)", "one(a)"),
-    ("if one(A), two(A, _) then out(A)", "one(a)", "two(a, 1)"),
-    ("if neighbor(N), up then out(N)", "up", "neighbor(a)"),
-    ("if up, one(N) send out(me) to N", "up", "one(a)"),
-  )
-  reason = run("rule r: {body}", "up, one(a), two(a, 1), neighbor(a)")[0].reason
-  expect reason.lead?.fact.text() == lead
-  expect reason.others.map(fact => fact.text()) == [other]
+  expect findings_at_mill("rule r every 3: then up", "", round).size
+    == if round is 1 | 4 | 7 { 1 } else { 0 }
 }
 
 test "`not` holds when no fact fits" {
@@ -182,42 +148,6 @@ test "`new` passes over a refreshed fact, even one that's found by a later value
     round 4: mill loses greet(barn)
     before round 7: give mill heard(abbey, 6)
     round 7: mill gains greet(abbey)
-
-    """
-}
-
-test "`pick` keeps one match in each group" {
-  held = "two(c, 1), two(b, 1), two(b, 7), two(a, 3), two(a, 10)"
-  expect found("if two(X, N) pick highest N then out(X)", held) == "out(a)"
-  expect found("if two(X, N) pick lowest N then out(X)", held) == "out(b)"
-  expect found("if two(X, N) pick lowest N, highest X then out(X)", held) == "out(c)"
-  expect found("if two(X, N) pick highest N per X then out(N)", held) == "out(10) out(7) out(1)"
-  expect found("if two(X, N) pick lowest N per X send out(N) to X", held)
-    == "out(3) to a out(1) to b out(1) to c"
-  expect found("if one(N) pick lowest N then up", held) == ""
-}
-
-test "a later preference settles a tie in `pick`, and then the order of the facts does" {
-  rules_text = """
-    fact offer(gateway, via, signal, hops) lasts 1
-    fact route(gateway, via, score) lasts 1
-    rule choose: if offer(Gateway, Via, Signal, Hops) pick highest Signal, lowest Hops per Gateway then route(Gateway, Via, (Hops - Signal) / 3)
-    """
-  script_text = """
-    node mill
-    give mill offer(clinic, barn, 7, 2)
-    give mill offer(clinic, abbey, 7, 2)
-    give mill offer(school, bakery, 9, 3)
-    give mill offer(school, church, 9, 2)
-    give mill offer(school, inn, 4, 1)
-    run 1
-    show route
-    """
-  expect output(rules_text, script_text) == """
-    Beliefs after round 1
-      node  belief                     gone in round  from    route
-      mill  route(clinic, abbey, -1)               2  choose  mill
-            route(school, church, -2)              2  choose  mill
 
     """
 }

@@ -1,5 +1,5 @@
-// Which of a rule's facts passes its route on to the conclusion, as a whole run prints it.
-import ./helpers { output }
+// Which of a rule's facts passes its route on to the conclusion.
+import ./helpers { findings_at_mill, output }
 
 test "a link's cost doesn't hide the route of an offer" {
   rules_text = """
@@ -284,4 +284,16 @@ test "a loop that uses a fact and then refreshes it keeps the route that it used
             quote(1)              3  tell    school > mill
 
     """
+}
+
+test "of premises that never travelled, the trail follows the one that gives the most values" {
+  (body, lead, other) = each(
+    ("if one(A), two(A, B) send two(B + 1, A) to A", "two(a, 1)", "one(a)"),
+    ("if one(A), two(A, _) then out(A)", "one(a)", "two(a, 1)"),
+    ("if neighbor(N), up then out(N)", "up", "neighbor(a)"),
+    ("if up, one(N) send out(me) to N", "up", "one(a)"),
+  )
+  reason = findings_at_mill("rule r: {body}", "up, one(a), two(a, 1), neighbor(a)")[0].reason
+  expect reason.lead?.fact.text() == lead
+  expect reason.others.map(fact => fact.text()) == [other]
 }
