@@ -1,6 +1,6 @@
 // Helpers that several modules' tests share.
 import ./facts { Fact }
-import ./matching { Finding, findings }
+import ./findings { Finding, findings }
 import ./memory { Memory }
 import ./rule_parser
 import ./rules { Program }

@@ -1,20 +1,14 @@
-// Finds what one rule concludes from one node's memory.
-part resuming, spec/searches
-
+// Finds the ways in which a rule's conditions hold in one node's memory.
 import sorted { SortedMap }
 import ./beliefs { Beliefs, Steps, facts_in, starting_with }
-import ./spec/causes { follows_a_premise, hides_no_journey, is_reason_for }
 import ./expressions { Expression, Scope }
-import ./facts { Fact, Kind, Value }
-import ./spec/growing { all_onward, goes_on, is_union }
+import ./facts { Fact, Value }
 import ./indexes
-import ./spec/meaning { Drawn, Outlook, Way, bindings }
 import ./memory { Memory }
-import ./picking { picked }
-import ./routes
 import ./rules { Condition, Pattern, Rule }
-import ./spec/shortcuts { first_giving, needed_ways, onward }
-import ./trails { Reason, Step }
+import ./spec/meaning { Drawn, Way, bindings }
+import ./spec/shortcuts { needed_ways, onward }
+import ./trails { Step }
 
 // One way in which a rule's conditions hold. It has a premise for each fact that they matched.
 pub data Match { scope: Scope, premises: List<Frozen<Step>> }
@@ -25,91 +19,11 @@ pub spec fn Match.way(self) -> Way {
 
 pub spec fn ways_of(found: [Match]) -> [Way] { found.map(each => each.way()) }
 
-spec fn Match.is_from(self, memory: Memory) -> Bool {
+pub spec fn Match.is_from(self, memory: Memory) -> Bool {
   every premise in @premises { memory.has_step(premise) }
 }
 
-// `to` is none unless the rule sends its conclusion.
-pub data Finding { fact: Fact, to: Value?, reason: Reason }
-
-pub spec fn Finding.drawn(self) -> Drawn { Drawn { fact: @fact, to: @to } }
-
-spec fn Finding.is_from_first(self, all: [Way], rule: Rule, memory: Memory) -> Bool {
-  @reason.rule == rule.name
-    and first_giving(all, rule, @drawn()) is some(way)
-    and follows_a_premise(@reason, way, memory)
-    and hides_no_journey(@reason, way, rule, memory)
-}
-
-// The same conclusion is only found once, however many matches lead to it.
-pub fn findings(rule: Rule, node: Str, memory: Memory) -> List<Finding> {
-  require not node.is_empty()
-  claim if succeeds {
-    every finding in result {
-      finding.fact.kind == rule.conclusion.kind and finding.reason.rule == rule.name
-    }
-  }
-
-  claim if succeeds {
-    result.map(finding => finding.drawn())
-      == meaning.conclusions(rule, Value.of_name(node), memory.outlook())
-  }
-
-  claim if succeeds {
-    every finding in result {
-      is_reason_for(finding.drawn(), finding.reason, rule, Value.of_name(node), memory)
-    }
-  }
-
-  if not rule.is_due(memory.round) { return [] }
-
-  proof shortcuts.needed_ways_are_enough(rule, Set(), Value.of_name(node), memory.outlook())
-  first_findings(picked(matches(rule, node, memory), rule.pick), rule, proof_only(memory))
-}
-
-// Returns each different conclusion of these matches, with the reason of the first that gives it.
-fn first_findings(used: [Match], rule: Rule, memory: ProofOnly<Memory>) -> List<Finding> {
-  proved require every each in used { each.is_from(memory) }
-  claim if succeeds {
-    result.map(finding => finding.drawn())
-      == meaning.without_repeats(ways_of(used).map(way => way.drawn(rule)))
-  }
-
-  claim if succeeds {
-    every finding in result { finding.is_from_first(ways_of(used), rule, memory) }
-  }
-
-  if used.is_empty() { return [] }
-
-  given = routes.values_given(rule)
-  var found = List<Finding>(), seen = Set<(Fact, Value?)>()
-  for at, each in used {
-    spec drawn = found.map(finding => finding.drawn())
-
-    invariant drawn == meaning.without_repeats(ways_of(used).map(way => way.drawn(rule))[..at])
-    invariant every key: (Fact, Value?) {
-      seen.has(key) == drawn.has(Drawn { fact: key.0, to: key.1 })
-    }
-
-    invariant every finding in found { finding.is_from_first(ways_of(used), rule, memory) }
-
-    (fact, to) = each.conclusion(rule)
-    if seen.add((fact, to)) {
-      reason = routes.reason_for(each, rule.name, given)
-      prove each.is_from(memory)
-      prove follows_a_premise(reason, each.way(), memory)
-      prove hides_no_journey(reason, each.way(), rule, memory)
-      prove each.way() == ways_of(used)[at]
-      prove every earlier in 0..at { ways_of(used)[earlier].drawn(rule) != Drawn { fact, to } }
-      prove first_giving(ways_of(used), rule, Drawn { fact, to }) == each.way()
-      found.push(Finding { fact, to, reason })
-    }
-  }
-
-  found
-}
-
-fn Match.conclusion(self, rule: Rule) -> (Fact, Value?) {
+pub fn Match.conclusion(self, rule: Rule) -> (Fact, Value?) {
   claim if succeeds { Drawn { fact: result.0, to: result.1 } == @way().drawn(rule) }
 
   conclusion = rule.conclusion
@@ -124,7 +38,7 @@ pub fn Match.values(self, expressions: [Expression]) -> List<Value> {
   expressions.map(expression => expression.value(@scope))
 }
 
-fn matches(rule: Rule, node: Str, memory: Memory) -> List<Match> {
+pub fn matches(rule: Rule, node: Str, memory: Memory) -> List<Match> {
   require not node.is_empty()
   claim if succeeds {
     ways_of(result) == needed_ways(rule.conditions, Set(), Value.of_name(node), memory.outlook())
@@ -145,14 +59,14 @@ fn matches(rule: Rule, node: Str, memory: Memory) -> List<Match> {
   so_far
 }
 
-fn Match.empty(node: Str, memory: Memory) -> Match {
+pub fn Match.empty(node: Str, memory: Memory) -> Match {
   require not node.is_empty()
 
   Match { scope: Scope { me: Value.of_name(node), now: memory.round }, premises: [] }
 }
 
 // `looping` names the kinds that the memory may gain more facts of, while these matches are in use.
-fn extended(
+pub fn extended(
   take partials: List<Match>,
   condition: Condition,
   looping: Set<Text>,
@@ -342,7 +256,7 @@ fn shortlist(pattern: Pattern, scope: Scope, memory: Memory) -> read Beliefs {
 
 // Returns none if one of them is a sum with no answer. That only stops the run if a fact gets as
 // far as being compared with it.
-fn known_values(pattern: Pattern, scope: Scope) -> List<Value>? {
+pub fn known_values(pattern: Pattern, scope: Scope) -> List<Value>? {
   claim if result is some(key) { is_key_for(key, pattern, pattern.known, bindings(scope)) }
 
   var values = List<Value>()
@@ -369,7 +283,7 @@ fn known_values(pattern: Pattern, scope: Scope) -> List<Value>? {
 }
 
 // Says that any fact that fits has these values in these places.
-spec fn is_key_for(
+pub spec fn is_key_for(
   key: [Value],
   pattern: Pattern,
   places: [Size],
@@ -409,7 +323,7 @@ fn known_start(pattern: Pattern, scope: Scope) -> Fact {
   start
 }
 
-fn fits(pattern: Pattern, fact: Fact, edit scope: Scope) -> Bool {
+pub fn fits(pattern: Pattern, fact: Fact, edit scope: Scope) -> Bool {
   spec meant = meaning.fitted(bindings(old scope), pattern.slots, fact.values, 0)
   claim if succeeds {
     meant == if result { some(bindings(scope)) } else { none }
@@ -429,7 +343,7 @@ fn fits(pattern: Pattern, fact: Fact, edit scope: Scope) -> Bool {
   true
 }
 
-fn is_too_old(fact: Fact, pattern: Pattern, memory: Memory) -> Bool {
+pub fn is_too_old(fact: Fact, pattern: Pattern, memory: Memory) -> Bool {
   claim if memory.beliefs.has(fact) {
     result == meaning.is_too_old(fact, pattern, memory.outlook().held_before)
   }

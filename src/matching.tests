@@ -1,4 +1,4 @@
-import ./helpers { findings_at_mill, found, output }
+import ./helpers { found, output }
 
 test "patterns match constants, variables and anything" {
   held = "two(b, 2), two(a, 1), two(a, a), two(c, 1), two(mill, 9), one(c)"
@@ -22,17 +22,6 @@ test "each comparison" {
     (">", "out(10)"),
   )
   expect found("if one(X), X {symbol} 2 then out(X)", "one(1), one(2), one(10)") == expected
-}
-
-test "a conclusion is found once for each address" {
-  held = "one(1), one(2), neighbor(a), neighbor(b)"
-  expect found("if one(_), neighbor(N) send up to N", held) == "up to a up to b"
-}
-
-test "a rule with a period runs in round 1, and then once in each period" {
-  round = each(1..9)
-  expect findings_at_mill("rule r every 3: then up", "", round).size
-    == if round is 1 | 4 | 7 { 1 } else { 0 }
 }
 
 test "`not` holds when no fact fits" {

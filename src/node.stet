@@ -1,7 +1,7 @@
 // One node's turn. It's given nothing but the rules, its own memory and what reaches it.
 import ./spec/causes { has_first_cause, is_concluded, is_sent_by, stays_concluded }
 import ./facts { Fact, Kind, Value }
-import ./matching { Additions, Finding, Search }
+import ./findings { Additions, Finding, Search }
 import ./spec/meaning
 import ./memory { Memory }
 import ./radio { Direction, Message, without_routes }
@@ -218,7 +218,7 @@ fn run_loop(stage: Stage, name: Str, edit memory: Memory) {
   prove every at, rule in stage.rules {
     searches[at].can_resume(rule, stage.kinds, me, memory.outlook(), additions)
   } by {
-    matching.can_begin(searches[at], rule, stage.kinds, me, memory.outlook(), additions)
+    findings.can_begin(searches[at], rule, stage.kinds, me, memory.outlook(), additions)
   }
 
   // This ends because a loop of rules does no arithmetic, so it can only make so many facts.
@@ -253,7 +253,7 @@ spec fn can_all_resume(
   outlook: meaning.Outlook,
   additions: Additions,
 ) -> Bool {
-  matching.are_held(additions, outlook)
+  findings.are_held(additions, outlook)
     and searches.size == stage.rules.size
     and every at, rule in stage.rules {
       searches[at].can_resume(rule, stage.kinds, me, outlook, additions)
@@ -302,7 +302,7 @@ fn resume_rule(
   prove every other, each in stage.rules {
     searches[other].can_resume(each, stage.kinds, me, start.learning(concluded), additions)
   } by {
-    matching.can_resume_after_learning(
+    findings.can_resume_after_learning(
       searches[other],
       each,
       stage.kinds,
@@ -325,7 +325,7 @@ proof fn are_all_that_is_concluded(
   me: Value,
   memory: Memory,
 ) {
-  require are_from(arrivals, found, rule), matching.are_enough(found, rule, me, memory)
+  require are_from(arrivals, found, rule), findings.are_enough(found, rule, me, memory)
 
   spec start = memory.outlook()
   spec concluded = meaning.concluded(rule, me, start)
@@ -350,14 +350,14 @@ proof fn are_all_that_is_concluded(
 
 fn note_additions(arrivals: [Arrival], memory: Memory, edit additions: Additions) {
   spec later = memory.outlook().learning(facts_in(arrivals))
-  proved require matching.are_held(additions, memory.outlook())
-  claim matching.are_held(additions, later)
-  claim matching.go_on_from(additions, old additions, memory.outlook(), later)
+  proved require findings.are_held(additions, memory.outlook())
+  claim findings.are_held(additions, later)
+  claim findings.go_on_from(additions, old additions, memory.outlook(), later)
 
   for at, arrival in arrivals {
     invariant every kind: Kind {
-      matching.added_of(additions, kind)
-        == matching.added_of(old additions, kind) + facts_in(arrivals)[..at]
+      findings.added_of(additions, kind)
+        == findings.added_of(old additions, kind) + facts_in(arrivals)[..at]
           .filter(fact => fact.kind == kind and not memory.beliefs.has(fact))
     }
 
@@ -488,7 +488,7 @@ fn arrivals_from(take found: List<Finding>, rule: Rule) -> List<Arrival> {
 }
 
 fn findings(rule: Rule, name: Str, memory: Memory) -> List<Finding> {
-  matching.findings(rule, name, memory) catch e {
+  findings.findings(rule, name, memory) catch e {
     fail RuleFailed { rule: rule.name, message: e.message }
   }
 }

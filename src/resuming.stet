@@ -1,6 +1,6 @@
 // Runs a rule again and again in a loop, without finding any match twice. A partial match waits at
 // each condition that the loop may conclude more facts for, and goes on when one of those fits.
-part of matching
+part of findings
 
 // The facts of each kind that a loop has added to a memory so far.
 pub type Additions = Map<Kind, List<Fact>>
@@ -355,26 +355,26 @@ fn sort_by_facts(edit found: List<Match>) {
   prove every first in found {
     every second in found {
       every third in found {
-        if first.is_before(third) { first.is_before(second) or second.is_before(third) }
+        if is_before(first, third) { is_before(first, second) or is_before(second, third) }
       }
     }
   }
 
-  found.sort_with((one, other) => one.is_before(other))
+  found.sort_with((one, other) => is_before(one, other))
   prove every later in 0..found.size {
-    every earlier in 0..later { not found[later].is_before(found[earlier]) }
+    every earlier in 0..later { not is_before(found[later], found[earlier]) }
   }
 }
 
-fn Match.is_before(self, other: Match) -> Bool {
-  claim result == growing.comes_before(@way(), other.way())
+fn is_before(one: Match, other: Match) -> Bool {
+  claim result == growing.comes_before(one.way(), other.way())
   claim never panics
   claim terminates
 
-  for at, premise in @premises {
+  for at, premise in one.premises {
     rival = other.premises.get(at) else return false
     if premise.fact != rival.fact { return premise.fact < rival.fact }
   }
 
-  @premises.size < other.premises.size
+  one.premises.size < other.premises.size
 }

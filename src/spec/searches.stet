@@ -1,5 +1,5 @@
 // What a loop's searches hold, for the claims in resuming.stet. None of this is built.
-part of matching
+part of findings
 
 // The ways that get as far as one condition: `all` of them now, and those that did `earlier`.
 spec data Progress { all: List<Way>, waiting: List<Way>, earlier: Outlook }
