@@ -1,9 +1,10 @@
 // What one rule concludes from one node's memory, and why.
 part resuming, spec/searches
 
+import ./candidates { is_key_for, key_for }
 import ./facts { Fact, Kind, Value }
 import ./indexes
-import ./matching { Match, extended, fits, is_key_for, is_too_old, known_values, matches, ways_of }
+import ./matching { Match, extended, fits, is_too_old, matches, ways_of }
 import ./memory { Memory }
 import ./picking { picked }
 import ./routes

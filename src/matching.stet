@@ -1,9 +1,7 @@
 // Finds the ways in which a rule's conditions hold in one node's memory.
-import sorted { SortedMap }
-import ./beliefs { Beliefs, Steps, facts_in, starting_with }
+import ./candidates { candidates_for }
 import ./expressions { Expression, Scope }
 import ./facts { Fact, Value }
-import ./indexes
 import ./memory { Memory }
 import ./rules { Condition, Pattern, Rule }
 import ./spec/meaning { Drawn, Way, bindings }
@@ -129,7 +127,7 @@ fn has_fit(partial: Match, pattern: Pattern, memory: Memory) -> Bool {
   }
 
   var inner = copy partial.scope
-  candidates = candidates_for(partial, pattern, memory)
+  candidates = candidates_for(pattern, partial.scope, memory)
   spec steps = candidates.remaining()
   for at, step in candidates {
     invariant at <= steps.size and identical(_rest.remaining(), steps[at..])
@@ -163,7 +161,7 @@ fn add_fits(
 
   claim every each in longer { each.is_from(memory) }
 
-  candidates = candidates_for(partial, pattern, memory)
+  candidates = candidates_for(pattern, partial.scope, memory)
   spec fitting = candidates.remaining().map(step => step.fact)
   var inner = copy partial.scope
   spec steps = candidates.remaining()
@@ -203,124 +201,6 @@ fn add_fits(
         + partial.way().with_each(pattern, fitting[..at + 1], memory.outlook().held_before)
     if is_one_enough { return }
   }
-}
-
-// Gives the last step of each belief that may fit, in order.
-fn candidates_for(partial: Match, pattern: Pattern, memory: Memory) -> Steps {
-  claim if succeeds {
-    partial.way()
-        .with_each(pattern, result.remaining().map(step => step.fact), memory.outlook().held_before)
-      == partial.way().with_each(pattern, memory.outlook().held, memory.outlook().held_before)
-  }
-
-  claim if succeeds {
-    every step in result.remaining() { memory.has_step(step) and step.fact.kind == pattern.kind }
-  }
-
-  start = known_start(pattern, partial.scope)
-  listed = shortlist(pattern, partial.scope, memory)
-  proof shortcuts.only_fits_matter(
-    partial.way(),
-    pattern,
-    facts_in(listed).filter(fact => fact.starts_with(start)),
-    memory.outlook().held,
-    memory.outlook().held_before,
-  )
-  starting_with(listed, start)
-}
-
-const no_beliefs: Beliefs = SortedMap.new()
-
-// Returns the smallest part of a memory that's sure to have every belief that fits.
-fn shortlist(pattern: Pattern, scope: Scope, memory: Memory) -> read Beliefs {
-  claim result.is_valid()
-  claim every fact: Fact {
-    if result.has(fact) {
-      identical(result.get(fact), memory.beliefs.get(fact))
-    } else {
-      not (if pattern.is_new { memory.gained } else { memory.beliefs }).has(fact)
-        or fact.kind != pattern.kind
-        or meaning.fitted(bindings(scope), pattern.slots, fact.values, 0) is none
-    }
-  }
-
-  all = if pattern.is_new { memory.gained } else { memory.beliefs }
-  if not pattern.needs_index() { return all }
-  index = memory.indexes.first_where(
-    each => each.lookup.kind == pattern.kind and each.lookup.places == pattern.known
-  ) else return all
-  key = known_values(pattern, scope) else return all
-  group = index.groups.get(key) else return no_beliefs
-  if group.size < all.size { group } else { all }
-}
-
-// Returns none if one of them is a sum with no answer. That only stops the run if a fact gets as
-// far as being compared with it.
-pub fn known_values(pattern: Pattern, scope: Scope) -> List<Value>? {
-  claim if result is some(key) { is_key_for(key, pattern, pattern.known, bindings(scope)) }
-
-  var values = List<Value>()
-  for at, place in pattern.known {
-    :equal(known) = pattern.slots[place] else panic("a known place has an expression")
-    values.push(known.value(scope) catch _ { return none })
-    prove every fact: Fact {
-      if meaning.fitted(bindings(scope), pattern.slots, fact.values, 0) is not none {
-        fact.values.get(place) == values[at]
-      }
-    } by {
-      shortcuts.has_the_known_value(
-        bindings(scope),
-        pattern.slots,
-        fact.values,
-        0,
-        place,
-        values[at],
-      )
-    }
-  }
-
-  values
-}
-
-// Says that any fact that fits has these values in these places.
-pub spec fn is_key_for(
-  key: [Value],
-  pattern: Pattern,
-  places: [Size],
-  known: meaning.Bindings,
-) -> Bool {
-  every fact: Fact {
-    if meaning.fitted(known, pattern.slots, fact.values, 0) is not none {
-      indexes.has_key(fact, places, key)
-    }
-  }
-}
-
-// Returns the pattern's kind, with as many of its first values as are known already.
-fn known_start(pattern: Pattern, scope: Scope) -> Fact {
-  claim if succeeds {
-    result.kind == pattern.kind and every fact: Fact {
-      if meaning.fitted(bindings(scope), pattern.slots, fact.values, 0) is not none {
-        result.values.is_prefix_of(fact.values)
-      }
-    }
-  }
-
-  var start = Fact { kind: pattern.kind }
-  for at, slot in pattern.slots {
-    invariant start.kind == pattern.kind and start.values.size == at
-    invariant every fact: Fact {
-      if meaning.fitted(bindings(scope), pattern.slots, fact.values, 0) is not none {
-        start.values.is_prefix_of(fact.values)
-          and meaning.fitted(bindings(scope), pattern.slots, fact.values, at) is not none
-      }
-    }
-
-    :equal(known) = slot else break
-    start.values.push(known.value(scope))
-  }
-
-  start
 }
 
 pub fn fits(pattern: Pattern, fact: Fact, edit scope: Scope) -> Bool {

@@ -219,7 +219,7 @@ fn Queue.join(edit self, partials: [Match], pattern: Pattern) {
     }
 
     spec before = self
-    key = known_values(pattern, partial.scope)
+    key = key_for(pattern, partial.scope)
     @by_key.get_or_insert(key, []).push(partial)
     prove every other: List<Value>? {
       @under(other) == before.under(other) + if other == key { [partial.way()] } else { [] }

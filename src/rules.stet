@@ -57,7 +57,16 @@ pub fn Pattern.new(kind: Kind, take slots: List<Slot>, is_new: Bool = false) -> 
   Pattern { kind, slots, is_new, known }
 }
 
-// Beliefs are sorted, so it takes no index to find them by their first values.
+// The known places that come before any other.
+pub fn Pattern.leading(self) -> [Size] {
+  claim every at, place in result { place == at }
+
+  var count = 0
+  while @known.get(count) == count { count += 1 }
+  @known[..count]
+}
+
+// Beliefs are sorted, so it takes no index to find them by their leading values.
 pub fn Pattern.needs_index(self) -> Bool { @known.last() is some(last) and last >= @known.size }
 
 // If a pattern gives no variable its value, every fact that fits leads to the same conclusions, and
