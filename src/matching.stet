@@ -1,4 +1,5 @@
 // Finds the ways in which a rule's conditions hold in one node's memory.
+import ./beliefs { Steps }
 import ./candidates { candidates_for }
 import ./expressions { Expression, Scope }
 import ./facts { Fact, Value }
@@ -89,7 +90,7 @@ pub fn extended(
 }
 
 // Adds to `longer` each way in which a match can go on to meet one more condition.
-fn extend(
+inline fn extend(
   take partial: Match,
   condition: Condition,
   looping: Set<Text>,
@@ -123,26 +124,11 @@ fn extend(
 
 fn has_fit(partial: Match, pattern: Pattern, memory: Memory) -> Bool {
   claim if succeeds {
-    result == not partial.way().with_each(pattern, memory.outlook().held, []).is_empty()
+    result == not partial.way().meeting(:holds(pattern), memory.outlook()).is_empty()
   }
 
-  var inner = copy partial.scope
-  candidates = candidates_for(pattern, partial.scope, memory)
-  spec steps = candidates.remaining()
-  for at, step in candidates {
-    invariant at <= steps.size and identical(_rest.remaining(), steps[at..])
-    invariant every done in steps[..at] {
-      partial.way().with_premise(pattern, done.fact).is_empty()
-    }
-
-    invariant inner.me == partial.scope.me and inner.now == partial.scope.now
-    invariant partial.scope.variables.is_prefix_of(inner.variables)
-
-    inner.variables.truncate(partial.scope.variables.size)
-    if fits(pattern, step.fact, edit inner) { return true }
-  }
-
-  false
+  var rest = candidates_for(pattern, partial.scope, memory), scope = copy partial.scope
+  next_fit(edit rest, partial, pattern, memory, edit scope) is not none
 }
 
 // Adds to `longer` a match for each belief that fits a pattern, in order.
@@ -153,7 +139,7 @@ fn add_fits(
   edit longer: List<Match>,
   is_one_enough: Bool,
 ) {
-  spec all = partial.way().with_each(pattern, memory.outlook().held, memory.outlook().held_before)
+  spec all = partial.way().meeting(:holds(pattern), memory.outlook())
   proved require partial.is_from(memory), every each in longer { each.is_from(memory) }
   claim if succeeds {
     ways_of(longer) == ways_of(old longer) + if is_one_enough { all.first_items(1) } else { all }
@@ -161,46 +147,68 @@ fn add_fits(
 
   claim every each in longer { each.is_from(memory) }
 
-  candidates = candidates_for(pattern, partial.scope, memory)
-  spec fitting = candidates.remaining().map(step => step.fact)
-  var inner = copy partial.scope
-  spec steps = candidates.remaining()
-  for at, step in candidates {
-    invariant at <= steps.size and identical(_rest.remaining(), steps[at..])
+  var rest = candidates_for(pattern, partial.scope, memory), scope = copy partial.scope
+  loop {
     invariant not is_one_enough or longer.size == old longer.size
-    invariant ways_of(longer)
-      == ways_of(old longer)
-        + partial.way().with_each(pattern, fitting[..at], memory.outlook().held_before)
+    invariant ways_of(longer) + partial.ways_with(rest, pattern, memory)
+      == ways_of(old longer) + all
     invariant every each in longer { each.is_from(memory) }
-    invariant inner.me == partial.scope.me and inner.now == partial.scope.now
-    invariant partial.scope.variables.is_prefix_of(inner.variables)
+    invariant are_candidates(rest, pattern, memory) and partial.is_start_of(scope)
 
-    prove identical(step, steps[at]) and fitting[at] == step.fact
-    prove partial.way().with_each(pattern, fitting[..at + 1], memory.outlook().held_before)
-      == partial.way().with_each(pattern, fitting[..at], memory.outlook().held_before)
-        + if meaning.is_too_old(step.fact, pattern, memory.outlook().held_before) {
-          []
-        } else {
-          partial.way().with_premise(pattern, step.fact)
-        }
-
-    prove memory.has_step(step) and step.fact.kind == pattern.kind
-    prove meaning.is_too_old(step.fact, pattern, memory.outlook().held_before)
-      == (pattern.is_new and not memory.gained.has(step.fact))
-    inner.variables.truncate(partial.scope.variables.size)
-    if not fits(pattern, step.fact, edit inner) { continue }
-    if is_too_old(step.fact, pattern, memory) { continue }
-    fit = Match { scope: inner, premises: partial.premises + [step] }
-    prove partial.way().with_premise(pattern, step.fact) == [fit.way()]
-    spec before = ways_of(longer)
-    spec way = fit.way()
-    longer.push(fit)
-    prove ways_of(longer) == before + [way]
-    prove ways_of(longer)
-      == ways_of(old longer)
-        + partial.way().with_each(pattern, fitting[..at + 1], memory.outlook().held_before)
+    step = next_fit(edit rest, partial, pattern, memory, edit scope) else return
+    longer.push(Match { scope, premises: partial.premises + [step] })
     if is_one_enough { return }
   }
+}
+
+// Reads on to the next candidate that fits, and leaves its variables in `scope`. That begins as a
+// copy of the partial match's, and is used again so that each fact that's tried doesn't need its
+// own.
+inline fn next_fit(
+  edit rest: Steps,
+  partial: Match,
+  pattern: Pattern,
+  memory: Memory,
+  edit scope: Scope,
+) -> Frozen<Step>? {
+  spec all = partial.ways_with(old rest, pattern, memory)
+  proved require are_candidates(rest, pattern, memory), partial.is_start_of(scope)
+  claim if succeeds and result is none { all.is_empty() }
+  claim if succeeds and result is some(step) {
+    fit = Way { known: bindings(scope), premises: partial.way().premises + [step.fact] }
+    all == [fit] + partial.ways_with(rest, pattern, memory)
+      and memory.has_step(step)
+      and are_candidates(rest, pattern, memory)
+      and partial.is_start_of(scope)
+  }
+
+  loop {
+    invariant partial.ways_with(rest, pattern, memory) == all
+    invariant are_candidates(rest, pattern, memory) and partial.is_start_of(scope)
+
+    step = try rest.next()
+    scope.variables.truncate(partial.scope.variables.size)
+
+    // Even after `new`, the candidates have old facts among them if they came from an index.
+    if fits(pattern, step.fact, edit scope) and not is_too_old(step.fact, pattern, memory) {
+      return step
+    }
+  }
+}
+
+// The ways in which a match goes on with the candidates that haven't been read yet.
+spec fn Match.ways_with(self, rest: Steps, pattern: Pattern, memory: Memory) -> [Way] {
+  @way().with_each(pattern, rest.remaining().map(step => step.fact), memory.outlook().held_before)
+}
+
+spec fn Match.is_start_of(self, scope: Scope) -> Bool {
+  scope.me == @scope.me
+    and scope.now == @scope.now
+    and @scope.variables.is_prefix_of(scope.variables)
+}
+
+spec fn are_candidates(rest: Steps, pattern: Pattern, memory: Memory) -> Bool {
+  every step in rest.remaining() { memory.has_step(step) and step.fact.kind == pattern.kind }
 }
 
 pub fn fits(pattern: Pattern, fact: Fact, edit scope: Scope) -> Bool {
