@@ -185,7 +185,7 @@ fn run_stage(stage: Stage, name: Str, edit memory: Memory) {
 
   claim causes.has_only_concluded(stage.rules, me, old memory, memory)
 
-  if stage.is_loop { return run_loop(stage, name, edit memory) }
+  if stage.is_loop() { return run_loop(stage, name, edit memory) }
 
   spec start = memory.outlook()
   for at, rule in stage.rules {
@@ -202,7 +202,7 @@ fn run_stage(stage: Stage, name: Str, edit memory: Memory) {
 fn run_loop(stage: Stage, name: Str, edit memory: Memory) {
   require not name.is_empty()
   spec me = Value.of_name(name)
-  proved require stage.is_loop
+  proved require stage.is_loop()
   claim if succeeds {
     memory.outlook() == meaning.after_stage(stage, me, (old memory).outlook())
   }
@@ -216,9 +216,9 @@ fn run_loop(stage: Stage, name: Str, edit memory: Memory) {
   var searches = stage.rules.map(rule => Search(rule))
   var additions: Additions = Map()
   prove every at, rule in stage.rules {
-    searches[at].can_resume(rule, stage.kinds, me, memory.outlook(), additions)
+    searches[at].can_resume(rule, stage.looping, me, memory.outlook(), additions)
   } by {
-    findings.can_begin(searches[at], rule, stage.kinds, me, memory.outlook(), additions)
+    findings.can_begin(searches[at], rule, stage.looping, me, memory.outlook(), additions)
   }
 
   // This ends because a loop of rules does no arithmetic, so it can only make so many facts.
@@ -256,7 +256,7 @@ spec fn can_all_resume(
   findings.are_held(additions, outlook)
     and searches.size == stage.rules.size
     and every at, rule in stage.rules {
-      searches[at].can_resume(rule, stage.kinds, me, outlook, additions)
+      searches[at].can_resume(rule, stage.looping, me, outlook, additions)
     }
 }
 
@@ -291,7 +291,7 @@ fn resume_rule(
   }
 
   rule = stage.rules[at]
-  found = searches[at].resume(rule, stage.kinds, name, memory, additions) catch e {
+  found = searches[at].resume(rule, stage.looping, name, memory, additions) catch e {
     fail RuleFailed { rule: rule.name, message: e.message }
   }
 
@@ -300,12 +300,12 @@ fn resume_rule(
   proof are_all_that_is_concluded(arrivals, all_found, rule, me, memory)
   note_additions(arrivals, memory, edit additions)
   prove every other, each in stage.rules {
-    searches[other].can_resume(each, stage.kinds, me, start.learning(concluded), additions)
+    searches[other].can_resume(each, stage.looping, me, start.learning(concluded), additions)
   } by {
     findings.can_resume_after_learning(
       searches[other],
       each,
-      stage.kinds,
+      stage.looping,
       me,
       start,
       old additions,

@@ -11,10 +11,12 @@ pub data Program {
   lookups: List<Lookup>,  // Each node keeps an index for each of these.
 }
 
-// Rules that a node runs together. In a loop, they read each other's conclusions.
-// `kinds` has the names of those that they conclude.
-pub data Stage { rules: List<Rule>, kinds: Set<Text>, is_loop: Bool }
-  where rules.all(rule => rule.can_loop_over(kinds))
+// Rules that a node runs together. If they read their own conclusions, they're a loop, and
+// `looping` names the kinds that they conclude. Otherwise it's empty.
+pub data Stage { rules: List<Rule>, looping: Set<Text> }
+  where looping.is_empty() or rules.all(rule => rule.can_loop_over(looping))
+
+pub fn Stage.is_loop(self) -> Bool { not @looping.is_empty() }
 
 // Each node holds one of these for each of its links, whether or not the link is working.
 pub const neighbor = Kind { name: "neighbor", value_count: 1, lifetime: 1 }
@@ -123,15 +125,15 @@ pub fn Comparison.is_true_of(self, left: Value, right: Value) -> Bool {
 pub fn Rule.is_due(self, round: Round) -> Bool { (round - 1) % @period == 0 }
 
 // Says whether one of its premises is of a kind with one of these names.
-pub fn Rule.matches_any(self, kinds: Set<Text>) -> Bool {
-  @conditions.any(each => each is :holds(pattern) and kinds.has(pattern.kind.name))
+pub fn Rule.matches_any(self, looping: Set<Text>) -> Bool {
+  @conditions.any(each => each is :holds(pattern) and looping.has(pattern.kind.name))
 }
 
 // Says that it concludes one of these kinds, and that more facts of them never undo a conclusion.
-pub fn Rule.can_loop_over(self, kinds: Set<Text>) -> Bool {
-  kinds.has(@conclusion.kind.name)
-    and (@pick is none or not @matches_any(kinds))
-    and not @conditions.any(each => each is :lacks(pattern) and kinds.has(pattern.kind.name))
+pub fn Rule.can_loop_over(self, looping: Set<Text>) -> Bool {
+  looping.has(@conclusion.kind.name)
+    and (@pick is none or not @matches_any(looping))
+    and not @conditions.any(each => each is :lacks(pattern) and looping.has(pattern.kind.name))
 }
 
 // Returns the pattern of a condition that's met by a fact being there.

@@ -50,7 +50,7 @@ fn stage(take members: List<Rule>, kinds: Set<Text>) -> Stage {
     }
   }
 
-  Stage { rules: members, kinds, is_loop }
+  Stage { rules: members, looping: if is_loop { kinds } else { Set() } }
 }
 
 fn circular(rule: Rule, action: Str, harm: Str) -> Circular {

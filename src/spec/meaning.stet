@@ -376,7 +376,7 @@ pub spec fn after_stage(stage: Stage, me: Value, start: Outlook) -> Outlook {
   decreases max(Size.max_items() - start.held.size, 0)
 
   end = after_rules(stage.rules, me, start)
-  if stage.is_loop and start.held.size < end.held.size <= Size.max_items() {
+  if not stage.looping.is_empty() and start.held.size < end.held.size <= Size.max_items() {
     after_stage(stage, me, end)
   } else {
     end
