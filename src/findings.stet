@@ -2,6 +2,7 @@
 part resuming, spec/searches
 
 import ./candidates { is_key_for, key_for }
+import ./expressions { BadArithmetic }
 import ./facts { Fact, Kind, Value }
 import ./indexes
 import ./matching { Match, extended, fits, is_too_old, matches, ways_of }
@@ -25,6 +26,14 @@ spec fn Finding.is_from_first(self, all: [Way], rule: Rule, memory: Memory) -> B
     and first_giving(all, rule, @drawn()) is some(way)
     and follows_a_premise(@reason, way, memory)
     and hides_no_journey(@reason, way, rule, memory)
+}
+
+// A rule did arithmetic that has no answer.
+pub data RuleFailed { rule: Text, message: Text }
+
+// Does some of a rule's work, and names that rule if it fails.
+pub fn in_rule<T>(rule: Rule, work: fn() -> T fails BadArithmetic) -> T {
+  work() catch e { fail RuleFailed { rule: rule.name, message: e.message } }
 }
 
 // The same conclusion is only found once, however many matches lead to it.

@@ -1,22 +1,16 @@
 // One node's turn. It's given nothing but the rules, its own memory and what reaches it.
 import ./spec/causes { has_first_cause, is_concluded, is_sent_by, stays_concluded }
+import ./arrivals { Arrival, are_from, arrivals_from, conclusions, facts_in, learn_all }
 import ./facts { Fact, Kind, Value }
-import ./findings { Additions, Finding, Search }
+import ./findings { Additions, Finding, Search, findings, in_rule }
 import ./spec/meaning
 import ./memory { Memory }
 import ./radio { Direction, Message, without_routes }
 import ./rules { Program, Rule, Stage }
-import ./trails { Cause }
 
 pub data Node { name: Text, memory: Memory, deferred: List<Arrival> = [] }
 
-// A fact that reaches a node at the start of a round.
-pub data Arrival { fact: Fact, cause: Cause }
-
 pub data Turn { node: Node, sent: List<Message> }
-
-// A rule did arithmetic that has no answer.
-pub data RuleFailed { rule: Text, message: Text }
 
 // Returns the node as it is at the end of the next round, and what it sends in that round.
 pub fn take_turn(program: Program, take node: Node, take arrivals: List<Arrival>) -> Turn {
@@ -124,43 +118,6 @@ pub spec fn Turn.is_meant(self, program: Program, before: Node, handed: [Fact]) 
     and (every fact: Fact { @node.memory.is_refreshed_or_aged(before.memory, fact) })
     and without_routes(@sent) == meaning.sendings(program.rules, before.name, end)
     and facts_in(@node.deferred) == meaning.left_for_later(program.rules, me, end)
-}
-
-pub spec fn facts_in(arrivals: [Arrival]) -> [Fact] { arrivals.map(arrival => arrival.fact) }
-
-fn learn_all(take arrivals: List<Arrival>, edit memory: Memory) {
-  spec all = facts_in(old arrivals)
-  claim memory.outlook() == (old memory).outlook().learning(all)
-  claim every fact: Fact {
-    if all.has(fact) {
-      memory.is_fresh(fact)
-    } else {
-      identical(memory.beliefs.get(fact), (old memory).beliefs.get(fact))
-    }
-  }
-
-  claim memory.has_only_learned(old memory) and memory.beliefs.size >= old memory.beliefs.size
-  claim every fact: Fact {
-    if all.has(fact) and not (old memory).is_fresh(fact) {
-      has_first_cause(fact, memory, old arrivals)
-    }
-  }
-
-  proof meaning.learning_nothing(memory.outlook())
-  for at, arrival in take arrivals {
-    invariant memory.has_only_learned(old memory) and memory.beliefs.size >= old memory.beliefs.size
-    invariant every fact: Fact {
-      if all[..at].has(fact) {
-        memory.is_fresh(fact)
-          and ((old memory).is_fresh(fact) or has_first_cause(fact, memory, old arrivals))
-      } else {
-        identical(memory.beliefs.get(fact), (old memory).beliefs.get(fact))
-      }
-    }
-
-    memory.learn(take arrival.fact, take arrival.cause)
-    proof meaning.learning_in_two_parts((old memory).outlook(), all[..at], [all[at]], all[..at + 1])
-  }
 }
 
 spec fn can_conclude(stage: Stage, fact: Fact) -> Bool {
@@ -291,9 +248,7 @@ fn resume_rule(
   }
 
   rule = stage.rules[at]
-  found = searches[at].resume(rule, stage.looping, name, memory, additions) catch e {
-    fail RuleFailed { rule: rule.name, message: e.message }
-  }
+  found = in_rule(rule, () => searches[at].resume(rule, stage.looping, name, memory, additions))
 
   spec all_found = found
   arrivals = arrivals_from(found, rule)
@@ -403,7 +358,8 @@ fn messages_by(rule: Rule, rule_at: Size, name: Str, memory: Memory) -> List<Mes
   }
 
   var sent = List<Message>()
-  for at, finding in take findings(rule, name, memory) {
+  found = in_rule(rule, () => findings(rule, name, memory))
+  for at, finding in take found {
     invariant at <= meant.size and without_routes(sent) == meant[..at]
 
     to = finding.to else panic("a rule that sends gives an address")
@@ -441,54 +397,4 @@ fn deferred(program: Program, name: Str, memory: Memory) -> List<Arrival> {
   }
 
   arrivals
-}
-
-// Returns what a `then` or a `then next` rule concludes.
-fn conclusions(rule: Rule, name: Str, memory: Memory) -> List<Arrival> {
-  require not name.is_empty()
-  spec me = Value.of_name(name)
-  claim if succeeds {
-    facts_in(result) == meaning.concluded(rule, me, memory.outlook())
-  }
-
-  claim if succeeds {
-    every arrival in result {
-      arrival.fact.kind == rule.conclusion.kind and causes.is_drawn_by(arrival, rule, me, memory)
-    }
-  }
-
-  arrivals_from(findings(rule, name, memory), rule)
-}
-
-spec fn are_from(arrivals: [Arrival], found: [Finding], rule: Rule) -> Bool {
-  arrivals.size == found.size and every at, arrival in arrivals {
-    arrival.fact == found[at].fact
-      and (arrival.cause is :deferred(_)) == (rule.conclusion.destination is :next_round)
-      and arrival.cause is :concluded(reason) | :deferred(reason)
-      and identical(reason, found[at].reason)
-  }
-}
-
-fn arrivals_from(take found: List<Finding>, rule: Rule) -> List<Arrival> {
-  claim are_from(result, old found, rule)
-
-  var arrivals = List<Arrival>()
-  for finding in take found {
-    Finding { fact, reason, .. } = take finding
-    cause: Cause = if rule.conclusion.destination is :next_round {
-      :deferred(reason)
-    } else {
-      :concluded(reason)
-    }
-
-    arrivals.push(Arrival { fact, cause })
-  }
-
-  arrivals
-}
-
-fn findings(rule: Rule, name: Str, memory: Memory) -> List<Finding> {
-  findings.findings(rule, name, memory) catch e {
-    fail RuleFailed { rule: rule.name, message: e.message }
-  }
 }

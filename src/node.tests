@@ -1,4 +1,5 @@
 import random { Rng }
+import ./findings { RuleFailed }
 import ./helpers { facts_of }
 import ./made_up { one_of }
 import ./rule_parser

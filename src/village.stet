@@ -2,10 +2,12 @@
 part spec/alike
 
 import ./spec/causes
+import ./arrivals { Arrival, facts_in }
 import ./facts { Fact, Round, Value }
+import ./findings { RuleFailed }
 import ./spec/meaning
 import ./memory { Memory }
-import ./node { Arrival, Node, RuleFailed, Turn, facts_in, take_turn }
+import ./node { Node, Turn, take_turn }
 import ./radio { Delay, Direction, LinkState, Message, Radio, without_routes }
 import ./rules { Program }
 

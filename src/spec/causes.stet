@@ -2,7 +2,8 @@
 import ../facts { Fact, Value }
 import ./meaning { Drawn, Way }
 import ../memory { Memory }
-import ../node { Arrival, Node }
+import ../arrivals { Arrival }
+import ../node { Node }
 import ../radio { Message }
 import ../rules { Rule }
 import ../trails { Reason }
