@@ -1,19 +1,14 @@
 // What one rule concludes from one node's memory, and why.
-part resuming, spec/searches
-
-import ./candidates { is_key_for, key_for }
 import ./expressions { BadArithmetic }
-import ./facts { Fact, Kind, Value }
-import ./indexes
-import ./matching { Match, extended, fits, is_too_old, matches, ways_of }
+import ./facts { Fact, Value }
+import ./matching { Match, matches, ways_of }
 import ./memory { Memory }
 import ./picking { picked }
 import ./routes
-import ./rules { Condition, Pattern, Rule }
+import ./rules { Rule }
 import ./spec/causes { follows_a_premise, hides_no_journey, is_reason_for }
-import ./spec/growing { all_onward, goes_on, is_union }
-import ./spec/meaning { Drawn, Outlook, Way }
-import ./spec/shortcuts { first_giving, needed_ways }
+import ./spec/meaning { Drawn, Way }
+import ./spec/shortcuts { first_giving }
 import ./trails { Reason }
 
 // `to` is none unless the rule sends its conclusion.
@@ -21,7 +16,7 @@ pub data Finding { fact: Fact, to: Value?, reason: Reason }
 
 pub spec fn Finding.drawn(self) -> Drawn { Drawn { fact: @fact, to: @to } }
 
-spec fn Finding.is_from_first(self, all: [Way], rule: Rule, memory: Memory) -> Bool {
+pub spec fn Finding.is_from_first(self, all: [Way], rule: Rule, memory: Memory) -> Bool {
   @reason.rule == rule.name
     and first_giving(all, rule, @drawn()) is some(way)
     and follows_a_premise(@reason, way, memory)
@@ -63,7 +58,7 @@ pub fn findings(rule: Rule, node: Str, memory: Memory) -> List<Finding> {
 }
 
 // Returns each different conclusion of these matches, with the reason of the first that gives it.
-fn first_findings(used: [Match], rule: Rule, memory: ProofOnly<Memory>) -> List<Finding> {
+pub fn first_findings(used: [Match], rule: Rule, memory: ProofOnly<Memory>) -> List<Finding> {
   proved require every each in used { each.is_from(memory) }
   claim if succeeds {
     result.map(finding => finding.drawn())

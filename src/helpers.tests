@@ -1,7 +1,9 @@
 // Helpers that several modules' tests share.
+import ./arrivals { Arrival }
 import ./facts { Fact }
 import ./findings { Finding, findings }
 import ./memory { Memory }
+import ./node { Node, Turn, take_turn }
 import ./rule_parser
 import ./rules { Program }
 import ./script
@@ -57,4 +59,24 @@ pub fn found(body: Str, held: Str) -> Text {
   findings_at_mill("rule r: {body}", held)
     .map(each => if each.to is some(to) { "{each.fact} to {to}" } else { "{each.fact}" })
     .join(" ")
+}
+
+// Runs the mill for a round for each entry, which lists the facts that arrive in that round.
+pub fn turns(rules_text: Str, rounds: [Str]) -> List<Turn> {
+  program = rule_parser.parse(rules_text)
+  var node = Node { name: "mill", memory: Memory.new() }, all = List<Turn>()
+  for arriving in rounds {
+    turn = take_turn(program, node, facts_of(arriving, program)
+      .map(fact => Arrival { fact, cause: :script }))
+    node = turn.node
+    all.push(turn)
+  }
+
+  all
+}
+
+// Returns what it believes after each of those rounds.
+pub fn beliefs(rules_text: Str, rounds: [Str]) -> List<Text> {
+  turns(rules_text, rounds)
+    .map(turn => turn.node.memory.beliefs.keys().map(fact => fact.text()).join(" "))
 }

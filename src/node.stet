@@ -1,8 +1,9 @@
 // One node's turn. It's given nothing but the rules, its own memory and what reaches it.
-import ./spec/causes { has_first_cause, is_concluded, is_sent_by, stays_concluded }
-import ./arrivals { Arrival, are_from, arrivals_from, conclusions, facts_in, learn_all }
-import ./facts { Fact, Kind, Value }
-import ./findings { Additions, Finding, Search, findings, in_rule }
+import ./spec/causes { can_conclude, has_first_cause, is_concluded, is_sent_by, stays_concluded }
+import ./arrivals { Arrival, conclusions, facts_in, learn_all }
+import ./facts { Fact, Value }
+import ./findings { findings, in_rule }
+import ./loops { run_loop }
 import ./spec/meaning
 import ./memory { Memory }
 import ./radio { Direction, Message, without_routes }
@@ -120,11 +121,7 @@ pub spec fn Turn.is_meant(self, program: Program, before: Node, handed: [Fact]) 
     and facts_in(@node.deferred) == meaning.left_for_later(program.rules, me, end)
 }
 
-spec fn can_conclude(stage: Stage, fact: Fact) -> Bool {
-  any rule in stage.rules { rule.conclusion.kind == fact.kind }
-}
-
-fn run_stage(stage: Stage, name: Str, edit memory: Memory) {
+pub fn run_stage(stage: Stage, name: Str, edit memory: Memory) {
   require not name.is_empty()
   spec me = Value.of_name(name)
   claim memory.round == old memory.round
@@ -153,172 +150,6 @@ fn run_stage(stage: Stage, name: Str, edit memory: Memory) {
     learn_all(conclusions(rule, name, memory), edit memory)
     proof stays_concluded(stage.rules, me, old memory, old memory, before, memory)
     prove before.is_between(old memory, memory)
-  }
-}
-
-fn run_loop(stage: Stage, name: Str, edit memory: Memory) {
-  require not name.is_empty()
-  spec me = Value.of_name(name)
-  proved require stage.is_loop()
-  claim if succeeds {
-    memory.outlook() == meaning.after_stage(stage, me, (old memory).outlook())
-  }
-
-  claim every fact: Fact {
-    can_conclude(stage, fact) or identical(memory.beliefs.get(fact), (old memory).beliefs.get(fact))
-  }
-
-  claim causes.has_only_concluded(stage.rules, me, old memory, memory)
-
-  var searches = stage.rules.map(rule => Search(rule))
-  var additions: Additions = Map()
-  prove every at, rule in stage.rules {
-    searches[at].can_resume(rule, stage.looping, me, memory.outlook(), additions)
-  } by {
-    findings.can_begin(searches[at], rule, stage.looping, me, memory.outlook(), additions)
-  }
-
-  // This ends because a loop of rules does no arithmetic, so it can only make so many facts.
-  loop {
-    invariant meaning.after_stage(stage, me, memory.outlook())
-      == meaning.after_stage(stage, me, (old memory).outlook())
-    invariant causes.has_only_concluded(stage.rules, me, old memory, memory)
-    invariant can_all_resume(searches, stage, me, memory.outlook(), additions)
-
-    size_before = memory.beliefs.size
-    spec start = memory.outlook()
-    for at in 0..stage.rules.size {
-      invariant memory.outlook() == meaning.after_rules(stage.rules[..at], me, start)
-      invariant memory.beliefs.size >= size_before
-      invariant causes.has_only_concluded(stage.rules, me, old memory, memory)
-      invariant can_all_resume(searches, stage, me, memory.outlook(), additions)
-
-      spec before = memory
-      resume_rule(stage, at, name, edit searches, edit additions, edit memory)
-      proof stays_concluded(stage.rules, me, old memory, old memory, before, memory)
-      proof stays_concluded(stage.rules, me, old memory, before, memory, memory)
-    }
-
-    if memory.beliefs.size == size_before { return }
-  }
-}
-
-spec fn can_all_resume(
-  searches: [Search],
-  stage: Stage,
-  me: Value,
-  outlook: meaning.Outlook,
-  additions: Additions,
-) -> Bool {
-  findings.are_held(additions, outlook)
-    and searches.size == stage.rules.size
-    and every at, rule in stage.rules {
-      searches[at].can_resume(rule, stage.looping, me, outlook, additions)
-    }
-}
-
-// Runs one rule of a loop once more, and learns what it concludes.
-fn resume_rule(
-  stage: Stage,
-  at: Size,
-  name: Str,
-  edit searches: List<Search>,
-  edit additions: Additions,
-  edit memory: Memory,
-) {
-  require not name.is_empty(), at < stage.rules.size
-  spec me = Value.of_name(name)
-  spec start = (old memory).outlook()
-  spec concluded = meaning.concluded(stage.rules[at], me, start)
-  proved require can_all_resume(searches, stage, me, memory.outlook(), additions)
-  claim if succeeds {
-    memory.outlook() == start.learning(concluded)
-  } else {
-    identical(memory, old memory)
-  }
-
-  claim if succeeds {
-    can_all_resume(searches, stage, me, memory.outlook(), additions)
-  }
-
-  claim memory.beliefs.size >= old memory.beliefs.size
-  claim causes.has_only_concluded(stage.rules, me, old memory, memory)
-  claim every fact: Fact {
-    can_conclude(stage, fact) or identical(memory.beliefs.get(fact), (old memory).beliefs.get(fact))
-  }
-
-  rule = stage.rules[at]
-  found = in_rule(rule, () => searches[at].resume(rule, stage.looping, name, memory, additions))
-
-  spec all_found = found
-  arrivals = arrivals_from(found, rule)
-  proof are_all_that_is_concluded(arrivals, all_found, rule, me, memory)
-  note_additions(arrivals, memory, edit additions)
-  prove every other, each in stage.rules {
-    searches[other].can_resume(each, stage.looping, me, start.learning(concluded), additions)
-  } by {
-    findings.can_resume_after_learning(
-      searches[other],
-      each,
-      stage.looping,
-      me,
-      start,
-      old additions,
-      concluded,
-      additions,
-    )
-  }
-
-  learn_all(arrivals, edit memory)
-  prove (old memory).is_between(old memory, memory)
-}
-
-proof fn are_all_that_is_concluded(
-  arrivals: [Arrival],
-  found: [Finding],
-  rule: Rule,
-  me: Value,
-  memory: Memory,
-) {
-  require are_from(arrivals, found, rule), findings.are_enough(found, rule, me, memory)
-
-  spec start = memory.outlook()
-  spec concluded = meaning.concluded(rule, me, start)
-  claim start.learning(facts_in(arrivals)) == start.learning(concluded)
-  claim every fact in concluded { fact.kind == rule.conclusion.kind }
-  claim every arrival in arrivals {
-    arrival.fact.kind == rule.conclusion.kind and causes.is_drawn_by(arrival, rule, me, memory)
-  }
-
-  prove every fact in facts_in(arrivals) { concluded.has(fact) }
-  prove facts_in(arrivals) == found.map(finding => finding.fact)
-  prove every fact in concluded {
-    facts_in(arrivals).has(fact) or (start.held.has(fact) and start.refreshed.has(fact))
-  }
-
-  meaning.has_one_order(start.learning(facts_in(arrivals)).held, start.learning(concluded).held)
-  meaning.has_one_order(
-    start.learning(facts_in(arrivals)).refreshed,
-    start.learning(concluded).refreshed,
-  )
-}
-
-fn note_additions(arrivals: [Arrival], memory: Memory, edit additions: Additions) {
-  spec later = memory.outlook().learning(facts_in(arrivals))
-  proved require findings.are_held(additions, memory.outlook())
-  claim findings.are_held(additions, later)
-  claim findings.go_on_from(additions, old additions, memory.outlook(), later)
-
-  for at, arrival in arrivals {
-    invariant every kind: Kind {
-      findings.added_of(additions, kind)
-        == findings.added_of(old additions, kind) + facts_in(arrivals)[..at]
-          .filter(fact => fact.kind == kind and not memory.beliefs.has(fact))
-    }
-
-    if not memory.beliefs.has(arrival.fact) {
-      additions.get_or_insert(arrival.fact.kind, []).push(arrival.fact)
-    }
   }
 }
 

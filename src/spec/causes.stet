@@ -5,7 +5,7 @@ import ../memory { Memory }
 import ../arrivals { Arrival }
 import ../node { Node }
 import ../radio { Message }
-import ../rules { Rule }
+import ../rules { Rule, Stage }
 import ../trails { Reason }
 
 // Says that a rule concludes this from a node's memory, and that `reason` truly tells of the first
@@ -83,6 +83,10 @@ pub spec fn is_concluded(fact: Fact, local: [Rule], me: Value, start: Memory, en
       is_drawn_by(Arrival { fact, cause: belief.last_refresh.cause }, rule, me, moment)
     }
   }
+}
+
+pub spec fn can_conclude(stage: Stage, fact: Fact) -> Bool {
+  any rule in stage.rules { rule.conclusion.kind == fact.kind }
 }
 
 // Says that all that has changed from `start` to `end` is that these rules have concluded facts.

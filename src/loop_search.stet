@@ -1,12 +1,9 @@
 // Runs a rule again and again in a loop, without finding any match twice. A partial match waits at
 // each condition that the loop may conclude more facts for, and goes on when one of those fits.
-part of findings
-
-// The facts of each kind that a loop has added to a memory so far.
-pub type Additions = Map<Kind, List<Fact>>
+part of loops
 
 // What one rule of a loop has matched so far in this round.
-pub type Search {
+type Search {
   has_begun: Bool = false,
   queues: List<Queue>,  // There's one for each condition.
 
@@ -19,7 +16,7 @@ pub type Search {
 // have been tried with the first `tried` additions of its kind.
 type Queue { by_key: Map<List<Value>?, List<Match>> = Map(), tried: Size = 0 }
 
-pub fn Search.new(rule: Rule) -> Search {
+fn Search.new(rule: Rule) -> Search {
   claim result.is_unused(rule)
 
   Search { queues: List.filled(rule.conditions.size, Queue {}) }
@@ -27,7 +24,7 @@ pub fn Search.new(rule: Rule) -> Search {
 
 // Returns the rule's `findings`, but may leave out those that are fresh already. `looping` names
 // the kinds that the loop concludes.
-pub fn Search.resume(
+fn Search.resume(
   edit self,
   rule: Rule,
   looping: Set<Text>,

@@ -1,5 +1,6 @@
-// What a loop's searches hold, for the claims in resuming.stet. None of this is built.
-part of findings
+// What's true of a loop between its passes, for the claims in loops.stet and loop_search.stet.
+// None of this is built.
+part of loops
 
 // The ways that get as far as one condition: `all` of them now, and those that did `earlier`.
 spec data Progress { all: List<Way>, waiting: List<Way>, earlier: Outlook }
@@ -73,16 +74,16 @@ spec fn Queue.will_try_all(
   }
 }
 
-pub spec fn added_of(additions: Additions, kind: Kind) -> [Fact] { additions.get(kind) else [] }
+spec fn added_of(additions: Additions, kind: Kind) -> [Fact] { additions.get(kind) else [] }
 
-pub spec fn are_held(additions: Additions, outlook: Outlook) -> Bool {
+spec fn are_held(additions: Additions, outlook: Outlook) -> Bool {
   every kind: Kind {
     every fact in added_of(additions, kind) { fact.kind == kind and outlook.held.has(fact) }
   }
 }
 
 // Says that these additions go on from those `before`, with each fact that has come since then.
-pub spec fn go_on_from(
+spec fn go_on_from(
   additions: Additions,
   before: Additions,
   earlier: Outlook,
@@ -97,7 +98,7 @@ pub spec fn go_on_from(
     }
 }
 
-pub spec fn Search.is_unused(self, rule: Rule) -> Bool {
+spec fn Search.is_unused(self, rule: Rule) -> Bool {
   not @has_begun
     and @queues.size == rule.conditions.size
     and every queue in @queues { queue.by_key.is_empty() and queue.tried == 0 }
@@ -147,7 +148,7 @@ spec fn Search.is_behind(
     }
 }
 
-pub spec fn Search.has_just_run(
+spec fn Search.has_just_run(
   self,
   rule: Rule,
   looping: Set<Text>,
@@ -162,7 +163,7 @@ pub spec fn Search.has_just_run(
     and ((outlook.now - 1) % rule.period != 0 or @has_queued(rule, looping, me))
 }
 
-pub spec fn Search.can_resume(
+spec fn Search.can_resume(
   self,
   rule: Rule,
   looping: Set<Text>,
@@ -177,7 +178,15 @@ pub spec fn Search.can_resume(
       or every fact in meaning.concluded(rule, me, @seen) { outlook.refreshed.has(fact) })
 }
 
-pub proof fn can_begin(
+spec fn Loop.can_resume(self, stage: Stage, me: Value, outlook: Outlook) -> Bool {
+  are_held(@additions, outlook)
+    and @searches.size == stage.rules.size
+    and every at, rule in stage.rules {
+      @searches[at].can_resume(rule, stage.looping, me, outlook, @additions)
+    }
+}
+
+proof fn can_begin(
   search: Search,
   rule: Rule,
   looping: Set<Text>,
@@ -189,7 +198,7 @@ pub proof fn can_begin(
   claim search.can_resume(rule, looping, me, outlook, additions)
 }
 
-pub proof fn can_resume_after_learning(
+proof fn can_resume_after_learning(
   search: Search,
   rule: Rule,
   looping: Set<Text>,
@@ -221,7 +230,7 @@ pub proof fn can_resume_after_learning(
 }
 
 // Says that these are true findings of the rule, and include all that aren't fresh already.
-pub spec fn are_enough(found: [Finding], rule: Rule, me: Value, memory: Memory) -> Bool {
+spec fn are_enough(found: [Finding], rule: Rule, me: Value, memory: Memory) -> Bool {
   concluded = meaning.concluded(rule, me, memory.outlook())
   (every finding in found {
     concluded.has(finding.fact) and is_reason_for(finding.drawn(), finding.reason, rule, me, memory)
@@ -288,4 +297,34 @@ proof fn first_findings_are_enough(
     memory.is_fresh(way.drawn(rule).fact)
       or found.map(finding => finding.drawn()).has(way.drawn(rule))
   }
+}
+
+proof fn are_all_that_is_concluded(
+  arrivals: [Arrival],
+  found: [Finding],
+  rule: Rule,
+  me: Value,
+  memory: Memory,
+) {
+  require are_from(arrivals, found, rule), are_enough(found, rule, me, memory)
+
+  spec start = memory.outlook()
+  spec concluded = meaning.concluded(rule, me, start)
+  claim start.learning(facts_in(arrivals)) == start.learning(concluded)
+  claim every fact in concluded { fact.kind == rule.conclusion.kind }
+  claim every arrival in arrivals {
+    arrival.fact.kind == rule.conclusion.kind and causes.is_drawn_by(arrival, rule, me, memory)
+  }
+
+  prove every fact in facts_in(arrivals) { concluded.has(fact) }
+  prove facts_in(arrivals) == found.map(finding => finding.fact)
+  prove every fact in concluded {
+    facts_in(arrivals).has(fact) or (start.held.has(fact) and start.refreshed.has(fact))
+  }
+
+  meaning.has_one_order(start.learning(facts_in(arrivals)).held, start.learning(concluded).held)
+  meaning.has_one_order(
+    start.learning(facts_in(arrivals)).refreshed,
+    start.learning(concluded).refreshed,
+  )
 }
