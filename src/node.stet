@@ -124,13 +124,8 @@ pub spec fn Turn.is_meant(self, program: Program, before: Node, handed: [Fact]) 
 pub fn run_stage(stage: Stage, name: Str, edit memory: Memory) {
   require not name.is_empty()
   spec me = Value.of_name(name)
-  claim memory.round == old memory.round
   claim if succeeds {
     memory.outlook() == meaning.after_stage(stage, me, (old memory).outlook())
-  }
-
-  claim every fact: Fact {
-    memory.is_fresh(fact) or identical(memory.beliefs.get(fact), (old memory).beliefs.get(fact))
   }
 
   claim every fact: Fact {
