@@ -100,7 +100,7 @@ spec fn Radio.count_cut_off(self, rule: Text) -> Int {
 }
 
 // Says that this is the radio `before`, once these messages have been sent.
-spec fn Radio.has_sent(self, before: Radio, sent: [Message]) -> Bool {
+pub spec fn Radio.has_sent(self, before: Radio, sent: [Message]) -> Bool {
   identical(@links, before.links)
     and identical(@delays, before.delays)
     and (every rounds: Delay {

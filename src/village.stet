@@ -181,8 +181,8 @@ pub fn Village.after_round(take self, program: Program, order: [Int]) -> Village
   // in the air before this round began.
   claim if succeeds {
     every at, roof in before.roofs {
-      roof.outcome(program, before.radio.inbox(roof.node.name)) is :done(turn)
-        and identical(result.roofs[at].node, turn.node)
+      roof.outcome(program, before.radio.inbox(roof.node.name)) is :done(next, _)
+        and identical(result.roofs[at], next)
     }
   }
 
@@ -225,72 +225,56 @@ pub fn Village.after_round(take self, program: Program, order: [Int]) -> Village
     }
   }
 
-  var (round, roofs, air) = (@round, take @roofs, take @radio)
-  mail = delivery(edit air)
-  sites = roofs.map(roof => Site { name: roof.node.name, every_round: roof.every_round })
-  outcomes = take_turns(program, take roofs, mail, order)
+  mail = delivery(edit @radio)
+  outcomes = take_turns(program, replace(edit @roofs, []), mail, order)
   spec sent = sent_in(outcomes)
-  next = gather(round + 1, sites, outcomes, air, proof_only(before))
+  @round += 1
+  @gather(outcomes)
   prove every message in sent {
-    any roof in next.roofs { causes.is_really_from(message, roof.node) }
+    any roof in @roofs { causes.is_really_from(message, roof.node) }
   }
 
-  proof radio.adds_only_what_was_sent(before.radio, sent, next.radio)
-  next
+  proof radio.adds_only_what_was_sent(before.radio, sent, @radio)
+  self
 }
 
-// What's left of a roof while its node takes a turn.
-data Site { name: Text, every_round: List<Arrival> }
-
-// This goes by name, so that not even the first failure depends on the order of the turns.
-// `before` is the village as it was before its mail was delivered.
-fn gather(
-  round: Round,
-  take sites: List<Site>,
-  take outcomes: List<Outcome>,
-  take air: Radio,
-  before: ProofOnly<Village>,
-) -> Village {
-  require outcomes.size == sites.size
-  proved require round == before.round + 1, sites.size == before.roofs.size
-  proved require every at, site in sites {
-    identical(site.every_round, before.roofs[at].every_round)
+// Puts the roofs back, and their messages in the air. This goes by name, so that not even the first
+// failure depends on the order of the turns.
+fn Village.gather(edit self, take outcomes: List<Outcome>) {
+  proved require @roofs.is_empty(), can_be_gathered(outcomes, @round)
+  claim @round == old @round
+  claim if succeeds {
+    are_done(old outcomes, @roofs) and @radio.has_sent(old @radio, sent_in(old outcomes))
   }
 
-  proved require air.is_after(before.radio, [])
-  proved require every at, outcome in outcomes {
-    if outcome is :done(turn) {
-      turn.node.name == before.roofs[at].node.name
-        and turn.node.memory.round == round
-        and every arrival in turn.node.deferred { arrival.cause is not :received(_, _) }
-    }
-  }
-
-  claim if succeeds { result.is_after(before, old outcomes) }
-
-  var roofs = List<Roof>()
   for at, outcome in take outcomes {
-    invariant roofs.size == at
-    invariant every done in 0..at {
-      roofs[done].is_after(before.roofs[done], (old outcomes)[done])
-    }
-
-    invariant air.is_after(before.radio, sent_in((old outcomes)[..at]))
+    invariant are_done((old outcomes)[..at], @roofs)
+    invariant @radio.has_sent(old @radio, sent_in((old outcomes)[..at]))
 
     match take outcome {
-      :done(turn) => {
-        air.send_all(take turn.sent)
-        roofs.push(Roof {
-          node: take turn.node,
-          every_round: replace(edit sites[at].every_round, []),
-        })
+      :done(roof, sent) => {
+        @roofs.push(roof)
+        @radio.send_all(sent)
       }
-      :failed(failure) => fail Stopped { round, node: sites[at].name, failure }
-      :waiting => panic("`order` has every roof")
+      :failed(name, failure) => fail Stopped { round: @round, node: name, failure }
+      :waiting(_) => panic("`order` has every roof")
     }
   }
+}
 
-  Village { round, roofs, radio: air }
+spec fn can_be_gathered(outcomes: [Outcome], round: Int) -> Bool {
+  every later, outcome in outcomes {
+    if outcome is :done(roof, _) {
+      roof.node.memory.round == round and roof.has_no_mail() and every earlier in 0..later {
+        if outcomes[earlier] is :done(other, _) { other.node.name < roof.node.name }
+      }
+    }
+  }
+}
+
+spec fn are_done(outcomes: [Outcome], roofs: [Roof]) -> Bool {
+  outcomes.size == roofs.size
+    and every at, roof in roofs { outcomes[at] is :done(next, _) and identical(roof, next) }
 }
 
 // Takes each node's messages out of the air.
@@ -317,14 +301,14 @@ spec fn Village.is_after(self, before: Village, outcomes: [Outcome]) -> Bool {
 
 // What's kept stays, and what was given isn't told again.
 spec fn Roof.is_after(self, before: Roof, outcome: Outcome) -> Bool {
-  outcome is :done(turn)
-    and identical(@node, turn.node)
+  outcome is :done(next, _)
+    and identical(self, next)
     and identical(@every_round, before.every_round)
     and @once.is_empty()
 }
 
 spec fn sent_in(outcomes: [Outcome]) -> [Message] {
-  outcomes.flat_map(outcome => if outcome is :done(turn) { turn.sent } else { [] })
+  outcomes.flat_map(outcome => if outcome is :done(_, sent) { sent } else { [] })
 }
 
 type Ending = played(Village) | stopped(Stopped)
@@ -348,7 +332,12 @@ fn is_order_of(order: [Int], count: Size) -> Bool {
   order.sorted() == List.filled_by(count, at => at)
 }
 
-type Outcome = waiting | done(Turn) | failed(RuleFailed)
+// What has become of a roof so far in a round.
+type Outcome = waiting(Roof) | done(Roof, sent: List<Message>) | failed(name: Text, RuleFailed)
+
+spec fn Outcome.turn(self) -> Turn? {
+  if self is :done(roof, sent) { Turn { node: roof.node, sent } } else { none }
+}
 
 // Each node is moved into its turn, since a copy would take time for every fact that it holds.
 fn take_turns(
@@ -363,51 +352,60 @@ fn take_turns(
     identical(result[at], roof.outcome(program, mail.get(roof.node.name) else []))
   }
 
-  var outcomes = List.filled(roofs.size, Outcome.waiting)
-  var waiting = List<Roof?>()
+  var outcomes = List<Outcome>()
+  outcomes.reserve(roofs.size)
   for at, roof in take roofs {
-    invariant waiting.size == at
-      and every done in 0..at { identical(waiting[done], some((old roofs)[done])) }
+    invariant outcomes.size == at
+      and every done in 0..at { identical(outcomes[done], :waiting((old roofs)[done])) }
 
-    waiting.push(roof)
+    outcomes.push(:waiting(roof))
   }
 
   for turn, at in order {
-    invariant every done in order[..turn] { waiting[done] is none }
+    invariant every done in order[..turn] { outcomes[done] is not :waiting(_) }
     invariant every place, each in old roofs {
-      identical(waiting[place], some(each))
-        or (waiting[place] is none
-          and identical(outcomes[place], each.outcome(program, mail.get(each.node.name) else [])))
+      identical(outcomes[place], :waiting(each))
+        or identical(outcomes[place], each.outcome(program, mail.get(each.node.name) else []))
     }
 
-    roof = waiting[at].take() else panic("`order` has no roof twice")
-    inbox = mail.get(roof.node.name) else []
-    outcomes[at] = (take roof).outcome(program, inbox)
+    edit outcome = outcomes[at]
+    outcome = outcome.after_turn(program, mail)
   }
 
   outcomes
 }
 
+fn Outcome.after_turn(take self, program: Program, mail: Map<Text, List<Message>>) -> Outcome {
+  match take self {
+    :waiting(roof) => {
+      inbox = mail.get(roof.node.name) else []
+      (take roof).outcome(program, inbox)
+    }
+    finished => finished
+  }
+}
+
 fn Roof.outcome(take self, program: Program, inbox: [Message]) -> Outcome {
   spec roof = old self
+  claim result is not :waiting(_)
   claim if take_turn(program, roof.node, roof.arrivals(inbox)) returns turn {
-    identical(result, :done(turn))
+    identical(result, :done(Roof { node: turn.node, every_round: roof.every_round }, turn.sent))
   }
 
   claim if take_turn(program, roof.node, roof.arrivals(inbox)) fails failure {
-    result == :failed(failure)
+    result == :failed(roof.node.name, failure)
   }
 
-  claim if result is :done(turn) and roof.has_no_mail() {
+  claim if result.turn() is some(turn) and roof.has_no_mail() {
     causes.has_really_heard(turn.node, inbox)
   }
 
-  claim if result is :done(turn) {
+  claim if result.turn() is some(turn) {
     every message in turn.sent { causes.is_really_from(message, turn.node) }
   }
 
   // No route has any part in what the node believes, sends or leaves for the next round.
-  claim if result is :done(turn) { turn.is_meant(program, roof.node, roof.handed(inbox)) }
+  claim if result.turn() is some(turn) { turn.is_meant(program, roof.node, roof.handed(inbox)) }
 
   proof meaning.learning_the_same(
     @node.memory.next_outlook(),
@@ -415,7 +413,9 @@ fn Roof.outcome(take self, program: Program, inbox: [Message]) -> Outcome {
     @handed(inbox),
   )
   arrivals = @arrivals(inbox)
-  :done(take_turn(program, take @node, arrivals) catch e { return :failed(e) })
+  name = copy @node.name
+  turn = take_turn(program, take @node, arrivals) catch e { return :failed(name, e) }
+  :done(Roof { node: take turn.node, every_round: take @every_round }, take turn.sent)
 }
 
 // Returns all that the node is handed at the start of a round. A belief keeps its first cause, so

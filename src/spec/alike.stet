@@ -47,11 +47,12 @@ spec fn are_alike(one: Node, other: Node) -> Bool {
     and facts_in(one.deferred) == facts_in(other.deferred)
 }
 
+spec fn turns_match(one: Turn, other: Turn) -> Bool {
+  are_alike(one.node, other.node) and without_routes(one.sent) == without_routes(other.sent)
+}
+
 spec fn Outcome.is_like(self, other: Outcome) -> Bool {
-  self is :done(turn)
-    and other is :done(another)
-    and are_alike(turn.node, another.node)
-    and without_routes(turn.sent) == without_routes(another.sent)
+  @turn() is some(turn) and other.turn() is some(another) and turns_match(turn, another)
 }
 
 proof fn rounds_are_alike(
@@ -70,7 +71,7 @@ proof fn rounds_are_alike(
 
   prove every at, roof in one.roofs { outcomes[at].is_like(others[at]) } by {
     radio.inboxes_are_alike(one.radio, other.radio, roof.node.name)
-    if outcomes[at] is :done(turn) and others[at] is :done(another) {
+    if outcomes[at].turn() is some(turn) and others[at].turn() is some(another) {
       name = roof.node.name
       turns_are_alike(
         program,
@@ -118,7 +119,7 @@ proof fn turns_are_alike(
   require one.is_like(other), without_routes(inbox) == without_routes(other_inbox)
   require turn.is_meant(program, one.node, one.handed(inbox))
   require another.is_meant(program, other.node, other.handed(other_inbox))
-  claim Outcome.done(turn).is_like(:done(another))
+  claim turns_match(turn, another)
 
   memory.next_outlooks_agree(one.node.memory, other.node.memory)
   prove one.handed(inbox) == other.handed(other_inbox)
