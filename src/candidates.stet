@@ -62,7 +62,7 @@ fn shortlist(pattern: Pattern, scope: Scope, memory: Memory) -> read Beliefs {
   if not pattern.needs_index() { return all }
   index = memory.indexes.first_where(
     each => each.lookup.kind == pattern.kind and each.lookup.places == pattern.known
-  ) else return all
+  ) else panic("a memory is made with its program's lookups")
   key = key_for(pattern, scope) else return all
   group = index.groups.get(key) else return no_beliefs
   if group.size < all.size { group } else { all }

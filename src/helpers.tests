@@ -47,8 +47,7 @@ const declarations = """
 // Returns what a rule finds at the mill, which holds these facts.
 pub fn findings_at_mill(rule: Str, held: Str, round: Int = 1) -> List<Finding> {
   program = rule_parser.parse(declarations + rule)
-  var memory = Memory.new()
-  memory.prepare(program.lookups)
+  var memory = Memory.new(program.lookups)
   for _ in 0..round { memory.begin_round() }
   for fact in facts_of(held, program) { memory.learn(fact, :script) }
   findings(program.rules[0], "mill", memory)
@@ -64,7 +63,7 @@ pub fn found(body: Str, held: Str) -> Text {
 // Runs the mill for a round for each entry, which lists the facts that arrive in that round.
 pub fn turns(rules_text: Str, rounds: [Str]) -> List<Turn> {
   program = rule_parser.parse(rules_text)
-  var node = Node { name: "mill", memory: Memory.new() }, all = List<Turn>()
+  var node = Node { name: "mill", memory: Memory.new(program.lookups) }, all = List<Turn>()
   for arriving in rounds {
     turn = take_turn(program, node, facts_of(arriving, program)
       .map(fact => Arrival { fact, cause: :script }))

@@ -151,8 +151,7 @@ test "a loop gives each belief the cause that it would if each pass started afre
   }
 
   program = rule_parser.parse(text)
-  var memory = Memory.new()
-  memory.prepare(program.lookups)
+  var memory = Memory.new(program.lookups)
   for _ in 0..5 {
     memory.begin_round()
     for _ in 0..rng.below(9) {

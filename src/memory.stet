@@ -71,13 +71,9 @@ spec fn has_check(checks: Checks, fact: Fact, now: Int, expiry: i128) -> Bool {
   }
 }
 
-pub fn Memory.new(round: Round = 0) -> Memory { Memory { round } }
-
-// Has a memory that's still empty keep an index for each of these, if it doesn't yet.
-pub fn Memory.prepare(edit self, lookups: [Lookup]) {
-  claim identical(@beliefs, old @beliefs) and @round == old @round
-
-  if @indexes.is_empty() and @beliefs.is_empty() { @indexes = lookups.map(lookup => Index(lookup)) }
+// It keeps an index for each of the lookups.
+pub fn Memory.new(lookups: [Lookup], round: Round = 0) -> Memory {
+  Memory { round, indexes: lookups.map(lookup => Index(lookup)) }
 }
 
 pub spec fn Memory.outlook(self) -> Outlook {

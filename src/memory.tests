@@ -7,7 +7,7 @@ fn ping(lifetime: Lifetime) -> Fact {
 
 test "a fact is held for exactly its lifetime" {
   lifetime = each(1, 2, 7)
-  var memory = Memory.new()
+  var memory = Memory.new([])
   memory.begin_round()
   memory.learn(ping(lifetime), :script)
   for _ in 0..lifetime {
@@ -19,7 +19,7 @@ test "a fact is held for exactly its lifetime" {
 }
 
 test "the longest lifetime doesn't overflow" {
-  var memory = Memory.new()
+  var memory = Memory.new([])
   memory.begin_round()
   memory.learn(ping(Int.max_value()), :script)
   memory.begin_round()
@@ -27,7 +27,7 @@ test "the longest lifetime doesn't overflow" {
 }
 
 test "a fact is held just when it was refreshed in the last 3 rounds" (refreshes: List<Bool>) {
-  var memory = Memory.new()
+  var memory = Memory.new([])
   for at, is_refreshed in refreshes {
     memory.begin_round()
     if is_refreshed { memory.learn(ping(3), :script) }
@@ -36,7 +36,7 @@ test "a fact is held just when it was refreshed in the last 3 rounds" (refreshes
 }
 
 test "a belief keeps the first cause of its latest round" {
-  var memory = Memory.new()
+  var memory = Memory.new([])
   memory.begin_round()
   memory.learn(ping(3), :script)
   memory.begin_round()
@@ -48,9 +48,9 @@ test "a belief keeps the first cause of its latest round" {
 test "what's held, gained and lost matches a table of dates, whether few expire or most" (
   seed: u64,
 ) {
-  var rng = random.new(seed), memory = Memory.new(), gone_in = Map<Fact, Int>()
+  var rng = random.new(seed), gone_in = Map<Fact, Int>()
   kinds = [1, 2, 30].map(lifetime => Kind { name: "log", value_count: 2, lifetime })
-  memory.prepare(kinds.map(kind => Lookup { kind, places: [1] }))
+  var memory = Memory.new(kinds.map(kind => Lookup { kind, places: [1] }))
   for round in 1..=50 {
     had = Set.of(gone_in.keys())
     memory.begin_round()

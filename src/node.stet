@@ -73,7 +73,6 @@ pub fn take_turn(program: Program, take node: Node, take arrivals: List<Arrival>
   }
 
   var memory = take node.memory
-  memory.prepare(program.lookups)
   memory.begin_round()
   arrivals.append(take node.deferred)
   learn_all(arrivals, edit memory)

@@ -8,7 +8,9 @@ import ./village { Village }
 
 // With a seed, the nodes take their turns in a new random order in each round.
 pub fn run<E>(program: Program, commands: [Command], seed: u64?, print: fn(Str) fails E) {
-  var village = Village.new(), shuffler = seed.map(number => random.new(number)), page = Page {}
+  var village = Village.new(program)
+  var shuffler = seed.map(number => random.new(number))
+  var page = Page {}
   var watched: Selection? = none, follower: Follower? = none
   for command in with_a_report(commands) {
     match command {

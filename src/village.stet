@@ -6,6 +6,7 @@ import ./arrivals { Arrival, facts_in }
 import ./facts { Fact, Round, Value }
 import ./findings { RuleFailed }
 import ./spec/meaning
+import ./indexes { Lookup }
 import ./memory { Memory }
 import ./node { Node, Turn, take_turn }
 import ./radio { Delay, Direction, LinkState, Message, Radio, without_routes }
@@ -23,6 +24,7 @@ pub type Village {
   pub readonly round: Round = 0,
   pub readonly roofs: List<Roof> = [],
   pub readonly radio: Radio = Radio.new(),
+  lookups: List<Lookup>,  // These are for the memory of each node that joins.
 }
   // The roofs are in the order of their names, so a message's address fits only one.
   claim every later in 0..@roofs.size {
@@ -37,7 +39,7 @@ pub type Village {
 // A rule failed at a node, so the round has no result.
 pub data Stopped { round: Round, node: Text, failure: RuleFailed }
 
-pub fn Village.new() -> Village { Village {} }
+pub fn Village.new(program: Program) -> Village { Village { lookups: program.lookups } }
 
 pub fn Village.find(self, name: Str) -> Size? {
   claim if result is some(at) {
@@ -53,7 +55,7 @@ pub fn Village.find(self, name: Str) -> Size? {
 // The roof with this name, or the empty one that it would get if it joined now.
 spec fn Village.roof(self, name: Text) -> Roof {
   if @roofs.find_where(roof => roof.node.name == name) is some(at) { return @roofs[at] }
-  Roof { node: Node { name, memory: Memory.new(@round) } }
+  Roof { node: Node { name, memory: Memory.new(@lookups, @round) } }
 }
 
 // Says that this is the village `before`, with just the roof of this name changed to `roof`.
@@ -85,7 +87,7 @@ fn Village.find_or_add(edit self, name: Str) -> Size {
 
   if @find(name) is some(at) { return at }
   at = @roofs.partition_point(roof => roof.node.name < name)
-  @roofs.insert(at, Roof { node: Node { name, memory: Memory.new(@round) } })
+  @roofs.insert(at, Roof { node: Node { name, memory: Memory.new(@lookups, @round) } })
   at
 }
 

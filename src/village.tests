@@ -25,7 +25,7 @@ fn news(program: Program) -> Fact { Fact { kind: program.kinds["news"] } }
 
 test "news crosses one link in each round, whichever way it goes, and waits at a cut" {
   program = rule_parser.parse(gossip)
-  var village = Village.new()
+  var village = Village.new(program)
   for (a, b) in [("d", "e"), ("a", "b"), ("b", "c"), ("c", "d")] { village.link(a, b) }
   village.link("e", "f", :cut)
   village.keep("c", news(program))
@@ -36,7 +36,7 @@ test "news crosses one link in each round, whichever way it goes, and waits at a
 
 test "a fact that the script no longer refreshes lives out its lifetime" {
   program = rule_parser.parse("fact news lasts 3")
-  var village = Village.new()
+  var village = Village.new(program)
   village.give("a", news(program))
   village.keep("b", news(program))
   expect village.play(program, 4) == ["ab", "ab", "ab", "b"]
@@ -46,7 +46,7 @@ test "a fact that the script no longer refreshes lives out its lifetime" {
 
 test "of two copies in one round, a belief keeps the one with the shorter route" {
   program = rule_parser.parse(gossip)
-  var village = Village.new()
+  var village = Village.new(program)
   for (a, b) in [("z", "a"), ("a", "m"), ("z", "m")] { village.link(a, b) }
   village.keep("z", news(program))
   _ = village.play(program, 5)
@@ -56,7 +56,7 @@ test "of two copies in one round, a belief keeps the one with the shorter route"
 
 test "a node that joins later knows what round it is" {
   program = rule_parser.parse("fact news lasts 1  rule late: if now = 4 then news")
-  var village = Village.new()
+  var village = Village.new(program)
   _ = village.play(program, 2)
   village.add_node("a")
   expect village.play(program, 3) == ["", "a", ""]
@@ -64,7 +64,7 @@ test "a node that joins later knows what round it is" {
 
 test "when several nodes fail, the same one is named in any order" {
   program = rule_parser.parse("fact n(n) lasts 1  rule bad: if n(N), 1 / N > 0 send n(N) to me")
-  var village = Village.new()
+  var village = Village.new(program)
   for name in ["a", "b"] { village.give(name, facts_of("n(0)", program)[0]) }
   expect village.after_round(program, each([0, 1], [1, 0])) fails Stopped {
     round: 1,
