@@ -1,6 +1,7 @@
 // What one node believes. This is the only place where a fact is stored, refreshed or forgotten.
 import sorted { SortedMap }
 import ./beliefs { Belief, Beliefs, facts_in }
+import ./expiries { Calendar, find_expired, is_calendar_for }
 import ./facts { Fact, Round }
 import ./indexes { Index, Lookup }
 import ./spec/meaning { Outlook }
@@ -14,7 +15,7 @@ pub type Memory {
   pub readonly lost: Set<Fact> = Set(),
   pub readonly indexes: List<Index> = [],
   held_before: ProofOnly<List<Fact>> = proof_only([]),
-  checks: Checks = Map(),
+  calendar: Calendar = Map(),
 }
   claim @beliefs.is_valid() and @gained.is_valid()
   claim every index in @indexes { index.is_of(@beliefs) }
@@ -33,7 +34,7 @@ pub type Memory {
     @lost.has(fact) == (@held_before.has(fact) and not @beliefs.has(fact))
   }
 
-  claim are_in_time(@checks, @beliefs, @round)
+  claim is_calendar_for(@calendar, @beliefs, @round)
 
   claim every fact: Fact {
     if @beliefs.get(fact) is some(belief) { belief.last_refresh.fact == fact }
@@ -45,31 +46,6 @@ pub type Memory {
       belief.last_refresh.round <= @round < belief.last_refresh.round + fact.kind.lifetime
     }
   }
-
-// For each round, the facts that may expire in it. A refresh leaves a fact where it is, and it's
-// moved on when that round comes.
-type Checks = Map<i128, List<Fact>>
-
-spec fn are_in_time(checks: Checks, beliefs: Beliefs, now: Int) -> Bool {
-  (every fact: Fact {
-    if beliefs.get(fact) is some(belief) and belief.expiry() > now {
-      has_check(checks, fact, now, belief.expiry())
-    }
-  })
-    and every round: i128 {
-      every fact: Fact {
-        if checks.get(round) is some(due) and due.has(fact) and fact.kind.lifetime == 1 {
-          round == now + 1 and beliefs.get(fact)?.expiry() == round
-        }
-      }
-    }
-}
-
-spec fn has_check(checks: Checks, fact: Fact, now: Int, expiry: i128) -> Bool {
-  any round: i128 {
-    now < round <= expiry and checks.get(round) is some(due) and due.has(fact)
-  }
-}
 
 // It keeps an index for each of the lookups.
 pub fn Memory.new(lookups: [Lookup], round: Round = 0) -> Memory {
@@ -126,49 +102,9 @@ pub fn Memory.begin_round(edit self) {
   @held_before = proof_only(facts_in(@beliefs))
   @gained.clear()
   @lost.clear()
-  find_expired(edit @checks, @beliefs, @round, edit @lost)
+  find_expired(edit @calendar, @beliefs, @round, edit @lost)
   forget(@lost, edit @beliefs, @round)
   indexes.remove_from_each(edit @indexes, @lost, proof_only(old @beliefs), proof_only(@beliefs))
-}
-
-// Finds the facts whose lifetimes have just ended, and puts off the rest of this round's checks.
-fn find_expired(edit checks: Checks, beliefs: Beliefs, round: Round, edit ended: Set<Fact>) {
-  proved require ended.is_empty(), beliefs.is_valid(), are_in_time(checks, beliefs, round - 1)
-  proved require every fact: Fact {
-    if beliefs.get(fact) is some(belief) { belief.expiry() >= round }
-  }
-
-  claim are_in_time(checks, beliefs, round)
-  claim every fact: Fact { ended.has(fact) == (beliefs.get(fact)?.expiry() == round) }
-
-  due = checks.swap_remove(round) else []
-  spec all = due
-  for at, fact in take due {
-    invariant every each: Fact {
-      ended.has(each) == (all[..at].has(each) and beliefs.get(each)?.expiry() == round)
-    }
-
-    invariant every each: Fact {
-      if beliefs.get(each) is some(belief) and belief.expiry() > round {
-        all[at..].has(each) or has_check(checks, each, round, belief.expiry())
-      }
-    }
-
-    invariant every later: i128 {
-      every each: Fact {
-        if checks.get(later) is some(waiting) and waiting.has(each) { each.kind.lifetime > 1 }
-      }
-    }
-
-    // One that lasts a single round has had no time to be refreshed.
-    expiry: i128 = if fact.kind.lifetime == 1 {
-      round
-    } else {
-      beliefs.get(fact)?.expiry() else panic("a fact is held until its check")
-    }
-
-    if expiry > round { checks.get_or_insert(expiry, []).push(fact) } else { _ = ended.add(fact) }
-  }
 }
 
 // Looking up one belief takes about as long as going past this many.
@@ -282,7 +218,7 @@ pub fn Memory.learn(edit self, take learned: Fact, take cause: Cause) {
   )
   if was_held { return }
   if not @lost.swap_remove(learned) { _ = @gained.put(learned, belief) }
-  @checks.get_or_insert(belief.expiry(), []).push(learned)
+  @calendar.get_or_insert(belief.expiry(), []).push(learned)
 }
 
 // Says that two memories have the same facts with the same dates, whatever their routes.
