@@ -1,4 +1,5 @@
-// Finds the facts whose lifetimes end in a round, without going over the rest.
+// Forgets the facts whose lifetimes end in a round. A calendar finds them without going over the
+// rest.
 import ./beliefs { Beliefs }
 import ./facts { Fact, Round }
 
@@ -29,11 +30,14 @@ spec fn is_listed(calendar: Calendar, fact: Fact, now: Int, expiry: i128) -> Boo
   }
 }
 
-// Finds the facts whose lifetimes have just ended, and moves this round's others on.
-pub fn find_expired(
-  edit calendar: Calendar,
-  beliefs: Beliefs,
+// Looking up one belief takes about as long as going past this many.
+const lookup_cost = 32
+
+// Forgets the beliefs that have expired by this round, and lists them in `ended`.
+pub fn forget_expired(
   round: Round,
+  edit calendar: Calendar,
+  edit beliefs: Beliefs,
   edit ended: Set<Fact>,
 ) {
   proved require ended.is_empty(), beliefs.is_valid(), is_calendar_for(calendar, beliefs, round - 1)
@@ -41,18 +45,34 @@ pub fn find_expired(
     if beliefs.get(fact) is some(belief) { belief.expiry() >= round }
   }
 
-  claim is_calendar_for(calendar, beliefs, round)
-  claim every fact: Fact { ended.has(fact) == (beliefs.get(fact)?.expiry() == round) }
+  claim beliefs.is_valid() and is_calendar_for(calendar, beliefs, round)
+  claim every fact: Fact {
+    ended.has(fact) == ((old beliefs).get(fact)?.expiry() == round)
+  }
+
+  claim every fact: Fact {
+    identical(beliefs.get(fact), if ended.has(fact) { none } else { (old beliefs).get(fact) })
+  }
 
   due = calendar.swap_remove(round) else []
+
+  // If many may go, one sweep at the end is quicker than removing them one by one.
+  will_sweep = due.size > beliefs.size / lookup_cost
   spec all = due
   for at, fact in take due {
-    invariant every each: Fact {
-      ended.has(each) == (all[..at].has(each) and beliefs.get(each)?.expiry() == round)
+    invariant beliefs.is_valid() and every each: Fact {
+      identical(
+        beliefs.get(each),
+        if ended.has(each) and not will_sweep { none } else { (old beliefs).get(each) },
+      )
     }
 
     invariant every each: Fact {
-      if beliefs.get(each) is some(belief) and belief.expiry() > round {
+      ended.has(each) == (all[..at].has(each) and (old beliefs).get(each)?.expiry() == round)
+    }
+
+    invariant every each: Fact {
+      if (old beliefs).get(each) is some(belief) and belief.expiry() > round {
         all[at..].has(each) or is_listed(calendar, each, round, belief.expiry())
       }
     }
@@ -70,6 +90,13 @@ pub fn find_expired(
       beliefs.get(fact)?.expiry() else panic("a fact is held until its round in the calendar")
     }
 
-    if expiry > round { calendar.get_or_insert(expiry, []).push(fact) } else { _ = ended.add(fact) }
+    if expiry > round {
+      calendar.get_or_insert(expiry, []).push(fact)
+    } else {
+      if not will_sweep { _ = beliefs.remove(fact) }
+      _ = ended.add(fact)
+    }
   }
+
+  if will_sweep { beliefs.retain((_, belief) => belief.expiry() > round) }
 }

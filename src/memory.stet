@@ -1,7 +1,7 @@
-// What one node believes. This is the only place where a fact is stored, refreshed or forgotten.
+// What one node believes. A fact is only ever stored, refreshed or forgotten through this type.
 import sorted { SortedMap }
 import ./beliefs { Belief, Beliefs, facts_in }
-import ./expiries { Calendar, find_expired, is_calendar_for }
+import ./expiries { Calendar, forget_expired, is_calendar_for }
 import ./facts { Fact, Round }
 import ./indexes { Index, Lookup }
 import ./spec/meaning { Outlook }
@@ -102,40 +102,8 @@ pub fn Memory.begin_round(edit self) {
   @held_before = proof_only(facts_in(@beliefs))
   @gained.clear()
   @lost.clear()
-  find_expired(edit @calendar, @beliefs, @round, edit @lost)
-  forget(@lost, edit @beliefs, @round)
+  forget_expired(@round, edit @calendar, edit @beliefs, edit @lost)
   indexes.remove_from_each(edit @indexes, @lost, proof_only(old @beliefs), proof_only(@beliefs))
-}
-
-// Looking up one belief takes about as long as going past this many.
-const lookup_cost = 32
-
-fn forget(ended: Set<Fact>, edit beliefs: Beliefs, round: Round) {
-  proved require beliefs.is_valid()
-  proved require every fact: Fact {
-    if beliefs.get(fact) is some(belief) { ended.has(fact) == (belief.expiry() <= round) }
-  }
-
-  claim beliefs.is_valid()
-  claim every fact: Fact {
-    identical(beliefs.get(fact), if ended.has(fact) { none } else { (old beliefs).get(fact) })
-  }
-
-  if ended.size > beliefs.size / lookup_cost {
-    beliefs.retain((_, belief) => belief.expiry() > round)
-  } else {
-    for fact in ended {
-      invariant beliefs.is_valid()
-      invariant every each: Fact {
-        identical(
-          beliefs.get(each),
-          if ended.has(each) and not _rest.has(each) { none } else { (old beliefs).get(each) },
-        )
-      }
-
-      _ = beliefs.remove(fact)
-    }
-  }
 }
 
 // Says that a fact was either refreshed in this round, or else has only grown older since `before`:
