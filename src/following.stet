@@ -3,6 +3,7 @@ part spec/reaching
 
 import ./beliefs { starting_with }
 import ./facts { Fact, Kind, Round, Value }
+import ./shortening { names_at_an_end }
 import ./spec/meaning
 import ./memory { Memory }
 import ./node { Node }
@@ -83,10 +84,10 @@ fn Follow.move_at(self, node: Node, village: Village) -> Move {
 
   if @is_gateway(node.memory) { return :end(:online, none) }
   hop = @next_hop(node.memory) else return :end(:no_route, none)
-  name = hop.as_name() else return :end(:no_link, hop)
+  name = hop.as_name() else return :end(:no_link, hop.text())
   match village.radio.links.get(Direction { from: node.name, to: name }) {
-    none => :end(:no_link, hop)
-    some(:cut) => :end(:cut, hop)
+    none => :end(:no_link, hop.text())
+    some(:cut) => :end(:cut, hop.text())
     some(:working) => :cross(village.find(name) else panic("both ends of a link are nodes"))
   }
 }
@@ -132,25 +133,28 @@ fn Reach.new(follow: Follow, village: Village) -> Reach {
 pub fn Reach.state(self, at: Size) -> State { @outlines[at].state }
 
 // Returns the names on a node's path as far as this many crossings, and any hop that fails there.
-fn Reach.path_from(self, start: Size, crossings: Size) -> List<Text> {
+fn Reach.path_from(self, start: Size, crossings: Size) -> List<Str> {
   nodes = paths.nodes_from(@moves, start, crossings)
-  var path = nodes.map(at => copy @names[at])
-  if @moves[nodes[crossings]] is :end(_, some(hop)) { path.push(hop.text()) }
+  var path = nodes.map(at => @names[at][..])
+  if @moves[nodes[crossings]] is :end(_, some(hop)) { path.push(hop) }
   path
 }
 
 // Returns at most the first `count` names on a node's path.
-pub fn Reach.path_start(self, at: Size, count: Size) -> List<Text> {
+pub fn Reach.path_start(self, at: Size, count: Size) -> List<Str> {
   @path_from(at, min(count, @outlines[at].crossings)).first_items(count)
 }
 
-// Returns at most the last five names on a node's path, and how many come before them.
-pub fn Reach.path_end(self, at: Size) -> (List<Text>, Int) {
+// Returns at most the last `names_at_an_end` names on a node's path.
+pub fn Reach.path_end(self, at: Size) -> List<Str> {
   outline = @outlines[at]
-  crossings = min(outline.crossings, paths.end_crossings)
-  rest = @path_from(outline.near_end, crossings)
-  last = rest.last_items(paths.end_crossings + 1)
-  (last, outline.crossings - crossings + rest.size - last.size)
+  @path_from(outline.near_end, min(outline.crossings, names_at_an_end - 1))
+    .last_items(names_at_an_end)
+}
+
+// How many names a node's path has. A hop that fails counts as one.
+pub fn Reach.path_size(self, at: Size) -> Int {
+  @outlines[at].crossings + if @state(at) is :no_link | :cut { 2 } else { 1 }
 }
 
 // Says whether a node is offline, though it holds a next hop itself.

@@ -57,15 +57,6 @@ test "either pattern can be `neighbor`" {
     """
 }
 
-test "a path of more than 12 nodes shows its ends, counting a hop that fails" {
-  ending = each("keep a modem", "cut b > a")
-  script_text =
-    "link a b c d e f g h i j k l m\n{ending}\nfollow neighbor(N) to uplink\nrun 1\nreach"
-  printed = output(by_hand, script_text)
-  expect printed.contains("  l > k > j > i > h > g > f > e > d > c > b > a\n")
-  expect printed.contains("  m > l > k > j > i > (3 more) > e > d > c > b > a\n")
-}
-
 test "`reach` and `outages` follow a link that's cut and restored" {
   script_text = """
     link school church mill

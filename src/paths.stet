@@ -1,5 +1,5 @@
 // Where each node's next hops lead in one round. A node is known here by its position in a list.
-import ./facts { Value }
+import ./shortening { names_at_an_end }
 
 pub table State | label: Str {
   online        | "online"
@@ -11,7 +11,7 @@ pub table State | label: Str {
 
 // What a path does when it comes to a node.
 pub type Move =
-  | end(State, failed_hop: Value?)
+  | end(State, failed_hop: Text?)
   | cross(to: Size)  // The link to the next hop is working.
 
 // All of a round's paths, written out, can be as long as the square of the number of nodes. So each
@@ -19,10 +19,8 @@ pub type Move =
 pub data Outline {
   state: State,
   crossings: Size,  // How many working links it crosses.
-  near_end: Size,  // The node from which it makes its last `end_crossings`, or else its first node.
+  near_end: Size,   // The first of its last `names_at_an_end` nodes, not counting a hop that fails.
 }
-
-pub const end_crossings = 4
 
 // Says that a node's path ends as `online` within this many crossings.
 pub spec fn arrives(moves: [Move], at: Int, crossings: Int) -> Bool {
@@ -94,7 +92,7 @@ pub fn outlines(moves: [Move]) -> List<Outline> {
       invariant outline.is_true_of(moves, if left < walk.size { walk[left] } else { at })
 
       outline.crossings += 1
-      if outline.crossings <= end_crossings { outline.near_end = node }
+      if outline.crossings < names_at_an_end { outline.near_end = node }
       known[node] = outline
     }
   }
@@ -110,7 +108,7 @@ fn outline_ring(ring: [Size], edit known: List<Outline?>) {
   }
 
   for at, node in ring {
-    near_end = ring[(at + max(ring.size - end_crossings, 0)) % ring.size]
+    near_end = ring[(at + max(ring.size + 1 - names_at_an_end, 0)) % ring.size]
     known[node] = Outline { state: :in_loop, crossings: ring.size, near_end }
   }
 }

@@ -7,6 +7,7 @@ import ./node { Node }
 import ./radio { Tally }
 import ./rules { Program }
 import ./script { Selection }
+import ./shortening { names_at_an_end }
 import ./trails { Cause, Reason, Step }
 import ./village { Village }
 
@@ -68,21 +69,20 @@ fn source(cause: Cause) -> Text {
   }
 }
 
-// A belief that's going round in a loop has a longer route in each round, so only its ends are
-// shown.
+// A route names each sender, and then the node that holds the belief.
 fn route(step: Frozen<Step>, holder: Str) -> Text {
-  if step.hops < most_shown_whole {
-    return (trails.last_senders(step, most_shown_whole - 1) + [holder]).join(" > ")
-  }
-
-  (first, last) = (trails.first_senders(step), trails.last_senders(step, 4) + [holder])
-  shortened(first.join(" > "), step.hops + 1 - first.size - last.size, last.join(" > "))
+  shortening.written(
+    step.hops + 1,
+    () => last_names(step, holder, step.hops + 1),
+    () => (trails.first_senders(step), last_names(step, holder, names_at_an_end)),
+  )
 }
 
-// A route or a path with more nodes than this is shortened.
-const most_shown_whole = 12
-
-fn shortened(start: Str, left_out: Int, end: Str) -> Text { "{start} > ({left_out} more) > {end}" }
+fn last_names(step: Frozen<Step>, holder: Str, count: Int) -> List<Str> {
+  var names = trails.last_senders(step, count - 1)
+  names.push(holder)
+  names
+}
 
 // Lists each step of the trail of each selected belief.
 pub fn explanations(village: Village, selection: Selection) -> Text {
@@ -207,13 +207,12 @@ pub fn state_changes(follower: Follower, selection: Selection) -> List<Text> {
 }
 
 fn path(latest: Reach, at: Size) -> Text {
-  (last, earlier) = latest.path_end(at)
-  if earlier + last.size <= most_shown_whole {
-    return latest.path_start(at, most_shown_whole).join(" > ")
-  }
-
-  first = latest.path_start(at, last.size)
-  shortened(first.join(" > "), earlier - first.size, last.join(" > "))
+  size = latest.path_size(at)
+  shortening.written(
+    size,
+    () => latest.path_start(at, size),
+    () => (latest.path_start(at, names_at_an_end), latest.path_end(at)),
+  )
 }
 
 pub fn outages(follower: Follower, selection: Selection) -> Text {

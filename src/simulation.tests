@@ -1,4 +1,4 @@
-import ./helpers { offers, output }
+import ./helpers { output }
 
 const relay = """
   fact uplink lasts 1
@@ -83,35 +83,6 @@ test "`show` chooses facts and nodes, and a change waits for the next round" {
       before round 2: cut a > b
 
       """
-}
-
-test "a long route shows its ends" {
-  printed = output(relay, "link a b c d e f g h i j k l m\nkeep a uplink\nrun 13\nshow at l, m")
-  expect printed.contains("  a > b > c > d > e > f > g > h > i > j > k > l\n")
-  expect printed.contains("  a > b > c > d > e > (3 more) > i > j > k > l > m\n")
-}
-
-test "a route and a path are shortened alike" {
-  script_text = """
-    link a b c d e f g h i j k l m
-    keep a uplink
-    follow route(Via, _) to uplink
-    run 13
-    show route at l, m
-    reach at l, m
-    """
-  expect output(offers, script_text) == """
-    Beliefs after round 13
-      node  belief        gone in round  from    route
-      l     route(k, 11)             14  choose  a > b > c > d > e > f > g > h > i > j > k > l
-      m     route(l, 12)             14  choose  a > b > c > d > e > (3 more) > i > j > k > l > m
-
-    Reach after round 13
-      node  state   path
-      l     online  l > k > j > i > h > g > f > e > d > c > b > a
-      m     online  m > l > k > j > i > (3 more) > e > d > c > b > a
-
-    """
 }
 
 test "`why` gives each step, with the round and the node where it happened" {

@@ -1,6 +1,7 @@
 // How a node came to believe a fact. A trail leads back, a step at a time, to where it began.
 import cost
 import ./facts { Fact, Round }
+import ./shortening { names_at_an_end }
 
 // In this round, a node learned or refreshed this fact.
 pub type Step {
@@ -9,17 +10,15 @@ pub type Step {
   pub readonly cause: Cause,
   pub readonly hops: Int,  // How many messages the trail has so far.
   last_hop: Frozen<Hop>?,
-  last_early_hop: Frozen<Hop>?,  // This stops moving on once there are `early_hops`.
+  last_early_hop: Frozen<Hop>?,  // This stops moving on after `names_at_an_end`.
 }
   claim @hops == senders(@cause).size
   claim senders_to(@last_hop) == senders(@cause)
-  claim senders_to(@last_early_hop) == senders(@cause).first_items(early_hops)
+  claim senders_to(@last_early_hop) == senders(@cause).first_items(names_at_an_end)
 
 // A trail gains steps for as long as the run goes on. Its hops are also chained by themselves, so
 // that either end of its route can be read without going over the rest.
 type Hop { sender: Text, earlier: Frozen<Hop>? }
-
-const early_hops = 5
 
 spec fn senders_to(last: Frozen<Hop>?) -> [Text] {
   if last is some(hop) { senders_to(hop.earlier) + [hop.sender] } else { [] }
@@ -48,7 +47,7 @@ pub fn Step.new(fact: Fact, round: Round, take cause: Cause) -> Step {
   if cause is :received(sender, _) {
     hops += 1
     last_hop = Frozen.of(Hop { sender, earlier: last_hop })
-    if hops <= early_hops { last_early_hop = last_hop }
+    if hops <= names_at_an_end { last_early_hop = last_hop }
   }
 
   Step { fact, round, cause, hops, last_hop, last_early_hop }
@@ -108,10 +107,10 @@ pub fn route(last: Frozen<Step>, holder: Str) -> List<Text> {
 
 // These two return the ends of a route, in a time that doesn't depend on the length of its trail.
 pub fn first_senders(last: Frozen<Step>) -> List<Str> {
-  claim result == senders(last.cause).first_items(early_hops)
-  claim cost.steps() <= 100 * early_hops
+  claim result == senders(last.cause).first_items(names_at_an_end)
+  claim cost.steps() <= 100 * names_at_an_end
 
-  last_of(last.last_early_hop, early_hops)
+  last_of(last.last_early_hop, names_at_an_end)
 }
 
 pub fn last_senders(last: Frozen<Step>, count: Size) -> List<Str> {
