@@ -28,8 +28,22 @@ pub fn candidates_for(pattern: Pattern, scope: Scope, memory: Memory) -> Steps {
   }
 
   start = Fact { kind: pattern.kind, values: values_at(pattern.leading(), pattern, scope) }
+  prove every fact: Fact {
+    if indexes.has_key(fact, pattern.leading(), start.values) {
+      start.values.is_prefix_of(fact.values)
+    }
+  }
+
   listed = shortlist(pattern, scope, memory)
   spec found = facts_in(listed).filter(fact => fact.starts_with(start))
+  prove meaning.is_in_order(found)
+  prove every fact: Fact {
+    meaning.is_too_old(fact, pattern, outlook.held_before)
+      or fact.kind != pattern.kind
+      or meaning.fitted(bindings(scope), pattern.slots, fact.values, 0) is none
+      or found.has(fact) == outlook.held.has(fact)
+  }
+
   prove every way: Way {
     if way.known == bindings(scope) {
       way.with_each(pattern, found, outlook.held_before)

@@ -75,7 +75,7 @@ fn Loop.run_rule(edit self, stage: Stage, at: Size, name: Str, edit memory: Memo
   spec me = Value.of_name(name)
   spec start = (old memory).outlook()
   spec concluded = meaning.concluded(stage.rules[at], me, start)
-  proved require @can_resume(stage, me, memory.outlook())
+  proved require stage.is_loop(), @can_resume(stage, me, memory.outlook())
   claim if succeeds {
     memory.outlook() == start.learning(concluded)
   } else {

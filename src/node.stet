@@ -19,7 +19,9 @@ pub fn take_turn(program: Program, take node: Node, take arrivals: List<Arrival>
   spec was = old node
   spec handed = old arrivals + was.deferred
 
-  claim if succeeds { result.is_meant(program, was, facts_in(handed)) }
+  claim if succeeds {
+    result.node.is_meant(result.sent, program, was, facts_in(handed))
+  }
 
   claim if succeeds {
     result.node.name == was.name and result.node.memory.round == was.memory.round + 1
@@ -109,15 +111,21 @@ pub fn take_turn(program: Program, take node: Node, take arrivals: List<Arrival>
 
 // Says that the node believes just what follows from what it still held and what it was handed, and
 // sends or leaves for the next round just what follows from that. No route has any part in this.
-pub spec fn Turn.is_meant(self, program: Program, before: Node, handed: [Fact]) -> Bool {
+pub spec fn Node.is_meant(
+  self,
+  sent: [Message],
+  program: Program,
+  before: Node,
+  handed: [Fact],
+) -> Bool {
   if before.name.is_empty() { return false }
   me = Value.of_name(before.name)
   end = meaning.after_stages(program.stages, me, before.memory.next_outlook().learning(handed))
-  @node.name == before.name
-    and @node.memory.outlook() == end
-    and (every fact: Fact { @node.memory.is_refreshed_or_aged(before.memory, fact) })
-    and without_routes(@sent) == meaning.sendings(program.rules, before.name, end)
-    and facts_in(@node.deferred) == meaning.left_for_later(program.rules, me, end)
+  @name == before.name
+    and @memory.outlook() == end
+    and (every fact: Fact { @memory.is_refreshed_or_aged(before.memory, fact) })
+    and without_routes(sent) == meaning.sendings(program.rules, before.name, end)
+    and facts_in(@deferred) == meaning.left_for_later(program.rules, me, end)
 }
 
 pub fn run_stage(stage: Stage, name: Str, edit memory: Memory) {

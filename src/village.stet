@@ -8,7 +8,7 @@ import ./findings { RuleFailed }
 import ./spec/meaning
 import ./indexes { Lookup }
 import ./memory { Memory }
-import ./node { Node, Turn, take_turn }
+import ./node { Node, take_turn }
 import ./radio { Delay, Direction, LinkState, Message, Radio, without_routes }
 import ./rules { Program }
 
@@ -230,8 +230,27 @@ pub fn Village.after_round(take self, program: Program, order: [Int]) -> Village
   mail = delivery(edit @radio)
   outcomes = take_turns(program, replace(edit @roofs, []), mail, order)
   spec sent = sent_in(outcomes)
+  prove before.has_outcomes(program, outcomes)
+  prove every at, outcome in outcomes {
+    if outcome is :done(next, _) {
+      next.node.name == before.roofs[at].node.name
+        and next.node.memory.round == before.round + 1
+        and next.has_no_mail()
+        and next.is_after(before.roofs[at], outcome)
+    }
+  }
+
+  prove every outcome in outcomes {
+    if outcome is :done(next, its_own) {
+      causes.has_really_heard(next.node, before.radio.inbox(next.node.name))
+        and every message in its_own { causes.is_really_from(message, next.node) }
+    }
+  }
+
+  spec all = outcomes
   @round += 1
   @gather(outcomes)
+  prove @is_after(before, all)
   prove every message in sent {
     any roof in @roofs { causes.is_really_from(message, roof.node) }
   }
@@ -289,8 +308,12 @@ fn delivery(edit radio: Radio) -> Map<Text, List<Message>> {
 
 spec fn Village.has_outcomes(self, program: Program, outcomes: [Outcome]) -> Bool {
   outcomes.size == @roofs.size and every at, roof in @roofs {
-    identical(outcomes[at], roof.outcome(program, @radio.inbox(roof.node.name)))
+    roof.has_outcome(program, @radio.inbox(roof.node.name), outcomes[at])
   }
+}
+
+spec fn Roof.has_outcome(self, program: Program, inbox: [Message], outcome: Outcome) -> Bool {
+  @outcome(program, inbox) returns _ and identical(outcome, @outcome(program, inbox))
 }
 
 // Says that this is the village `before` a round later, if its nodes' turns had these outcomes.
@@ -337,10 +360,6 @@ fn is_order_of(order: [Int], count: Size) -> Bool {
 // What has become of a roof so far in a round.
 type Outcome = waiting(Roof) | done(Roof, sent: List<Message>) | failed(name: Text, RuleFailed)
 
-spec fn Outcome.turn(self) -> Turn? {
-  if self is :done(roof, sent) { Turn { node: roof.node, sent } } else { none }
-}
-
 // Each node is moved into its turn, since a copy would take time for every fact that it holds.
 fn take_turns(
   program: Program,
@@ -351,7 +370,7 @@ fn take_turns(
   require is_order_of(order, roofs.size)
   claim result.size == old roofs.size
   claim every at, roof in old roofs {
-    identical(result[at], roof.outcome(program, mail.get(roof.node.name) else []))
+    roof.has_outcome(program, mail.get(roof.node.name) else [], result[at])
   }
 
   var outcomes = List<Outcome>()
@@ -366,8 +385,11 @@ fn take_turns(
   for turn, at in order {
     invariant every done in order[..turn] { outcomes[done] is not :waiting(_) }
     invariant every place, each in old roofs {
-      identical(outcomes[place], :waiting(each))
-        or identical(outcomes[place], each.outcome(program, mail.get(each.node.name) else []))
+      if outcomes[place] is :waiting(roof) {
+        identical(roof, each)
+      } else {
+        each.has_outcome(program, mail.get(each.node.name) else [], outcomes[place])
+      }
     }
 
     edit outcome = outcomes[at]
@@ -378,6 +400,12 @@ fn take_turns(
 }
 
 fn Outcome.after_turn(take self, program: Program, mail: Map<Text, List<Message>>) -> Outcome {
+  claim if old self is :waiting(roof) {
+    roof.has_outcome(program, mail.get(roof.node.name) else [], result)
+  } else {
+    identical(result, old self)
+  }
+
   match take self {
     :waiting(roof) => {
       inbox = mail.get(roof.node.name) else []
@@ -390,6 +418,13 @@ fn Outcome.after_turn(take self, program: Program, mail: Map<Text, List<Message>
 fn Roof.outcome(take self, program: Program, inbox: [Message]) -> Outcome {
   spec roof = old self
   claim result is not :waiting(_)
+  claim if result is :done(next, _) {
+    next.node.name == roof.node.name
+      and next.node.memory.round == roof.node.memory.round + 1
+      and next.is_after(roof, result)
+      and (next.has_no_mail() or not roof.has_no_mail())
+  }
+
   claim if take_turn(program, roof.node, roof.arrivals(inbox)) returns turn {
     identical(result, :done(Roof { node: turn.node, every_round: roof.every_round }, turn.sent))
   }
@@ -398,16 +433,18 @@ fn Roof.outcome(take self, program: Program, inbox: [Message]) -> Outcome {
     result == :failed(roof.node.name, failure)
   }
 
-  claim if result.turn() is some(turn) and roof.has_no_mail() {
-    causes.has_really_heard(turn.node, inbox)
+  claim if result is :done(next, _) and roof.has_no_mail() {
+    causes.has_really_heard(next.node, inbox)
   }
 
-  claim if result.turn() is some(turn) {
-    every message in turn.sent { causes.is_really_from(message, turn.node) }
+  claim if result is :done(next, sent) {
+    every message in sent { causes.is_really_from(message, next.node) }
   }
 
   // No route has any part in what the node believes, sends or leaves for the next round.
-  claim if result.turn() is some(turn) { turn.is_meant(program, roof.node, roof.handed(inbox)) }
+  claim if result is :done(next, sent) {
+    next.node.is_meant(sent, program, roof.node, roof.handed(inbox))
+  }
 
   proof meaning.learning_the_same(
     @node.memory.next_outlook(),

@@ -47,12 +47,11 @@ spec fn are_alike(one: Node, other: Node) -> Bool {
     and facts_in(one.deferred) == facts_in(other.deferred)
 }
 
-spec fn turns_match(one: Turn, other: Turn) -> Bool {
-  are_alike(one.node, other.node) and without_routes(one.sent) == without_routes(other.sent)
-}
-
 spec fn Outcome.is_like(self, other: Outcome) -> Bool {
-  @turn() is some(turn) and other.turn() is some(another) and turns_match(turn, another)
+  self is :done(roof, sent)
+    and other is :done(another, also_sent)
+    and are_alike(roof.node, another.node)
+    and without_routes(sent) == without_routes(also_sent)
 }
 
 proof fn rounds_are_alike(
@@ -71,18 +70,16 @@ proof fn rounds_are_alike(
 
   prove every at, roof in one.roofs { outcomes[at].is_like(others[at]) } by {
     radio.inboxes_are_alike(one.radio, other.radio, roof.node.name)
-    if outcomes[at].turn() is some(turn) and others[at].turn() is some(another) {
-      name = roof.node.name
-      turns_are_alike(
-        program,
-        roof,
-        one.radio.inbox(name),
-        turn,
-        other.roofs[at],
-        other.radio.inbox(name),
-        another,
-      )
-    }
+    prove outcomes[at] is :done(_, _) and others[at] is :done(_, _)
+    turns_are_alike(
+      program,
+      roof,
+      one.radio.inbox(roof.node.name),
+      outcomes[at],
+      other.roofs[at],
+      other.radio.inbox(roof.node.name),
+      others[at],
+    )
   }
 
   sent_is_alike(outcomes, others)
@@ -111,19 +108,25 @@ proof fn turns_are_alike(
   program: Program,
   one: Roof,
   inbox: [Message],
-  turn: Turn,
+  outcome: Outcome,
   other: Roof,
   other_inbox: [Message],
-  another: Turn,
+  another: Outcome,
 ) {
   require one.is_like(other), without_routes(inbox) == without_routes(other_inbox)
-  require turn.is_meant(program, one.node, one.handed(inbox))
-  require another.is_meant(program, other.node, other.handed(other_inbox))
-  claim turns_match(turn, another)
+  require outcome is :done(next, sent)
+    and next.node.is_meant(sent, program, one.node, one.handed(inbox))
+  require another is :done(next, sent)
+    and next.node.is_meant(sent, program, other.node, other.handed(other_inbox))
+  claim outcome.is_like(another)
 
   memory.next_outlooks_agree(one.node.memory, other.node.memory)
   prove one.handed(inbox) == other.handed(other_inbox)
 
   // The same facts were refreshed, and the rest have only aged.
-  memory.are_alike_again(one.node.memory, turn.node.memory, other.node.memory, another.node.memory)
+  if outcome is :done(first, _) and another is :done(second, _) {
+    memory.are_alike_again(
+      one.node.memory, first.node.memory, other.node.memory, second.node.memory,
+    )
+  }
 }

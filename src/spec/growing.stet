@@ -125,13 +125,46 @@ pub proof fn nothing_is_missed(
     goes_on_with_each(all, pattern, condition, looping, later)
     goes_on_with_each(waiting, pattern, condition, looping, earlier)
     goes_on_with_each(fresh, pattern, condition, looping, later)
+    prove every way: Way {
+      every fact: Fact {
+        goes_on(way, all, pattern, fact)
+          == (goes_on(way, waiting, pattern, fact) or goes_on(way, fresh, pattern, fact))
+      }
+    }
+
+    prove every way: Way {
+      all_onward(all, condition, looping, later).has(way)
+        == (all_onward(waiting, condition, looping, earlier).has(way)
+          or all_onward(fresh, condition, looping, later).has(way)
+          or woken.has(way))
+    }
   } else {
     prove every way: Way {
       onward(way, condition, looping, later) == onward(way, condition, looping, earlier)
     } by {
       is_met_as_before(way, condition, looping, earlier, later)
     }
+
+    prove all_onward(waiting, condition, looping, earlier)
+      == all_onward(waiting, condition, looping, later)
+    goes_on_from_both(all, waiting, fresh, condition, looping, later)
   }
+}
+
+proof fn goes_on_from_both(
+  all: [Way],
+  one: [Way],
+  other: [Way],
+  condition: Condition,
+  looping: Set<Text>,
+  outlook: Outlook,
+) {
+  require is_union(all, one, other)
+  claim is_union(
+    all_onward(all, condition, looping, outlook),
+    all_onward(one, condition, looping, outlook),
+    all_onward(other, condition, looping, outlook),
+  )
 }
 
 proof fn goes_on_with_each(
