@@ -36,13 +36,6 @@ pub fn candidates_for(pattern: Pattern, scope: Scope, memory: Memory) -> Steps {
 
   listed = shortlist(pattern, scope, memory)
   spec found = facts_in(listed).filter(fact => fact.starts_with(start))
-  prove meaning.is_in_order(found)
-  prove every fact: Fact {
-    meaning.is_too_old(fact, pattern, outlook.held_before)
-      or fact.kind != pattern.kind
-      or meaning.fitted(bindings(scope), pattern.slots, fact.values, 0) is none
-      or found.has(fact) == outlook.held.has(fact)
-  }
 
   prove every way: Way {
     if way.known == bindings(scope) {

@@ -248,18 +248,13 @@ fn Queue.woken(
 
   var longer = List<Match>()
   for at, fact in added {
-    invariant every each in longer { each.is_from(memory) }
     invariant growing.are_woken(ways_of(longer), waiting, pattern, added[..at], held_before)
 
     if is_too_old(fact, pattern, memory) { continue }
-    spec before = ways_of(longer)
     key: List<Value>? = indexes.key_of(fact, pattern.known)
     add_each_with(fact, @by_key.get(key) else [], pattern, memory, edit longer)
     add_each_with(fact, @by_key.get(none) else [], pattern, memory, edit longer)
     proof no_other_key_fits(self, waiting, pattern, fact, key)
-    prove every way: Way {
-      ways_of(longer).has(way) == (before.has(way) or goes_on(way, waiting, pattern, fact))
-    }
   }
 
   longer

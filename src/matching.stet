@@ -152,8 +152,6 @@ fn add_fits(
     invariant not is_one_enough or longer.size == old longer.size
     invariant ways_of(longer) + partial.ways_with(rest, pattern, memory)
       == ways_of(old longer) + all
-    invariant every each in longer { each.is_from(memory) }
-    invariant are_candidates(rest, pattern, memory) and partial.is_start_of(scope)
 
     step = next_fit(edit rest, partial, pattern, memory, edit scope) else return
     longer.push(Match { scope, premises: partial.premises + [step] })

@@ -231,14 +231,6 @@ pub fn Village.after_round(take self, program: Program, order: [Int]) -> Village
   outcomes = take_turns(program, replace(edit @roofs, []), mail, order)
   spec sent = sent_in(outcomes)
   prove before.has_outcomes(program, outcomes)
-  prove every at, outcome in outcomes {
-    if outcome is :done(next, _) {
-      next.node.name == before.roofs[at].node.name
-        and next.node.memory.round == before.round + 1
-        and next.has_no_mail()
-        and next.is_after(before.roofs[at], outcome)
-    }
-  }
 
   prove every outcome in outcomes {
     if outcome is :done(next, its_own) {

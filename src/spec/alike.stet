@@ -70,7 +70,6 @@ proof fn rounds_are_alike(
 
   prove every at, roof in one.roofs { outcomes[at].is_like(others[at]) } by {
     radio.inboxes_are_alike(one.radio, other.radio, roof.node.name)
-    prove outcomes[at] is :done(_, _) and others[at] is :done(_, _)
     turns_are_alike(
       program,
       roof,

@@ -145,8 +145,6 @@ pub proof fn nothing_is_missed(
       is_met_as_before(way, condition, looping, earlier, later)
     }
 
-    prove all_onward(waiting, condition, looping, earlier)
-      == all_onward(waiting, condition, looping, later)
     goes_on_from_both(all, waiting, fresh, condition, looping, later)
   }
 }

@@ -128,8 +128,6 @@ proof fn later_fits_are_repeats(
       meeting_all(earlier, condition, outlook),
     )
     (kept, fits) = (onward(last, condition, looping, outlook), last.meeting(condition, outlook))
-    prove all.flat_map(way => onward(way, condition, looping, outlook)) == few + kept
-    prove meeting_all(all, condition, outlook) == many + fits
     adding_the_same(few, many, kept)
     if condition is :holds(pattern) and kept != fits {
       prove every fact: Fact {
@@ -139,7 +137,6 @@ proof fn later_fits_are_repeats(
       }
 
       prove every way in fits { way.known == last.known }
-      prove (many + kept)[many.size].known == last.known
       adding_repeats(many + kept, fits[1..])
       prove many + kept + fits[1..] == many + fits
     }
