@@ -1,20 +1,22 @@
 # rooftops
 
-Try out a mesh network's rules before you climb onto a roof. Every fact lives at one node and
-expires unless it's refreshed, and a conclusion that's addressed to a neighbor becomes a message.
-`rooftops` runs the rules in rounds while a script cuts and restores links. It shows what each node
-believes, the route by which each belief arrived, and the traffic that each rule caused. It can
-also follow the next hops, to show which roofs really reach a gateway.
+`rooftops` is a command for volunteers who run a village mesh network. It lets you try an idea for
+finding a gateway before anyone climbs onto a roof.
 
-    stet release -o out/rooftops
-    out/rooftops examples/hops.rules examples/storm.script
-    out/rooftops examples/beacons.rules examples/storm.script
+You write two small files. One has the **rules** that every radio node runs. The other is a **script**
+that lays out the village, cuts and restores its links, and says what to print. Every fact lives at one
+node and expires unless it's refreshed, and a conclusion that's addressed to a neighbor becomes a message.
 
-The examples put two ideas through the same storm. Counting hops leaves the mill with a dead route
-for over twenty rounds. With dated beacons it's gone in four, for a quarter of the messages.
+The program runs the rules in rounds. It shows what each node believes, the route by which each belief
+arrived, and the traffic that each rule caused. It can also show which roofs really reach a gateway.
 
 ## A first try
-Save this as `first.rules`:
+Build the program in this folder. You need Stet installed, and the first build can take a few minutes.
+
+    stet build -o out/rooftops
+
+Save these rules as `first.rules`. A node with an uplink offers its neighbors a way out. Each node takes
+the offer with the fewest hops as its route, and passes it on.
 
     fact uplink lasts 1
     fact offer(via, hops) lasts 3
@@ -33,7 +35,8 @@ Save this as `first.rules`:
       if route(Via, Hops), neighbor(N), N != Via
       send offer(me, Hops + 1) to N
 
-Save this as `first.script`:
+Save this script as `first.script`. It links three roofs in a row, gives the school an uplink, and cuts
+the school off after three rounds.
 
     link school church mill
     keep school uplink
@@ -44,7 +47,11 @@ Save this as `first.script`:
     run 7
     traffic
 
-`out/rooftops first.rules first.script` prints:
+Then run them:
+
+    out/rooftops first.rules first.script
+
+The program prints this:
 
     Beliefs after round 3
       node    belief            gone in round  from      route
@@ -63,6 +70,15 @@ Save this as `first.script`:
       announce    10        2     8        0           0
       relay        4        4     0        0           0
       (all)       14        6     8        0           0
+
+By round 3, the mill has heard of the school through the church. After the cut, each roof goes on trusting
+its route until its last offer expires, and eight of the school's messages are lost.
+
+The folder examples/ puts two larger ideas through the same storm. Counting hops leaves the mill with a
+dead route for over twenty rounds. With dated beacons it's gone in four, for a quarter of the messages.
+
+    out/rooftops examples/hops.rules examples/storm.script
+    out/rooftops examples/beacons.rules examples/storm.script
 
 The exit code is 1 for a mistake in the rules or the script, 2 for a wrong option or a file that
 can't be read, and 3 if output was lost. If its reader stops early, as `head` does, it ends quietly
@@ -206,7 +222,9 @@ A conclusion keeps the route that its fact had when it was used, even if a loop 
 that fact later in the round.
 
 ## What's proved, and what's tested
-Proved, for any rules and any village, of each round that ends without an error or a crash:
+`stet prove` checks the proofs, and `stet test --scripts` runs the tests.
+
+These things are proved for any rules and any village, of each round that ends without an error or a crash:
 - **Reasoning.** A node believes just what it still held, what it's told or receives, what `then next`
   left for it, and what its `then` rules conclude from those. It sends, and leaves for the next round,
   just what follows from those beliefs. That covers `new`, `not`, comparisons, arithmetic, `every`,
@@ -240,18 +258,19 @@ Proved, for any rules and any village, of each round that ends without an error 
 - **Counts.** A `follow` starts with no counts. Each check adds one round for each node, to `online` if
   it's online and otherwise to `offline`.
 
-Only tested:
-- Reading rules and scripts, passing a script's commands to the village, and `--shuffle`.
-- Refusing a `then` rule that depends on itself in a forbidden way, or a fixed name in a `pick`.
-- How long a run takes.
-- The few one-line helpers that the claims share with the code, such as telling a number from a name.
-- That each round comes to an end, that arithmetic with no answer stops the run, and that nothing else does.
-- Which of several true routes is shown: which cause wins when a belief has several in one round, such as
-  two messages that tie, and which of a match's facts is followed, apart from "Values from the radio".
-- That each round after a `follow` gets one check. Which of the four other states an offline node has,
-  the nodes on a path, and the counts under `misled`, `outages` and `longest`.
-- The printing: the layout of the tables, which node a row is listed under, the text of facts and routes,
-  and all of `why`, `watch`, `traffic`, `reach` and `outages`.
+The rest is only tested:
+- Rules and scripts are read correctly, a script's commands reach the village, and `--shuffle` works.
+- A `then` rule that depends on itself in a forbidden way is refused, and so is a fixed name in a `pick`.
+- Large runs finish in reasonable time.
+- The few one-line helpers that the claims share with the code are right, such as the one that tells a
+  number from a name.
+- Each round comes to an end. Arithmetic with no answer stops the run, and nothing else does.
+- The right one of several true routes is shown. That covers which cause wins when a belief has several in
+  one round, and which of a match's facts is followed, apart from "Values from the radio".
+- Each round after a `follow` gets one check. An offline node has the right one of the four other states,
+  a path has the right nodes, and the counts under `misled`, `outages` and `longest` are right.
+- The reports are printed correctly. That covers the layout of the tables, which node a row is listed under,
+  the text of facts and routes, and all of `why`, `watch`, `traffic`, `reach` and `outages`.
 
 Those tests compare the program with four models that share none of its code:
 - Made-up protocols that use the whole language are run while links are cut and slowed at random. They're
@@ -263,24 +282,22 @@ Those tests compare the program with four models that share none of its code:
   states in `watch`.
 
 ## Time and memory
-A long lifetime costs little time in itself: a round spends it on the facts that come, go or are matched.
-The beacon example takes about 10 seconds for 2,000 rounds on a town of 400 nodes, and about 15 with
-`seen` at `lasts 2000`.
+Most runs are quick, and even a town of 400 nodes takes only seconds for a thousand rounds. A round takes
+time for the facts that come, go or are matched in it. So you needn't avoid long lifetimes or `follow`, or
+worry about the order of a fact's values. If a run is slow or large, look for these causes.
 
-A fact is found as quickly by any of its values, so their order doesn't matter. A condition that gives
-no variable its value, such as `heard(_)` or `not heard(_)`, stops at the first fact that fits, unless
-it's in a loop of `then` rules that concludes such facts.
-
-A loop finds each match once in a round, however many passes it needs. On a chain of 100 roofs that each
-work out from a shared map who they can reach, 500 rounds take about 25 seconds.
-
-On a chain of 2,000 nodes with no rules, `follow` adds about a fifth to the 3 seconds that 1,000 rounds take.
-Its memory doesn't grow with the rounds.
-
-A message that's waiting in the air takes about 700 bytes, and no time except in the round after a `cut`.
-With a delay of 1,000 on every link of a busy town of 400 nodes, 1.5 million of them take 1 GB, and add
-about a tenth of a second to such a round.
-
-A town of 400 nodes takes about 5 seconds for 1,000 rounds of counting hops. A rule's matches are
-all held at once, so one that pairs every fact with every other is costly: with 2,000 facts at a node,
-`if a(X), a(Y), X = Y` takes about 800 MB. Use one variable in both facts where you can.
+- **A belief keeps its whole history,** even if the script has no `why`. One that's concluded from its
+  own last value grows for as long as the run goes on. A counter such as `if age(N) then next age(N + 1)`
+  takes about 750 MB after 3 million rounds, and a message that goes round a ring grows in the same way.
+  Where you can, keep the date on which something began and subtract it from `now`.
+- **Pairing every fact with every other is costly,** because a rule's matches are all held at once. With
+  2,000 facts of each kind at a node, `if a(X), b(Y), X = Y` takes about 800 MB. Write `if a(X), b(X)`
+  instead, which looks up just the facts that fit.
+- **A rule does its work again in every round,** even if nothing has changed. That adds up if each roof
+  goes over many facts, as when it works out who it can reach from a map of the whole village. Use `new`
+  to match only what has just come, or run the rule less often with `every`.
+- **Naming a value that you don't need makes a match for every fact.** Write `heard(_)` and not
+  `heard(Date)` if any one will do. It then stops at the first fact that fits, unless it's in a loop of
+  `then` rules that concludes `heard`.
+- **Long delays on busy links use memory,** since every message is kept until it arrives. A million of
+  them take about 700 MB. The round after a `cut` goes over them all, so frequent cuts make such a run slow.
